@@ -1,0 +1,87 @@
+// Lengths, faces and blocks. All of it is in whole tenths of a millimeter, so nothing is rounded.
+
+// 100 m, which no room reaches. It's what keeps every sum and product of lengths from overflowing.
+pub const max_length = 1_000_000
+
+// A length, or a position in the cabinet, in tenths of a millimeter.
+pub type Length = Int where 0 <= it <= max_length
+
+// x runs from the cabinet's left to its right, y from the floor up, and z from front to back.
+pub table Axis | dimension: Str | low_face: Face | high_face: Face {
+  x            | "width"        | :left          | :right
+  y            | "height"       | :bottom        | :top
+  z            | "depth"        | :front         | :back
+}
+
+// A side of a block, as someone who stands in front of the cabinet would name it.
+pub table Face | axis: Axis | is_high: Bool {
+  left         | :x         | false
+  right        | :x         | true
+  bottom       | :y         | false
+  top          | :y         | true
+  front        | :z         | false
+  back         | :z         | true
+}
+
+pub fn Face.opposite(self) -> Face {
+  if @is_high { @axis.low_face } else { @axis.high_face }
+}
+
+// Where something starts and ends along one axis.
+pub data Extent { low: Length, high: Length } where low < high
+
+pub fn Extent.length(self) -> Length { @high - @low }
+
+// Extents that only touch don't overlap.
+pub fn Extent.overlaps(self, other: Extent) -> Bool { @low < other.high and other.low < @high }
+
+pub fn Extent.contains(self, other: Extent) -> Bool { @low <= other.low and other.high <= @high }
+
+// The space that something takes up in the cabinet.
+pub data Block { x: Extent, y: Extent, z: Extent }
+
+pub fn Block.along(self, axis: Axis) -> Extent {
+  match axis {
+    :x => @x
+    :y => @y
+    :z => @z
+  }
+}
+
+pub fn Block.position_of(self, face: Face) -> Length {
+  if face.is_high { @along(face.axis).high } else { @along(face.axis).low }
+}
+
+pub fn Block.overlaps(self, other: Block) -> Bool {
+  @x.overlaps(other.x) and @y.overlaps(other.y) and @z.overlaps(other.z)
+}
+
+pub fn Block.contains(self, other: Block) -> Bool {
+  @x.contains(other.x) and @y.contains(other.y) and @z.contains(other.z)
+}
+
+// Whether a block fills the cube of a tenth of a millimeter whose lowest corner is at x, y and z.
+pub spec fn Block.fills(self, x: Int, y: Int, z: Int) -> Bool {
+  @x.low <= x < @x.high and @y.low <= y < @y.high and @z.low <= z < @z.high
+}
+
+// Blocks overlap exactly when some material would have to be in both.
+pub proof fn overlap_is_shared_material(a: Block, b: Block, x: Int, y: Int, z: Int) {
+  spec corner = (max(a.x.low, b.x.low), max(a.y.low, b.y.low), max(a.z.low, b.z.low))
+
+  claim if a.fills(x, y, z) and b.fills(x, y, z) { a.overlaps(b) }
+
+  claim if a.overlaps(b) {
+    a.fills(corner.0, corner.1, corner.2) and b.fills(corner.0, corner.1, corner.2)
+  }
+}
+
+// Reads millimeters with at most one decimal place, such as "19" or "0.4".
+pub fn read_millimeters(text: Str) -> Length? { Length.of((try Millimeters.read(text)).units) }
+
+// Writes tenths of a millimeter the way that people read them, such as "19.5 mm".
+pub fn millimeters(tenths: Int) -> Text {
+  "{Millimeters.units(tenths).text().without_trailing_zeros()} mm"
+}
+
+type Millimeters = Decimal(1)

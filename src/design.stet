@@ -1,0 +1,52 @@
+// What a designer says about a cabinet. None of it depends on the ordered size.
+
+import ./geometry { Axis, Face, Length, millimeters }
+
+// The name by which a design refers to the outside of the ordered cabinet.
+pub const cabinet = "cabinet"
+
+pub data Design { panels: Map<Text, Panel> = Map(), equations: List<Equation> = [] }
+
+// A board, whose thickness lies along the axis `across`.
+pub data Panel { line: Int, across: Axis, thickness: Length }
+
+// One face of a panel, or of the cabinet. These are the unknowns of a design.
+pub data PanelFace { panel: Text, face: Face }
+
+pub PanelFace is Shown {
+  fn text(self) -> Text { "{@panel}.{@face}" }
+}
+
+// A relationship from the design's `line`, which says that `face` lies where `formula` puts it.
+pub data Equation { line: Int, face: PanelFace, formula: Formula }
+
+pub type Offset = Int where -1_000_000 <= it <= 1_000_000
+
+pub type Formula = offset(PanelFace, Offset)
+
+pub Equation is Shown {
+  fn text(self) -> Text {
+    match @formula {
+      :offset(from, 0) => "{@face} = {from}"
+      :offset(from, distance) if distance < 0 => "{@face} = {from} - {millimeters(-distance)}"
+      :offset(from, distance) => "{@face} = {from} + {millimeters(distance)}"
+    }
+  }
+}
+
+pub type Mistake =
+  // A line can't be read, or asks for something that can't be built at any size.
+  | invalid
+  // Nothing says where a face lies.
+  | undetermined
+  // Two relationships can't both hold at any size.
+  | contradictory
+
+// Why a design was rejected. Lines count from 1, and there's none if no one line is at fault.
+pub data DesignError { mistake: Mistake, line: Int?, message: Text }
+
+pub DesignError is Shown {
+  fn text(self) -> Text {
+    if @line is some(line) { "line {line}: {@message}" } else { @message }
+  }
+}

@@ -1,0 +1,137 @@
+// Reads a design's text, which has one statement on each line. README.md describes them.
+
+import ./design { Design, Equation, Offset, Panel, PanelFace, cabinet }
+import ./geometry { Axis, Length }
+import ./line { Line }
+
+pub fn parse(text: Str) -> Design {
+  var design = Design {}
+  for index, content in text.trim_prefix("\u{feff}").lines() {
+    var line = Line(index + 1, content)
+    if line.is_finished() { continue }
+    read_statement(edit design, edit line)
+    line.finish()
+  }
+
+  design
+}
+
+fn read_statement(edit design: Design, edit line: Line) {
+  match line.word("a statement") {
+    "upright" => read_panels(edit design, edit line, :x)
+    "flat" => read_panels(edit design, edit line, :y)
+    "facing" => read_panels(edit design, edit line, :z)
+    "size" => read_size(edit design, edit line)
+    "flush" => read_flush(edit design, edit line)
+    "inset" => read_inset(edit design, edit line)
+    "meet" => read_meet(edit design, edit line)
+    "gap" => read_gap(edit design, edit line)
+    other => fail line.error("\"{other}\" isn't a statement")
+  }
+}
+
+// upright left_side, right_side 19
+fn read_panels(edit design: Design, edit line: Line, across: Axis) {
+  names = line.names()
+  thickness = line.positive_length()
+  for name in names {
+    declare(edit design, line, name, Panel { line: line.number, across, thickness })
+    set_size(edit design, line, name, across, thickness)
+  }
+}
+
+// size plinth height 80
+fn read_size(edit design: Design, edit line: Line) {
+  names = line.names()
+  wanted = "width, height or depth"
+  dimension = line.word(wanted)
+  axis = Axis.all.first_where(axis => axis.dimension == dimension)
+    else fail line.error("expected {wanted}")
+  size = line.positive_length()
+  for name in names { set_size(edit design, line, name, axis, size) }
+}
+
+// flush top, bottom with left_side at front, back
+fn read_flush(edit design: Design, edit line: Line) {
+  names = line.names()
+  line.keyword("with")
+  read_outline(edit design, edit line, names, 0)
+}
+
+// inset door 2 from cabinet at left, right
+fn read_inset(edit design: Design, edit line: Line) {
+  names = line.names()
+  inset = line.length()
+  line.keyword("from")
+  read_outline(edit design, edit line, names, inset)
+}
+
+// Reads "cabinet at left, right", and sets those faces of each panel in from the same ones there.
+fn read_outline(edit design: Design, edit line: Line, names: [Text], inset: Length) {
+  outline = line.name()
+  for face in line.faces() {
+    from = PanelFace { panel: outline, face }
+    offset = if face.is_high { -inset } else { inset }
+    for panel in names {
+      relate(edit design, line, PanelFace { panel, face }, from, offset)
+    }
+  }
+}
+
+// meet left_side.back with back.front
+fn read_meet(edit design: Design, edit line: Line) {
+  first = line.panel_face()
+  line.keyword("with")
+  second = line.panel_face()
+  set_gap(edit design, line, first, second, 0)
+}
+
+// gap 1.5 between door.back and left_side.front
+fn read_gap(edit design: Design, edit line: Line) {
+  gap = line.length()
+  line.keyword("between")
+  first = line.panel_face()
+  line.keyword("and")
+  second = line.panel_face()
+  set_gap(edit design, line, first, second, gap)
+}
+
+fn declare(edit design: Design, line: Line, name: Str, take panel: Panel) {
+  if name == cabinet { fail line.error("a panel can't be named {cabinet}") }
+  if design.panels.get(name) is some(earlier) {
+    fail line.error("{name} is already declared on line {earlier.line}")
+  }
+
+  design.panels[name] = panel
+}
+
+fn set_size(edit design: Design, line: Line, panel: Str, axis: Axis, size: Length) {
+  low = PanelFace { panel, face: axis.low_face }
+  relate(edit design, line, PanelFace { panel, face: axis.high_face }, low, size)
+}
+
+fn set_gap(edit design: Design, line: Line, first: PanelFace, second: PanelFace, gap: Length) {
+  if first.panel == cabinet or second.panel == cabinet {
+    fail line.error("panels lie inside the cabinet, so use flush or inset with it")
+  }
+
+  if first.panel == second.panel or first.face != second.face.opposite() {
+    fail line.error("{first} and {second} don't face each other")
+  }
+
+  relate(edit design, line, first, second, if first.face.is_high { -gap } else { gap })
+}
+
+fn relate(edit design: Design, line: Line, face: PanelFace, from: PanelFace, offset: Offset) {
+  check_face(design, line, face)
+  check_face(design, line, from)
+  design.equations.push(Equation { line: line.number, face, formula: :offset(from, offset) })
+}
+
+fn check_face(design: Design, line: Line, face: PanelFace) {
+  if face.panel != cabinet { _ = find_panel(design, line, face.panel) }
+}
+
+fn find_panel(design: Design, line: Line, name: Str) -> Panel {
+  design.panels.get(name) else fail line.error("no panel named {name} is declared above")
+}

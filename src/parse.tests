@@ -1,0 +1,49 @@
+const panels = "upright side 19\nfacing door 16\n"
+
+// The equations that a statement adds, on line 3 of a design that has a side and a door.
+fn equations_of(statement: Str) -> Text {
+  design = parse(panels + statement) catch e { return "{e}" }
+  design.equations.filter(equation => equation.line >= 3).map(equation => "{equation}").join("; ")
+}
+
+test "each statement becomes equations between faces" {
+  expect equations_of("flat a, b 18.5") == "a.top = a.bottom + 18.5 mm; b.top = b.bottom + 18.5 mm"
+  expect equations_of("size side depth 400") == "side.back = side.front + 400 mm"
+  expect equations_of("flush side, door with cabinet at top")
+    == "side.top = cabinet.top; door.top = cabinet.top"
+  expect equations_of("inset door 2 from cabinet at left, right")
+    == "door.left = cabinet.left + 2 mm; door.right = cabinet.right - 2 mm"
+  expect equations_of("meet door.back with side.front") == "door.back = side.front"
+}
+
+test "a gap keeps two faces apart, whichever is named first" {
+  expect equations_of("gap 1.5 between door.back and side.front")
+    == "door.back = side.front - 1.5 mm"
+  expect equations_of("gap 1.5 between side.front and door.back")
+    == "side.front = door.back + 1.5 mm"
+}
+
+test "comments, blank lines and a Windows editor's marks are passed over" {
+  design = parse("\u{feff}# A comment\r\n\r\n  flat top 19  # Another\r\n")
+  expect design.panels.keys() == ["top"] and design.equations[0].line == 3
+}
+
+test equations_of {
+  "glue door"                       => `line 3: "glue" isn't a statement`
+  "flat door 19"                    => "line 3: door is already declared on line 2"
+  "flat cabinet 19"                 => "line 3: a panel can't be named cabinet"
+  "flat top 0"                      => "line 3: expected a length of more than 0"
+  "flat top 19.25"                  => "line 3: expected a length from 0 to 100000 mm, in steps of 0.1"
+  "flat top 19 cm"                  => `line 3: expected the line to end before "cm"`
+  "flat top,"                       => "line 3: expected a panel's name"
+  "size side girth 4"               => "line 3: expected width, height or depth"
+  "flush lid with cabinet at top"   => "line 3: no panel named lid is declared above"
+  "flush door with lid at top"      => "line 3: no panel named lid is declared above"
+  "flush door with side"            => `line 3: expected "at"`
+  "flush door with side at rear"    => "line 3: expected left, right, bottom, top, front or back"
+  "meet door with side"             => "line 3: expected one of door's faces, such as door.left"
+  "meet door.back with side.back"   => "line 3: door.back and side.back don't face each other"
+  "meet door.back with side.left"   => "line 3: door.back and side.left don't face each other"
+  "meet door.top with door.bottom"  => "line 3: door.top and door.bottom don't face each other"
+  "meet door.left with cabinet.top" => "line 3: panels lie inside the cabinet, so use flush or inset with it"
+}

@@ -24,6 +24,24 @@ pub type Offset = Int where -1_000_000 <= it <= 1_000_000
 
 pub type Formula = offset(PanelFace, Offset)
 
+// The faces that have to be known before a formula can be worked out.
+pub fn Formula.inputs(self) -> List<PanelFace> {
+  match self {
+    :offset(from, _) => [from]
+  }
+}
+
+// The same relationship, solved for its other face.
+pub fn Equation.reversed(self) -> Equation {
+  match @formula {
+    :offset(from, distance) => Equation {
+      line: @line,
+      face: from,
+      formula: :offset(@face, -distance),
+    }
+  }
+}
+
 pub Equation is Shown {
   fn text(self) -> Text {
     match @formula {

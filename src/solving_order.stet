@@ -1,0 +1,150 @@
+// Puts a design's equations in an order in which each finds one face from those before it.
+
+import ./design { Design, DesignError, Equation, PanelFace, cabinet }
+import ./geometry { Face, millimeters }
+
+// Returns one step for each face of each panel. The equations that aren't needed for that still
+// have to hold, so they're checked here if they can be, and otherwise for each order.
+pub fn solving_order(design: Design) -> List<Equation> fails DesignError {
+  claim if succeeds {
+    is_in_order(result) and is_drawn_from(result, design.equations)
+  }
+
+  claim if succeeds { finds_every_face(result, design) }
+
+  steps = propagate(design.equations)
+  reject_undetermined(design, steps)
+  reject_contradictions(design.equations, steps)
+  reject_unreached_sides(design.equations)
+  steps
+}
+
+// Whether the ordered size or one of these steps says where a face is.
+pub spec fn is_found(face: PanelFace, steps: [Equation]) -> Bool {
+  face.panel == cabinet or any step in steps { step.face == face }
+}
+
+// Whether each step finds a new face, and reads only faces that were found before it.
+pub spec fn is_in_order(steps: [Equation]) -> Bool {
+  every at, step in steps {
+    not is_found(step.face, steps[..at]) and match step.formula {
+      :offset(from, _) => is_found(from, steps[..at])
+    }
+  }
+}
+
+// Whether each step says only what one of the equations does.
+pub spec fn is_drawn_from(steps: [Equation], equations: [Equation]) -> Bool {
+  every step in steps {
+    any equation in equations { step == equation or step == equation.reversed() }
+  }
+}
+
+pub spec fn finds_every_face(steps: [Equation], design: Design) -> Bool {
+  every panel, _ in design.panels {
+    every face: Face { is_found(PanelFace { panel, face }, steps) }
+  }
+}
+
+// Works inward from the cabinet's six faces, for as long as some equation leads to a new face.
+fn propagate(equations: [Equation]) -> List<Equation> {
+  claim is_in_order(result) and is_drawn_from(result, equations)
+
+  readers = equations_by_input(equations)
+  var steps = List<Equation>(), found = Set<PanelFace>(), fresh = Deque<PanelFace>()
+  for face in Face.all { fresh.push_back(PanelFace { panel: cabinet, face }) }
+
+  while fresh.pop_front() is some(input) {
+    invariant is_in_order(steps) and is_drawn_from(steps, equations)
+    invariant every face: PanelFace { is_known(face, found) == is_found(face, steps) }
+
+    for step in readers.get(input) else continue {
+      invariant is_in_order(steps) and is_drawn_from(steps, equations)
+      invariant every face: PanelFace { is_known(face, found) == is_found(face, steps) }
+
+      if is_known(step.face, found) { continue }
+      if not step.formula.inputs().all(face => is_known(face, found)) { continue }
+      steps.push(step)
+      found.add(step.face)
+      fresh.push_back(step.face)
+    }
+  }
+
+  steps
+}
+
+fn is_known(face: PanelFace, found: Set<PanelFace>) -> Bool {
+  face.panel == cabinet or found.has(face)
+}
+
+// Lists each way to use an equation under the faces that it reads.
+fn equations_by_input(equations: [Equation]) -> Map<PanelFace, List<Equation>> {
+  claim every _, steps in result { is_drawn_from(steps, equations) }
+
+  var readers = Map<PanelFace, List<Equation>>()
+  for equation in equations {
+    for step in [equation, equation.reversed()] {
+      for input in step.formula.inputs() { readers.get_or_insert(input, []).push(step) }
+    }
+  }
+
+  readers
+}
+
+fn reject_undetermined(design: Design, steps: [Equation]) {
+  claim succeeds == finds_every_face(steps, design)
+
+  found = Set.of(steps.map(step => step.face))
+  for name, panel in design.panels {
+    open = Face.all.filter(face => not is_known(PanelFace { panel: name, face }, found))
+    if open.is_empty() { continue }
+
+    message = "nothing determines {open.map(face => "{name}.{face}").join(", ")}"
+    fail DesignError { mistake: :undetermined, line: panel.line, message }
+  }
+}
+
+// A face that's at a fixed distance from `face`, whatever size is ordered.
+data Anchor { face: PanelFace, distance: Int }
+
+// Two faces with the same anchor are always the same distance apart, so an equation between them
+// holds at every size or at none.
+fn reject_contradictions(equations: [Equation], steps: [Equation]) {
+  var anchors = Map<PanelFace, Anchor>()
+  for step in steps {
+    :offset(from, distance) = step.formula
+    anchor = anchor_of(from, anchors)
+    anchors[step.face] = Anchor { ..anchor, distance: anchor.distance + distance }
+  }
+
+  for equation in equations {
+    :offset(from, distance) = equation.formula
+    (first, second) = (anchor_of(equation.face, anchors), anchor_of(from, anchors))
+    miss = first.distance - second.distance - distance
+    if first.face == second.face and miss != 0 {
+      message = "{equation} is {millimeters(miss.abs())} off what the other relationships give"
+      fail DesignError { mistake: :contradictory, line: equation.line, message }
+    }
+  }
+}
+
+fn anchor_of(face: PanelFace, anchors: Map<PanelFace, Anchor>) -> Anchor {
+  anchors.get(face) else Anchor { face, distance: 0 }
+}
+
+// If no panel follows one of the cabinet's sides, the parts wouldn't add up to the ordered size.
+fn reject_unreached_sides(equations: [Equation]) {
+  for face in Face.all {
+    side = PanelFace { panel: cabinet, face }
+    if not equations.any(equation => ties_panel_to(equation, side)) {
+      message = "no panel is flush with {side} or inset from it"
+      fail DesignError { mistake: :undetermined, line: none, message }
+    }
+  }
+}
+
+fn ties_panel_to(equation: Equation, side: PanelFace) -> Bool {
+  :offset(from, _) = equation.formula
+  (from == side and equation.face.panel != cabinet)
+    or (equation.face == side and from.panel != cabinet)
+}

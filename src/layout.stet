@@ -1,0 +1,81 @@
+// Runs a solving order for one ordered size, which gives the position of every face.
+
+import ./design { Equation, Formula, PanelFace, cabinet }
+import ./geometry { Axis, Block, Extent, Face, Length }
+import ./order { Refusal }
+
+pub type Layout { outline: Block, positions: Map<PanelFace, Length> }
+
+// Follows `steps`, and then checks all of `equations`, since the steps only use some of them.
+pub fn Layout.solve(steps: [Equation], equations: [Equation], outline: Block) -> Layout
+    fails Refusal {
+  // Every thickness, gap and meeting of faces is exact, from one side of the cabinet to the other.
+  claim if succeeds {
+    every equation in equations { result.satisfies(equation) }
+  }
+
+  claim if succeeds {
+    every face: Face { result.puts_side_at(face, outline.position_of(face)) }
+  }
+
+  var layout = Layout { outline, positions: Map() }
+  for step in steps {
+    position = layout.evaluate(step.formula)
+    layout.positions[step.face] = Length.of(position) else fail :outside(step.face.panel)
+  }
+
+  for equation in equations {
+    if layout.position(equation.face) != layout.evaluate(equation.formula) {
+      fail :mismatch(equation.line)
+    }
+  }
+
+  layout
+}
+
+// The space that a panel takes up, with its edge strips and before it's split.
+pub fn Layout.block_of(self, panel: Str) -> Block fails Refusal {
+  claim if succeeds { @outline.contains(result) }
+
+  claim if succeeds {
+    every face: Face {
+      @lookup(PanelFace { panel, face }) == result.position_of(face)
+    }
+  }
+
+  block = Block { x: @extent_of(panel, :x), y: @extent_of(panel, :y), z: @extent_of(panel, :z) }
+  if not @outline.contains(block) { fail :outside(panel) }
+  block
+}
+
+fn Layout.extent_of(self, panel: Str, axis: Axis) -> Extent fails Refusal {
+  low = @position(PanelFace { panel, face: axis.low_face })
+  high = @position(PanelFace { panel, face: axis.high_face })
+  if low >= high { fail :too_small(panel) }
+  Extent { low, high }
+}
+
+fn Layout.evaluate(self, formula: Formula) -> Int {
+  match formula {
+    :offset(from, distance) => @position(from) + distance
+  }
+}
+
+fn Layout.position(self, face: PanelFace) -> Length {
+  @lookup(face) else panic("a solving order finds each face before it's read")
+}
+
+pub fn Layout.lookup(self, face: PanelFace) -> Length? {
+  if face.panel == cabinet { @outline.position_of(face.face) } else { @positions.get(face) }
+}
+
+pub spec fn Layout.puts_side_at(self, face: Face, position: Int) -> Bool {
+  @lookup(PanelFace { panel: cabinet, face }) is some(found) and found == position
+}
+
+pub spec fn Layout.satisfies(self, equation: Equation) -> Bool {
+  position = @lookup(equation.face) else return false
+  match equation.formula {
+    :offset(from, distance) => @lookup(from) is some(start) and position == start + distance
+  }
+}

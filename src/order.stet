@@ -1,0 +1,53 @@
+// What a customer orders, and why an order can be refused.
+
+import ./geometry { Block, Extent, Length, max_length, millimeters }
+
+// The outside of a cabinet, in tenths of a millimeter.
+pub data Order { width: Int, height: Int, depth: Int }
+
+// The space that the cabinet has to fill, with its left, bottom and front faces at 0.
+pub fn Order.outline(self) -> Block fails Refusal {
+  claim succeeds == [@width, @height, @depth].all(length => 0 < length <= max_length)
+
+  claim if succeeds {
+    result.x.low == 0
+      and result.y.low == 0
+      and result.z.low == 0
+      and result.x.high == @width
+      and result.y.high == @height
+      and result.z.high == @depth
+  }
+
+  Block { x: extent_of(@width), y: extent_of(@height), z: extent_of(@depth) }
+}
+
+fn extent_of(length: Int) -> Extent fails Refusal {
+  if not 0 < length <= max_length { fail :bad_size }
+  Extent { low: 0, high: length }
+}
+
+// The names of two parts.
+pub data Pair { first: Text, second: Text }
+
+pub type Refusal =
+  // The width, height or depth isn't from 0.1 mm to 100 m.
+  | bad_size
+  // The relationship on this line of the design doesn't hold at the ordered size.
+  | mismatch(Int)
+  // This panel would stick out of the cabinet.
+  | outside(Text)
+  // There's no room for this panel.
+  | too_small(Text)
+  | overlap(Pair)
+
+pub Refusal is Shown {
+  fn text(self) -> Text {
+    match self {
+      :bad_size => "each dimension has to be from 0.1 mm to {millimeters(max_length)}"
+      :mismatch(line) => "line {line} of the design doesn't hold at this size"
+      :outside(panel) => "{panel} would stick out of the cabinet"
+      :too_small(panel) => "there's no room for {panel}"
+      :overlap(pair) => "{pair.first} and {pair.second} would overlap"
+    }
+  }
+}

@@ -1,7 +1,63 @@
-// Turns a cabinet's design into the parts for any ordered size.
+// Turns a cabinet's design into the parts for any ordered size. Compile a design once with
+// `Plan.compile`, and then call `Plan.cut` for each order. Lengths are in tenths of a millimeter.
 
 pub module
 
+import ./src/design
 import ./src/geometry
+import ./src/layout { Layout }
+import ./src/order
+import ./src/parse { parse }
+import ./src/part { are_apart, refuse_overlaps }
+import ./src/solving_order { solving_order }
+
+pub type Pair = order.Pair
+
+pub type Mistake = design.Mistake
 
 pub type Length = geometry.Length
+pub type Axis = geometry.Axis
+pub type Face = geometry.Face
+pub type Extent = geometry.Extent
+pub type Block = geometry.Block
+pub type DesignError = design.DesignError
+pub type Order = order.Order
+pub type Refusal = order.Refusal
+pub type Part = part.Part
+
+// A compiled design. Cutting only reads it, so several threads can share one.
+pub type Plan { source: design.Design, steps: List<design.Equation> }
+
+// All that the factory needs to make one cabinet.
+pub data Kit { parts: List<Part> }
+
+// Compiles the text of a design. It takes bytes, so that a file that isn't UTF-8 can't stop the
+// caller's process. Only a comment can have anything but ASCII in it.
+export fn Plan.compile(text: [u8]) -> Plan fails DesignError {
+  source = parse(text.utf8_lossy())
+  steps = solving_order(source)
+  Plan { source, steps }
+}
+
+// The solving order, for a designer to read. Each step finds one face from those before it.
+export fn Plan.describe_steps(self) -> List<Text> { @steps.map(step => "{step}") }
+
+// Works out the parts for one order, or says why it can't be built.
+export fn Plan.cut(self, ordered: Order) -> Kit fails Refusal {
+  claim if succeeds { are_apart(result.parts) }
+
+  faces = Layout.solve(@steps, @source.equations, ordered.outline())
+  var parts = List<Part>()
+  for name, panel in @source.panels {
+    parts.push(Part { name, across: panel.across, finished: faces.block_of(name) })
+  }
+
+  refuse_overlaps(parts)
+  Kit { parts }
+}
+
+// A sentence to show the designer.
+export fn describe_error(error: DesignError) -> Text { "{error}" }
+
+// A sentence to show whoever placed the order.
+export fn describe_refusal(refusal: Refusal) -> Text { "{refusal}" }

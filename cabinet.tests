@@ -1,0 +1,50 @@
+// A box with an open front and back.
+const carcass = """
+  upright left_side, right_side 19
+  flat bottom, top 19
+  flush left_side, right_side with cabinet at bottom, top, front, back
+  flush left_side with cabinet at left
+  flush right_side with cabinet at right
+  flush bottom, top with cabinet at front, back
+  flush bottom with cabinet at bottom
+  flush top with cabinet at top
+  meet bottom.left with left_side.right
+  meet bottom.right with right_side.left
+  flush top with bottom at left, right
+  """
+
+// Cuts the carcass, with some more statements, at a size in tenths of a millimeter.
+fn cut(more: Str, width: Int = 8000, height: Int = 7200, depth: Int = 4000) -> Kit {
+  Plan.compile("{carcass}\n{more}").cut(Order { width, height, depth })
+}
+
+fn Kit.named(self, name: Str) -> Part {
+  @parts.first_where(each => each.name == name) else panic("the kit has no {name}")
+}
+
+test "the sides and the top add up to the ordered width" {
+  kit = cut("", width: 12345)
+  expect kit.parts.map(each => each.name) == ["left_side", "right_side", "bottom", "top"]
+  expect kit.named("top").finished.x == Extent { low: 190, high: 12155 }
+  expect kit.named("right_side").finished.x == Extent { low: 12155, high: 12345 }
+}
+
+test "a cabinet that's too low for its top and bottom is refused" {
+  expect cut("", height: 380) succeeds
+  expect cut("", height: 379) fails :overlap(order.Pair { first: "bottom", second: "top" })
+}
+
+test "a panel that's drawn through another is refused" {
+  back = "facing back 8\nflush back with cabinet at left, right, bottom, top, back"
+  expect cut(back) fails :overlap(order.Pair { first: "left_side", second: "back" })
+}
+
+test "a comment needn't be UTF-8, but a name has to be ASCII" {
+  expect Plan.compile(concat([carcass, "\n# T", [0xfc], "r"])) succeeds
+  expect Plan.compile(concat(["facing T", [0xfc], "r 19"])) fails DesignError { line: 1, .. }
+}
+
+test "the solving order can be read" {
+  steps = Plan.compile(carcass).describe_steps()
+  expect steps.size == 24 and steps[0] == "left_side.left = cabinet.left"
+}

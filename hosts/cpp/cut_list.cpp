@@ -1,0 +1,73 @@
+// Prints a design's solving order, or its parts at one size. It stands in for the design program.
+
+#include <fstream>
+#include <iostream>
+#include <optional>
+#include <regex>
+
+#include "cabinet.hpp"
+
+using cabinet::items;
+using cabinet::view;
+
+namespace {
+
+std::string mm(int64_t tenths) { return std::to_string(tenths / 10) + "." + std::to_string(tenths % 10); }
+
+// Reads millimeters with at most one decimal place, as tenths.
+std::optional<int64_t> read_mm(const std::string &text) {
+  std::smatch digits;
+  if (!std::regex_match(text, digits, std::regex(R"((\d{1,15})(?:\.(\d))?)"))) return std::nullopt;
+  return std::stoll(digits[1]) * 10 + (digits[2].matched ? std::stoll(digits[2]) : 0);
+}
+
+std::optional<std::string> read_file(const char *path) {
+  std::ifstream file(path, std::ios::binary);
+  std::string text;
+  for (char byte; file.get(byte);) text += byte;
+  if (!file.eof()) return std::nullopt;
+  return text;
+}
+
+void print_kit(const cabinet_Kit &kit) {
+  for (const cabinet_Part &part : items(kit.parts)) {
+    const cabinet_Block &block = part.finished;
+    std::cout << view(part.name) << ": " << mm(block.x.high - block.x.low) << " x "
+              << mm(block.y.high - block.y.low) << " x " << mm(block.z.high - block.z.low) << "\n";
+  }
+}
+
+int usage() {
+  std::cerr << "usage: cut_list DESIGN [WIDTH HEIGHT DEPTH], in millimeters such as 1200 or 398.5\n";
+  return 2;
+}
+
+}  // namespace
+
+int main(int count, char **arguments) {
+  if (count != 2 && count != 5) return usage();
+  auto design = read_file(arguments[1]);
+  if (!design) {
+    std::cerr << "can't read " << arguments[1] << "\n";
+    return 2;
+  }
+
+  try {
+    cabinet::Plan plan(*design);
+    if (count == 2) {
+      for (const std::string &step : plan.steps()) std::cout << step << "\n";
+    } else {
+      auto width = read_mm(arguments[2]), height = read_mm(arguments[3]), depth = read_mm(arguments[4]);
+      if (!width || !height || !depth) return usage();
+      print_kit(*plan.cut({*width, *height, *depth}));
+    }
+  } catch (const cabinet::Rejected &rejected) {
+    std::cerr << "design rejected: " << rejected.what() << "\n";
+    return 1;
+  } catch (const cabinet::Refused &refused) {
+    std::cerr << "order refused: " << refused.what() << "\n";
+    return 1;
+  }
+
+  return std::cout.flush() ? 0 : 2;
+}

@@ -24,6 +24,8 @@ pub type DesignError = design.DesignError
 pub type Order = order.Order
 pub type Refusal = order.Refusal
 pub type Part = part.Part
+pub type CutSize = part.CutSize
+pub type Strip = part.Strip
 
 // A compiled design. Cutting only reads it, so several threads can share one.
 pub type Plan { source: design.Design, steps: List<design.Equation> }
@@ -45,11 +47,14 @@ export fn Plan.describe_steps(self) -> List<Text> { @steps.map(step => "{step}")
 // Works out the parts for one order, or says why it can't be built.
 export fn Plan.cut(self, ordered: Order) -> Kit fails Refusal {
   claim if succeeds { are_apart(result.parts) }
+  claim if succeeds {
+    every each in result.parts { each.adds_up() }
+  }
 
   faces = Layout.solve(@steps, @source.equations, ordered.outline())
   var parts = List<Part>()
   for name, panel in @source.panels {
-    parts.push(Part { name, across: panel.across, finished: faces.block_of(name) })
+    parts.push(Part(name, panel.across, faces.block_of(name), panel.edging))
   }
 
   refuse_overlaps(parts)

@@ -48,3 +48,10 @@ test "the solving order can be read" {
   steps = Plan.compile(carcass).describe_steps()
   expect steps.size == 24 and steps[0] == "left_side.left = cabinet.left"
 }
+
+test "a strip changes a panel's cut size, and not its finished one" {
+  top = cut("edge top 2 at front\nedge top 0.4 at left").named("top")
+  expect top.finished == cut("").named("top").finished
+  expect top.cut == CutSize { length: 7616, width: 3980, thickness: 190 }
+  expect top.strips.map(strip => strip.length) == [7620, 3980]
+}

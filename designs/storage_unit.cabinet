@@ -16,9 +16,12 @@ meet top.right with right_side.left
 flush back with top at left, right, back
 meet back.bottom with bottom.top
 meet back.top with top.bottom
+edge left_side, right_side, bottom, top 2 at front
+edge left_side, right_side 0.4 at bottom, top
 
 # The doors lie over the front of the carcass.
 facing door 19
 flush door with cabinet at front
 inset door 1.5 from cabinet at left, right, bottom, top
 gap 1 between door.back and left_side.front
+edge door 2 at left, right, bottom, top

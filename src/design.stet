@@ -8,7 +8,10 @@ pub const cabinet = "cabinet"
 pub data Design { panels: Map<Text, Panel> = Map(), equations: List<Equation> = [] }
 
 // A board, whose thickness lies along the axis `across`.
-pub data Panel { line: Int, across: Axis, thickness: Length }
+pub data Panel { line: Int, across: Axis, thickness: Length, edging: Edging = [0; 6] }
+
+// The thickness of the strip on each of a panel's faces, in the order of `Face`, or 0 for none.
+pub type Edging = [Length; 6]
 
 // One face of a panel, or of the cabinet. These are the unknowns of a design.
 pub data PanelFace { panel: Text, face: Face }

@@ -23,6 +23,13 @@ pub table Face | axis: Axis | is_high: Bool {
   back         | :z         | true
 }
 
+// The axis that's neither of two different ones.
+pub fn third_axis(first: Axis, second: Axis) -> Axis {
+  claim result != first and result != second
+
+  if first != :x and second != :x { :x } else if first != :y and second != :y { :y } else { :z }
+}
+
 pub fn Face.opposite(self) -> Face {
   if @is_high { @axis.low_face } else { @axis.high_face }
 }
@@ -46,6 +53,26 @@ pub fn Block.along(self, axis: Axis) -> Extent {
     :y => @y
     :z => @z
   }
+}
+
+// The same block, with another extent along one axis.
+pub fn Block.resized(self, axis: Axis, extent: Extent) -> Block {
+  match axis {
+    :x => Block { ..self, x: extent }
+    :y => Block { ..self, y: extent }
+    :z => Block { ..self, z: extent }
+  }
+}
+
+// Slices a layer off one face, and returns the layer and what's left, if anything would be.
+pub fn Block.slice(self, face: Face, thickness: Length) -> (Block, Block)? {
+  extent = @along(face.axis)
+  if not 0 < thickness < extent.length() { return none }
+
+  cut = if face.is_high { extent.high - thickness } else { extent.low + thickness }
+  lower = @resized(face.axis, Extent { low: extent.low, high: cut })
+  upper = @resized(face.axis, Extent { low: cut, high: extent.high })
+  if face.is_high { (upper, lower) } else { (lower, upper) }
 }
 
 pub fn Block.position_of(self, face: Face) -> Length {

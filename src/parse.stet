@@ -26,6 +26,7 @@ fn read_statement(edit design: Design, edit line: Line) {
     "inset" => read_inset(edit design, edit line)
     "meet" => read_meet(edit design, edit line)
     "gap" => read_gap(edit design, edit line)
+    "edge" => read_edge(edit design, edit line)
     other => fail line.error("\"{other}\" isn't a statement")
   }
 }
@@ -94,6 +95,23 @@ fn read_gap(edit design: Design, edit line: Line) {
   line.keyword("and")
   second = line.panel_face()
   set_gap(edit design, line, first, second, gap)
+}
+
+// edge top, bottom 2 at front
+fn read_edge(edit design: Design, edit line: Line) {
+  names = line.names()
+  thickness = line.positive_length()
+  faces = line.faces()
+  for name in names {
+    var panel = find_panel(design, line, name)
+    for face in faces {
+      if face.axis == panel.across { fail line.error("{name}.{face} isn't an edge") }
+      if panel.edging[Int(face)] > 0 { fail line.error("{name}.{face} already has a strip") }
+      panel.edging[Int(face)] = thickness
+    }
+
+    design.panels[name] = panel
+  }
 }
 
 fn declare(edit design: Design, line: Line, name: Str, take panel: Panel) {

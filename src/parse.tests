@@ -29,6 +29,8 @@ test "comments, blank lines and a Windows editor's marks are passed over" {
 }
 
 test equations_of {
+  "edge door 2 at front"            => "line 3: door.front isn't an edge"
+  "edge door 2 at top, top"         => "line 3: door.top already has a strip"
   "glue door"                       => `line 3: "glue" isn't a statement`
   "flat door 19"                    => "line 3: door is already declared on line 2"
   "flat cabinet 19"                 => "line 3: a panel can't be named cabinet"

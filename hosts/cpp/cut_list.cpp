@@ -29,11 +29,16 @@ std::optional<std::string> read_file(const char *path) {
   return text;
 }
 
+const char *const face_names[] = {"left", "right", "bottom", "top", "front", "back"};
+
 void print_kit(const cabinet_Kit &kit) {
   for (const cabinet_Part &part : items(kit.parts)) {
-    const cabinet_Block &block = part.finished;
-    std::cout << view(part.name) << ": " << mm(block.x.high - block.x.low) << " x "
-              << mm(block.y.high - block.y.low) << " x " << mm(block.z.high - block.z.low) << "\n";
+    std::cout << view(part.name) << ": cut " << mm(part.cut.length) << " x " << mm(part.cut.width) << " x "
+              << mm(part.cut.thickness) << "\n";
+    for (const cabinet_Strip &strip : items(part.strips)) {
+      std::cout << "  strip on " << face_names[strip.face] << ": " << mm(strip.length) << " x "
+                << mm(strip.thickness) << "\n";
+    }
   }
 }
 

@@ -55,3 +55,33 @@ test "a strip changes a panel's cut size, and not its finished one" {
   expect top.cut == CutSize { length: 7616, width: 3980, thickness: 190 }
   expect top.strips.map(strip => strip.length) == [7620, 3980]
 }
+
+const boards = """
+  flat thin 16
+  flat thick 25
+  flush thin, thick with bottom at left, right, front, back
+  space thin, thick between bottom.top and top.bottom
+  """
+
+test "spaced panels leave equal gaps, and the lowest gaps get the odd tenths" {
+  kit = cut(boards, height: 6792)
+  expect kit.named("thin").finished.y == Extent { low: 190 + 2001, high: 2351 }
+  expect kit.named("thick").finished.y == Extent { low: 2351 + 2001, high: 4602 }
+  expect kit.named("top").finished.y.low == 4602 + 2000
+}
+
+test "spaced panels have to fit their opening" {
+  expect cut(boards, height: 790) succeeds
+  expect cut(boards, height: 789) fails :too_small("thin")
+}
+
+test "a panel can't be spaced in an opening that depends on it" {
+  circular = boards.replace(
+    "thin, thick between bottom.top and top.bottom",
+    "thin between bottom.top and thick.bottom",
+  )
+  expect cut("{circular}\nspace thick between thin.top and top.bottom") fails DesignError {
+    mistake: :undetermined,
+    ..,
+  }
+}

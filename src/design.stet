@@ -25,24 +25,33 @@ pub data Equation { line: Int, face: PanelFace, formula: Formula }
 
 pub type Offset = Int where -1_000_000 <= it <= 1_000_000
 
-pub type Formula = offset(PanelFace, Offset)
+pub type Formula = offset(PanelFace, Offset) | spaced(Spacing)
+
+// The place of one panel in a row that's spaced evenly through the opening between two faces.
+pub data Spacing {
+  from: PanelFace,
+  to: PanelFace,
+  // The thickness of all of the row's panels, and of those before this one.
+  boards: Length,
+  boards_before: Length,
+  // How many gaps the row has, and how many come before this panel.
+  gaps: Size,
+  gaps_before: Size,
+} where 0 < gaps_before < gaps
 
 // The faces that have to be known before a formula can be worked out.
 pub fn Formula.inputs(self) -> List<PanelFace> {
   match self {
     :offset(from, _) => [from]
+    :spaced(spacing) => [spacing.from, spacing.to]
   }
 }
 
-// The same relationship, solved for its other face.
+// The same relationship, solved for its other face. A spaced panel doesn't say where the ends of
+// its opening are, so that equation stays as it is.
 pub fn Equation.reversed(self) -> Equation {
-  match @formula {
-    :offset(from, distance) => Equation {
-      line: @line,
-      face: from,
-      formula: :offset(@face, -distance),
-    }
-  }
+  :offset(from, distance) = @formula else return self
+  Equation { line: @line, face: from, formula: :offset(@face, -distance) }
 }
 
 pub Equation is Shown {
@@ -51,6 +60,8 @@ pub Equation is Shown {
       :offset(from, 0) => "{@face} = {from}"
       :offset(from, distance) if distance < 0 => "{@face} = {from} - {millimeters(-distance)}"
       :offset(from, distance) => "{@face} = {from} + {millimeters(distance)}"
+      :spaced(row) =>
+        "{@face} = after gap {row.gaps_before} of {row.gaps} between {row.from} and {row.to}"
     }
   }
 }

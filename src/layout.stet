@@ -1,8 +1,9 @@
 // Runs a solving order for one ordered size, which gives the position of every face.
 
-import ./design { Equation, Formula, PanelFace, cabinet }
+import ./design { Equation, PanelFace, cabinet }
 import ./geometry { Axis, Block, Extent, Face, Length }
 import ./order { Refusal }
+import ./shares { exact_shares, first_shares }
 
 pub type Layout { outline: Block, positions: Map<PanelFace, Length> }
 
@@ -20,14 +21,12 @@ pub fn Layout.solve(steps: [Equation], equations: [Equation], outline: Block) ->
 
   var layout = Layout { outline, positions: Map() }
   for step in steps {
-    position = layout.evaluate(step.formula)
+    position = layout.evaluate(step)
     layout.positions[step.face] = Length.of(position) else fail :outside(step.face.panel)
   }
 
   for equation in equations {
-    if layout.position(equation.face) != layout.evaluate(equation.formula) {
-      fail :mismatch(equation.line)
-    }
+    if layout.position(equation.face) != layout.evaluate(equation) { fail :mismatch(equation.line) }
   }
 
   layout
@@ -55,9 +54,16 @@ fn Layout.extent_of(self, panel: Str, axis: Axis) -> Extent fails Refusal {
   Extent { low, high }
 }
 
-fn Layout.evaluate(self, formula: Formula) -> Int {
-  match formula {
+// Where an equation puts its face.
+fn Layout.evaluate(self, equation: Equation) -> Int fails Refusal {
+  match equation.formula {
     :offset(from, distance) => @position(from) + distance
+    :spaced(row) => {
+      start = @position(row.from)
+      clear =
+        Length.of(@position(row.to) - start - row.boards) else fail :too_small(equation.face.panel)
+      start + row.boards_before + first_shares(clear, row.gaps, row.gaps_before)
+    }
   }
 }
 
@@ -77,5 +83,10 @@ pub spec fn Layout.satisfies(self, equation: Equation) -> Bool {
   position = @lookup(equation.face) else return false
   match equation.formula {
     :offset(from, distance) => @lookup(from) is some(start) and position == start + distance
+    :spaced(row) => @lookup(row.from) is some(start)
+      and @lookup(row.to) is some(end)
+      and end - start >= row.boards
+      and position - start - row.boards_before
+        == exact_shares(end - start - row.boards, row.gaps, row.gaps_before)
   }
 }

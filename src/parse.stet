@@ -1,6 +1,6 @@
 // Reads a design's text, which has one statement on each line. README.md describes them.
 
-import ./design { Design, Equation, Offset, Panel, PanelFace, cabinet }
+import ./design { Design, Equation, Offset, Panel, PanelFace, Spacing, cabinet }
 import ./geometry { Axis, Length }
 import ./line { Line }
 
@@ -26,6 +26,7 @@ fn read_statement(edit design: Design, edit line: Line) {
     "inset" => read_inset(edit design, edit line)
     "meet" => read_meet(edit design, edit line)
     "gap" => read_gap(edit design, edit line)
+    "space" => read_space(edit design, edit line)
     "edge" => read_edge(edit design, edit line)
     other => fail line.error("\"{other}\" isn't a statement")
   }
@@ -84,17 +85,45 @@ fn read_meet(edit design: Design, edit line: Line) {
   first = line.panel_face()
   line.keyword("with")
   second = line.panel_face()
-  set_gap(edit design, line, first, second, 0)
+  check_facing(design, line, first, second)
+  relate(edit design, line, first, second, 0)
 }
 
 // gap 1.5 between door.back and left_side.front
 fn read_gap(edit design: Design, edit line: Line) {
   gap = line.length()
+  (from, to) = read_opening(design, edit line)
+  relate(edit design, line, to, from, gap)
+}
+
+// space lower, upper between bottom.top and top.bottom
+fn read_space(edit design: Design, edit line: Line) {
+  names = line.names()
+  (from, to) = read_opening(design, edit line)
+  boards = Length.of(names.sum(name => find_panel(design, line, name).thickness))
+    else fail line.error("these panels are thicker than any cabinet")
+
+  var boards_before: Length = 0
+  for at, name in names {
+    panel = find_panel(design, line, name)
+    if panel.across != from.face.axis { fail line.error("{name} isn't parallel to {from}") }
+    if names[..at].has(name) { fail line.error("{name} is listed twice") }
+
+    row = Spacing { from, to, boards, boards_before, gaps: names.size + 1, gaps_before: at + 1 }
+    face = PanelFace { panel: name, face: panel.across.low_face }
+    design.equations.push(Equation { line: line.number, face, formula: :spaced(row) })
+    boards_before += panel.thickness
+  }
+}
+
+// Reads "between bottom.top and top.bottom", and returns the opening's lower end first.
+fn read_opening(design: Design, edit line: Line) -> (PanelFace, PanelFace) {
   line.keyword("between")
   first = line.panel_face()
   line.keyword("and")
   second = line.panel_face()
-  set_gap(edit design, line, first, second, gap)
+  check_facing(design, line, first, second)
+  if first.face.is_high { (first, second) } else { (second, first) }
 }
 
 // edge top, bottom 2 at front
@@ -128,7 +157,7 @@ fn set_size(edit design: Design, line: Line, panel: Str, axis: Axis, size: Lengt
   relate(edit design, line, PanelFace { panel, face: axis.high_face }, low, size)
 }
 
-fn set_gap(edit design: Design, line: Line, first: PanelFace, second: PanelFace, gap: Length) {
+fn check_facing(design: Design, line: Line, first: PanelFace, second: PanelFace) {
   if first.panel == cabinet or second.panel == cabinet {
     fail line.error("panels lie inside the cabinet, so use flush or inset with it")
   }
@@ -137,7 +166,8 @@ fn set_gap(edit design: Design, line: Line, first: PanelFace, second: PanelFace,
     fail line.error("{first} and {second} don't face each other")
   }
 
-  relate(edit design, line, first, second, if first.face.is_high { -gap } else { gap })
+  check_face(design, line, first)
+  check_face(design, line, second)
 }
 
 fn relate(edit design: Design, line: Line, face: PanelFace, from: PanelFace, offset: Offset) {

@@ -18,7 +18,7 @@ test "each statement becomes equations between faces" {
 
 test "a gap keeps two faces apart, whichever is named first" {
   expect equations_of("gap 1.5 between door.back and side.front")
-    == "door.back = side.front - 1.5 mm"
+    == "side.front = door.back + 1.5 mm"
   expect equations_of("gap 1.5 between side.front and door.back")
     == "side.front = door.back + 1.5 mm"
 }
@@ -48,4 +48,16 @@ test equations_of {
   "meet door.back with side.left"   => "line 3: door.back and side.left don't face each other"
   "meet door.top with door.bottom"  => "line 3: door.top and door.bottom don't face each other"
   "meet door.left with cabinet.top" => "line 3: panels lie inside the cabinet, so use flush or inset with it"
+}
+
+test "only parallel panels can be spaced, and each just once" {
+  shelves = "flat low, high, a, b 19\nspace"
+  expect equations_of("{shelves} a, b between high.bottom and low.top")
+    .ends_with("b.bottom = after gap 2 of 3 between low.top and high.bottom")
+  expect equations_of("{shelves} a, side between low.top and high.bottom")
+    == "line 4: side isn't parallel to low.top"
+  expect equations_of("{shelves} a, a between low.top and high.bottom")
+    == "line 4: a is listed twice"
+  expect equations_of("flat a, b 60000\nspace a, b between door.top and side.bottom")
+    == "line 4: these panels are thicker than any cabinet"
 }

@@ -29,6 +29,7 @@ pub spec fn is_in_order(steps: [Equation]) -> Bool {
   every at, step in steps {
     not is_found(step.face, steps[..at]) and match step.formula {
       :offset(from, _) => is_found(from, steps[..at])
+      :spaced(row) => is_found(row.from, steps[..at]) and is_found(row.to, steps[..at])
     }
   }
 }
@@ -112,13 +113,13 @@ data Anchor { face: PanelFace, distance: Int }
 fn reject_contradictions(equations: [Equation], steps: [Equation]) {
   var anchors = Map<PanelFace, Anchor>()
   for step in steps {
-    :offset(from, distance) = step.formula
+    :offset(from, distance) = step.formula else continue
     anchor = anchor_of(from, anchors)
     anchors[step.face] = Anchor { ..anchor, distance: anchor.distance + distance }
   }
 
   for equation in equations {
-    :offset(from, distance) = equation.formula
+    :offset(from, distance) = equation.formula else continue
     (first, second) = (anchor_of(equation.face, anchors), anchor_of(from, anchors))
     miss = first.distance - second.distance - distance
     if first.face == second.face and miss != 0 {
@@ -144,7 +145,7 @@ fn reject_unreached_sides(equations: [Equation]) {
 }
 
 fn ties_panel_to(equation: Equation, side: PanelFace) -> Bool {
-  :offset(from, _) = equation.formula
+  :offset(from, _) = equation.formula else return false
   (from == side and equation.face.panel != cabinet)
     or (equation.face == side and from.panel != cabinet)
 }

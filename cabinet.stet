@@ -9,6 +9,7 @@ import ./src/layout { Layout }
 import ./src/order
 import ./src/parse { parse }
 import ./src/part { are_apart, refuse_overlaps }
+import ./src/pieces { cut_parts }
 import ./src/solving_order { solving_order }
 
 pub type Pair = order.Pair
@@ -52,11 +53,7 @@ export fn Plan.cut(self, ordered: Order) -> Kit fails Refusal {
   }
 
   faces = Layout.solve(@steps, @source.equations, ordered.outline())
-  var parts = List<Part>()
-  for name, panel in @source.panels {
-    parts.push(Part(name, panel.across, faces.block_of(name), panel.edging))
-  }
-
+  parts = cut_parts(@source, faces)
   refuse_overlaps(parts)
   Kit { parts }
 }

@@ -85,3 +85,36 @@ test "a panel can't be spaced in an opening that depends on it" {
     ..,
   }
 }
+
+const dividers = """
+  divider divider 19 between left_side.right and right_side.left when over 800
+  flush divider with bottom at front, back
+  meet divider.bottom with bottom.top
+  meet divider.top with top.bottom
+  """
+
+// Where each part of a panel starts and ends, from left to right.
+fn Kit.pieces(self, panel: Str) -> List<(Int, Int)> {
+  @parts
+    .filter(each => each.panel == panel)
+    .map(each => (Int(each.finished.x.low), Int(each.finished.x.high)))
+}
+
+test "dividers are added only when a bay would be too wide" {
+  expect cut(dividers, width: 8380).pieces("divider").is_empty()
+  expect cut(dividers, width: 8381).pieces("divider") == [(4096, 4286)]
+  expect cut(dividers, width: 16570).pieces("divider") == [(8190, 8380)]
+  expect cut(dividers, width: 16571).pieces("divider") == [(5461, 5651), (10921, 11111)]
+}
+
+test "a panel's parts are numbered only if there are several" {
+  expect cut(dividers, width: 9000).parts.last()?.name == "divider"
+  expect cut(dividers, width: 20000).parts.last()?.name == "divider 2"
+}
+
+test "a divider can't pass through a panel" {
+  expect cut("{dividers}\n{boards}", width: 9000) fails :overlap(Pair {
+    first: "divider",
+    second: "thin",
+  })
+}

@@ -1,6 +1,6 @@
 // What a designer says about a cabinet. None of it depends on the ordered size.
 
-import ./geometry { Axis, Face, Length, millimeters }
+import ./geometry { Axis, Face, Length, PositiveLength, millimeters }
 
 // The name by which a design refers to the outside of the ordered cabinet.
 pub const cabinet = "cabinet"
@@ -8,7 +8,15 @@ pub const cabinet = "cabinet"
 pub data Design { panels: Map<Text, Panel> = Map(), equations: List<Equation> = [] }
 
 // A board, whose thickness lies along the axis `across`.
-pub data Panel { line: Int, across: Axis, thickness: Length, edging: Edging = [0; 6] }
+pub data Panel {
+  line: Int,
+  across: Axis,
+  thickness: PositiveLength,
+  edging: Edging = [0; 6],
+  // Only a divider has this. It's repeated across an opening until no bay is wider, and its left
+  // and right faces stand for the ends of that opening.
+  widest_bay: PositiveLength? = none,
+}
 
 // The thickness of the strip on each of a panel's faces, in the order of `Face`, or 0 for none.
 pub type Edging = [Length; 6]

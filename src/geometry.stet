@@ -6,6 +6,8 @@ pub const max_length = 1_000_000
 // A length, or a position in the cabinet, in tenths of a millimeter.
 pub type Length = Int where 0 <= it <= max_length
 
+pub type PositiveLength = Length where it > 0
+
 // x runs from the cabinet's left to its right, y from the floor up, and z from front to back.
 pub table Axis | dimension: Str | low_face: Face | high_face: Face {
   x            | "width"        | :left          | :right

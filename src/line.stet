@@ -2,7 +2,7 @@
 
 import scan
 import ./design { DesignError, PanelFace }
-import ./geometry { Face, Length, max_length, millimeters, read_millimeters }
+import ./geometry { Face, Length, PositiveLength, max_length, millimeters, read_millimeters }
 
 const name_bytes = ascii_set_where(c => c is 'a'..='z' | 'A'..='Z' | '0'..='9' | '_')
 const number_bytes = ascii_set("0123456789.")
@@ -77,10 +77,6 @@ pub fn Line.length(edit self) -> Length {
     else fail @error("expected a length from 0 to {millimeters(max_length)}, in steps of 0.1")
 }
 
-pub fn Line.positive_length(edit self) -> Length {
-  claim if succeeds { result > 0 }
-
-  length = @length()
-  if length == 0 { fail @error("expected a length of more than 0") }
-  length
+pub fn Line.positive_length(edit self) -> PositiveLength {
+  PositiveLength.of(@length()) else fail @error("expected a length of more than 0")
 }

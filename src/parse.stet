@@ -1,7 +1,7 @@
 // Reads a design's text, which has one statement on each line. README.md describes them.
 
 import ./design { Design, Equation, Offset, Panel, PanelFace, Spacing, cabinet }
-import ./geometry { Axis, Length }
+import ./geometry { Axis, Face, Length }
 import ./line { Line }
 
 pub fn parse(text: Str) -> Design {
@@ -21,6 +21,7 @@ fn read_statement(edit design: Design, edit line: Line) {
     "upright" => read_panels(edit design, edit line, :x)
     "flat" => read_panels(edit design, edit line, :y)
     "facing" => read_panels(edit design, edit line, :z)
+    "divider" => read_divider(edit design, edit line)
     "size" => read_size(edit design, edit line)
     "flush" => read_flush(edit design, edit line)
     "inset" => read_inset(edit design, edit line)
@@ -39,6 +40,26 @@ fn read_panels(edit design: Design, edit line: Line, across: Axis) {
   for name in names {
     declare(edit design, line, name, Panel { line: line.number, across, thickness })
     set_size(edit design, line, name, across, thickness)
+  }
+}
+
+// divider middle 19 between left_side.right and right_side.left when over 800
+fn read_divider(edit design: Design, edit line: Line) {
+  name = line.name()
+  thickness = line.positive_length()
+  (from, to) = read_opening(design, edit line)
+  if from.face.axis != :x {
+    fail line.error("a divider goes between a right face and a left one")
+  }
+
+  line.keyword("when")
+  line.keyword("over")
+  widest_bay = line.positive_length()
+
+  declare(edit design, line, name, Panel { line: line.number, across: :x, thickness, widest_bay })
+  for (end, opening) in [(Face.left, from), (Face.right, to)] {
+    face = PanelFace { panel: name, face: end }
+    design.equations.push(Equation { line: line.number, face, formula: :offset(opening, 0) })
   }
 }
 
@@ -111,6 +132,7 @@ fn read_space(edit design: Design, edit line: Line) {
 
     row = Spacing { from, to, boards, boards_before, gaps: names.size + 1, gaps_before: at + 1 }
     face = PanelFace { panel: name, face: panel.across.low_face }
+    check_face(design, line, face)
     design.equations.push(Equation { line: line.number, face, formula: :spaced(row) })
     boards_before += panel.thickness
   }
@@ -177,7 +199,10 @@ fn relate(edit design: Design, line: Line, face: PanelFace, from: PanelFace, off
 }
 
 fn check_face(design: Design, line: Line, face: PanelFace) {
-  if face.panel != cabinet { _ = find_panel(design, line, face.panel) }
+  if face.panel == cabinet { return }
+  if find_panel(design, line, face.panel).widest_bay is not none and face.face.axis == :x {
+    fail line.error("{face} has no one position, since the order decides how many there are")
+  }
 }
 
 fn find_panel(design: Design, line: Line, name: Str) -> Panel {

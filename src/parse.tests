@@ -61,3 +61,17 @@ test "only parallel panels can be spaced, and each just once" {
   expect equations_of("flat a, b 60000\nspace a, b between door.top and side.bottom")
     == "line 4: these panels are thicker than any cabinet"
 }
+
+test "a divider's own left and right can't be related to anything" {
+  divider = "upright end 19\ndivider middle 19 between side.right and end.left when over 800"
+  statement = each(
+    "size middle width 19",
+    "flush door with middle at right",
+    "meet door.left with middle.right",
+    "space middle between side.right and end.left",
+  )
+  expect equations_of("{divider}\n{statement}")
+    .ends_with("has no one position, since the order decides how many there are")
+  expect equations_of("divider middle 19 between door.back and side.front when over 800")
+    == "line 3: a divider goes between a right face and a left one"
+}

@@ -5,7 +5,10 @@ import ./geometry { Axis, Block, Face, Length, third_axis }
 import ./order { Pair, Refusal }
 
 pub data Part {
+  // The panel's name, and if it has several parts, a number that counts from the left, as in "door
+  // 2".
   name: Text,
+  panel: Text,
   // The axis that the board's thickness lies along.
   across: Axis,
   // Where the part lies in the cabinet, with its strips on.
@@ -29,7 +32,8 @@ pub data Strip { face: Face, length: Length, thickness: Length, block: Block }
 const strip_order: [Face; 6] = [:front, :back, :left, :right, :bottom, :top]
 
 // Takes the strips out of a finished size, which leaves the size to cut.
-pub fn Part.new(name: Str, across: Axis, finished: Block, edging: Edging) -> Part fails Refusal {
+pub fn Part.new(name: Str, panel: Str, across: Axis, finished: Block, edging: Edging) -> Part
+    fails Refusal {
   claim succeeds
     == every axis in Axis.all { finished.along(axis).length() > edging_along(edging, axis) }
   claim if succeeds {
@@ -54,7 +58,7 @@ pub fn Part.new(name: Str, across: Axis, finished: Block, edging: Edging) -> Par
     blank = rest
   }
 
-  Part { name, across, finished, blank, cut: cut_size(blank, across), strips }
+  Part { name, panel, across, finished, blank, cut: cut_size(blank, across), strips }
 }
 
 fn cut_size(blank: Block, across: Axis) -> CutSize {

@@ -1,6 +1,6 @@
 // Shares out a length as evenly as whole tenths of a millimeter allow.
 
-import ./geometry { Length }
+import ./geometry { Extent, Length, PositiveLength }
 
 // The total of the first `taken` of `count` shares. The first ones get the tenths left over.
 pub fn first_shares(total: Length, count: Int, taken: Int) -> Length {
@@ -22,4 +22,49 @@ pub proof fn shares_are_exact_and_even(total: Length, count: Int, at: Int) {
 
   claim exact_shares(total, count, 0) == 0 and exact_shares(total, count, count) == total
   claim (share - 1) * count < total < (share + 1) * count
+}
+
+// Whether the pieces, with `separator` between each two, run from one end of `whole` to the other.
+pub spec fn tiles(pieces: [Extent], separator: Int, whole: Extent) -> Bool {
+  pieces.size > 0
+    and pieces[0].low == whole.low
+    and pieces[pieces.size - 1].high == whole.high
+    and every at in 1..pieces.size { pieces[at].low == pieces[at - 1].high + separator }
+}
+
+// Divides `whole` into the fewest equal pieces that are no longer than `longest`, with `separator`
+// between each two. Returns none if the separators leave nothing for the pieces.
+pub fn divide(whole: Extent, separator: Length, longest: PositiveLength) -> List<Extent>? {
+  claim if result is some(pieces) { tiles(pieces, separator, whole) }
+  claim if result is some(pieces) {
+    every piece in pieces { piece.length() <= longest }
+  }
+
+  claim if result is some(pieces) {
+    every a in pieces {
+      every b in pieces { a.length() <= b.length() + 1 }
+    }
+  }
+
+  // One piece fewer wouldn't have been enough.
+  claim if result is some(pieces) {
+    whole.length() > (pieces.size - 1) * longest + (pieces.size - 2) * separator
+  }
+
+  claim if longest > separator { result is not none }
+
+  count = (whole.length() + separator).ceil_div(longest + separator)
+  clear = whole.length() - (count - 1) * separator
+  if clear < count { return none }
+
+  var pieces = List<Extent>()
+  for at in 0..count {
+    start = whole.low + at * separator
+    pieces.push(Extent {
+      low: start + first_shares(clear, count, at),
+      high: start + first_shares(clear, count, at + 1),
+    })
+  }
+
+  pieces
 }

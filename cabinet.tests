@@ -118,3 +118,45 @@ test "a divider can't pass through a panel" {
     second: "thin",
   })
 }
+
+test "panels that are split at the dividers fill each bay" {
+  split = "{dividers}\n{boards}\nsplit thin, thick at divider"
+  expect cut(split, width: 8380).pieces("thin") == [(190, 8190)]
+  expect cut(split, width: 16571).pieces("thin") == [(190, 5461), (5651, 10921), (11111, 16381)]
+}
+
+// A door inside the carcass, with a gap of 2 mm around it.
+const inset_door = """
+  facing door 19
+  flush door with cabinet at front
+  inset door 2 from bottom at left, right
+  gap 2 between bottom.top and door.bottom
+  gap 2 between door.top and top.bottom
+  """
+
+test "inset doors keep their gap on both sides of a divider" {
+  kit = cut("{dividers}\n{inset_door}\nsplit door at divider gap 2", width: 8381)
+  expect kit.pieces("divider") == [(4096, 4286)]
+  expect kit.pieces("door") == [(210, 4076), (4306, 8171)]
+}
+
+test "overlaid doors leave their gap over the middle of a divider" {
+  set_back =
+    dividers.replace("at front, back", "at back\ngap 1 between door.back and divider.front")
+  kit = cut("{inset_door}\n{set_back}\nsplit door over divider gap 3", width: 8381)
+  expect kit.pieces("door") == [(210, 4176), (4206, 8171)]
+}
+
+test "a door that's too wide becomes equal leaves, and each gets its strips" {
+  leaves = "{inset_door}\nsplit door wider than 600 gap 3\nedge door 2 at left, right"
+  expect cut(leaves, width: 6420).pieces("door") == [(210, 6210)]
+  expect cut(leaves, width: 6421).pieces("door") == [(210, 3196), (3226, 6211)]
+  expect cut(leaves, width: 6421).named("door 2").cut.width == 2985 - 40
+}
+
+test "gaps that leave nothing of a door are refused" {
+  expect cut(
+    "{dividers}\n{inset_door}\nsplit door at divider gap 400",
+    width: 8381,
+  ) fails :too_small("door")
+}

@@ -19,9 +19,29 @@ meet back.top with top.bottom
 edge left_side, right_side, bottom, top 2 at front
 edge left_side, right_side 0.4 at bottom, top
 
-# The doors lie over the front of the carcass.
+# Dividers keep each bay to 800 mm, and every bay has two shelves.
+divider divider 19 between left_side.right and right_side.left when over 800
+flat lower_shelf, upper_shelf 19
+space lower_shelf, upper_shelf between bottom.top and top.bottom
+flush divider with left_side at front
+inset lower_shelf, upper_shelf 10 from left_side at front
+meet divider.back with back.front
+meet lower_shelf.back with back.front
+meet upper_shelf.back with back.front
+meet divider.bottom with bottom.top
+meet divider.top with top.bottom
+meet lower_shelf.left with left_side.right
+meet lower_shelf.right with right_side.left
+meet upper_shelf.left with left_side.right
+meet upper_shelf.right with right_side.left
+split lower_shelf, upper_shelf at divider
+edge divider, lower_shelf, upper_shelf 2 at front
+
+# The doors lie over the front of the carcass. Each bay has one, or a pair if it's wide.
 facing door 19
 flush door with cabinet at front
 inset door 1.5 from cabinet at left, right, bottom, top
 gap 1 between door.back and left_side.front
+split door over divider gap 3
+split door wider than 600 gap 3
 edge door 2 at left, right, bottom, top

@@ -16,7 +16,18 @@ pub data Panel {
   // Only a divider has this. It's repeated across an opening until no bay is wider, and its left
   // and right faces stand for the ends of that opening.
   widest_bay: PositiveLength? = none,
+  // These apply in turn, each to the pieces that the one before it left.
+  splits: List<Split> = [],
 }
+
+// A way to split a panel into pieces that lie side by side.
+pub type Split =
+  // The pieces stop short of each of this divider's parts by the gap, like shelves or inset doors.
+  | at(Text, Length)
+  // The pieces are the gap apart, over the middle of each of this divider's parts.
+  | over(Text, Length)
+  // The pieces are equal, no wider than this, and the gap apart.
+  | wider_than(PositiveLength, Length)
 
 // The thickness of the strip on each of a panel's faces, in the order of `Face`, or 0 for none.
 pub type Edging = [Length; 6]

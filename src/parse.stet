@@ -1,6 +1,6 @@
 // Reads a design's text, which has one statement on each line. README.md describes them.
 
-import ./design { Design, Equation, Offset, Panel, PanelFace, Spacing, cabinet }
+import ./design { Design, Equation, Offset, Panel, PanelFace, Spacing, Split, cabinet }
 import ./geometry { Axis, Face, Length }
 import ./line { Line }
 
@@ -28,6 +28,7 @@ fn read_statement(edit design: Design, edit line: Line) {
     "meet" => read_meet(edit design, edit line)
     "gap" => read_gap(edit design, edit line)
     "space" => read_space(edit design, edit line)
+    "split" => read_split(edit design, edit line)
     "edge" => read_edge(edit design, edit line)
     other => fail line.error("\"{other}\" isn't a statement")
   }
@@ -146,6 +147,48 @@ fn read_opening(design: Design, edit line: Line) -> (PanelFace, PanelFace) {
   second = line.panel_face()
   check_facing(design, line, first, second)
   if first.face.is_high { (first, second) } else { (second, first) }
+}
+
+// split lower, upper at middle
+// split door over middle gap 3
+// split door wider than 600 gap 3
+fn read_split(edit design: Design, edit line: Line) {
+  names = line.names()
+  split = read_split_rule(design, edit line)
+  for name in names {
+    var panel = find_panel(design, line, name)
+    if panel.across == :x {
+      fail line.error("{name} is upright, so it has no width to split")
+    }
+
+    panel.splits.push(split)
+    design.panels[name] = panel
+  }
+}
+
+fn read_split_rule(design: Design, edit line: Line) -> Split {
+  if line.accept("wider") {
+    line.keyword("than")
+    widest = line.positive_length()
+    return :wider_than(widest, read_optional_gap(edit line))
+  }
+
+  is_over = line.accept("over")
+  if not is_over and not line.accept("at") {
+    fail line.error(`expected "at", "over" or "wider than"`)
+  }
+
+  divider = line.name()
+  if find_panel(design, line, divider).widest_bay is none {
+    fail line.error("{divider} isn't a divider")
+  }
+
+  gap = read_optional_gap(edit line)
+  if is_over { :over(divider, gap) } else { :at(divider, gap) }
+}
+
+fn read_optional_gap(edit line: Line) -> Length {
+  if line.accept("gap") { line.length() } else { 0 }
 }
 
 // edge top, bottom 2 at front

@@ -31,6 +31,9 @@ test "comments, blank lines and a Windows editor's marks are passed over" {
 test equations_of {
   "edge door 2 at front"            => "line 3: door.front isn't an edge"
   "edge door 2 at top, top"         => "line 3: door.top already has a strip"
+  "split door at side"              => "line 3: side isn't a divider"
+  "split door by side"              => `line 3: expected "at", "over" or "wider than"`
+  "split side wider than 5"         => "line 3: side is upright, so it has no width to split"
   "glue door"                       => `line 3: "glue" isn't a statement`
   "flat door 19"                    => "line 3: door is already declared on line 2"
   "flat cabinet 19"                 => "line 3: a panel can't be named cabinet"

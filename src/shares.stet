@@ -68,3 +68,32 @@ pub fn divide(whole: Extent, separator: Length, longest: PositiveLength) -> List
 
   pieces
 }
+
+// Removes from `whole` each stretch of `width` that begins at one of `starts`, which are in rising
+// order. Returns none if one of them would leave nothing on one of its sides.
+pub fn cut_out(whole: Extent, starts: [Int], width: Size) -> List<Extent>? {
+  claim if result is some(pieces) { tiles(pieces, width, whole) }
+
+  var pieces = List<Extent>(), rest = whole
+  for start in starts {
+    if start <= whole.low - width or start >= whole.high { continue }
+    if start <= rest.low or start >= rest.high - width { return none }
+    pieces.push(Extent { low: rest.low, high: start })
+    rest = Extent { low: start + width, high: rest.high }
+  }
+
+  pieces.push(rest)
+  pieces
+}
+
+// Pieces that tile a length add up to it, together with their separators.
+pub proof fn tiles_add_up(pieces: [Extent], separator: Length, whole: Extent) {
+  require tiles(pieces, separator, whole)
+  claim pieces.sum(piece => piece.high - piece.low) + (pieces.size - 1) * separator
+    == whole.length()
+
+  prove every count in 1..=pieces.size {
+    pieces[..count].sum(piece => piece.high - piece.low) + (count - 1) * separator
+      == pieces[count - 1].high - whole.low
+  }
+}

@@ -5,7 +5,12 @@ import ./geometry { Axis, Face, Length, PositiveLength, millimeters }
 // The name by which a design refers to the outside of the ordered cabinet.
 pub const cabinet = "cabinet"
 
-pub data Design { panels: Map<Text, Panel> = Map(), equations: List<Equation> = [] }
+pub data Design {
+  panels: Map<Text, Panel> = Map(),
+  equations: List<Equation> = [],
+  joints: List<Joint> = [],
+  drilling: Drilling = standard_drilling,
+}
 
 // A board, whose thickness lies along the axis `across`.
 pub data Panel {
@@ -31,6 +36,31 @@ pub type Split =
 
 // The thickness of the strip on each of a panel's faces, in the order of `Face`, or 0 for none.
 pub type Edging = [Length; 6]
+
+// A row of dowels from a panel's edge into the broad face of the panel `into`.
+pub data Joint { line: Int, edge: PanelFace, into: Text }
+
+// The grid has a line every `pitch` along each axis, from `first_line` inside the cabinet's left,
+// bottom or front. The rest is the size of a dowel's holes.
+pub data Drilling {
+  pitch: PositiveLength,
+  first_line: Length,
+  diameter: PositiveLength,
+  edge_depth: PositiveLength,
+  face_depth: PositiveLength,
+} where pitch > diameter + 1
+
+// The 32 mm system, with holes for dowels of 8 by 30 mm.
+const standard_drilling = Drilling {
+  pitch: 320,
+  first_line: 370,
+  diameter: 80,
+  edge_depth: 200,
+  face_depth: 120,
+}
+
+// Half of the diameter, rounded up so that all of a hole lies within it.
+pub fn Drilling.radius(self) -> PositiveLength { (@diameter + 1) / 2 }
 
 // One face of a panel, or of the cabinet. These are the unknowns of a design.
 pub data PanelFace { panel: Text, face: Face }

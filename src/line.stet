@@ -72,6 +72,13 @@ pub fn Line.panel_face(edit self) -> PanelFace {
   PanelFace { panel, face: @face() }
 }
 
+// Reads a list such as "top.left, bottom.left".
+pub fn Line.panel_faces(edit self) -> List<PanelFace> {
+  var faces: List<PanelFace> = [@panel_face()]
+  while @input.eat_token(",") { faces.push(@panel_face()) }
+  faces
+}
+
 pub fn Line.length(edit self) -> Length {
   read_millimeters(@input.eat_word(number_bytes))
     else fail @error("expected a length from 0 to {millimeters(max_length)}, in steps of 0.1")

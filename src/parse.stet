@@ -1,6 +1,8 @@
 // Reads a design's text, which has one statement on each line. README.md describes them.
 
-import ./design { Design, Equation, Offset, Panel, PanelFace, Spacing, Split, cabinet }
+import ./design {
+  Design, Drilling, Equation, Joint, Offset, Panel, PanelFace, Spacing, Split, cabinet,
+}
 import ./geometry { Axis, Face, Length }
 import ./line { Line }
 
@@ -26,6 +28,8 @@ fn read_statement(edit design: Design, edit line: Line) {
     "flush" => read_flush(edit design, edit line)
     "inset" => read_inset(edit design, edit line)
     "meet" => read_meet(edit design, edit line)
+    "join" => read_join(edit design, edit line)
+    "drill" => read_drill(edit design, edit line)
     "gap" => read_gap(edit design, edit line)
     "space" => read_space(edit design, edit line)
     "split" => read_split(edit design, edit line)
@@ -102,13 +106,45 @@ fn read_outline(edit design: Design, edit line: Line, names: [Text], inset: Leng
   }
 }
 
-// meet left_side.back with back.front
+// meet lower.back, upper.back with back.front
 fn read_meet(edit design: Design, edit line: Line) {
-  first = line.panel_face()
+  faces = line.panel_faces()
   line.keyword("with")
-  second = line.panel_face()
-  check_facing(design, line, first, second)
-  relate(edit design, line, first, second, 0)
+  other = line.panel_face()
+  for face in faces { meet(edit design, line, face, other) }
+}
+
+// join bottom.left, top.left to left_side.right
+fn read_join(edit design: Design, edit line: Line) {
+  edges = line.panel_faces()
+  line.keyword("to")
+  face = line.panel_face()
+  for edge in edges {
+    meet(edit design, line, edge, face)
+    add_joint(edit design, line, edge, face.panel)
+  }
+}
+
+// drill grid 32 from 37 dowel 8 edge 20 face 12
+fn read_drill(edit design: Design, edit line: Line) {
+  if not design.panels.is_empty() { fail line.error("drill has to come before the first panel") }
+
+  line.keyword("grid")
+  pitch = line.positive_length()
+  line.keyword("from")
+  first_line = line.length()
+  line.keyword("dowel")
+  diameter = line.positive_length()
+  line.keyword("edge")
+  edge_depth = line.positive_length()
+  line.keyword("face")
+  face_depth = line.positive_length()
+
+  if pitch <= diameter + 1 {
+    fail line.error("holes on this grid would run into each other")
+  }
+
+  design.drilling = Drilling { pitch, first_line, diameter, edge_depth, face_depth }
 }
 
 // gap 1.5 between door.back and left_side.front
@@ -149,7 +185,7 @@ fn read_opening(design: Design, edit line: Line) -> (PanelFace, PanelFace) {
   if first.face.is_high { (first, second) } else { (second, first) }
 }
 
-// split lower, upper at middle
+// split lower, upper at middle joined
 // split door over middle gap 3
 // split door wider than 600 gap 3
 fn read_split(edit design: Design, edit line: Line) {
@@ -163,6 +199,14 @@ fn read_split(edit design: Design, edit line: Line) {
 
     panel.splits.push(split)
     design.panels[name] = panel
+  }
+
+  if split is :at(divider, 0) and line.accept("joined") {
+    for panel in names {
+      for face in [Face.left, :right] {
+        add_joint(edit design, line, PanelFace { panel, face }, divider)
+      }
+    }
   }
 }
 
@@ -220,6 +264,32 @@ fn declare(edit design: Design, line: Line, name: Str, take panel: Panel) {
 fn set_size(edit design: Design, line: Line, panel: Str, axis: Axis, size: Length) {
   low = PanelFace { panel, face: axis.low_face }
   relate(edit design, line, PanelFace { panel, face: axis.high_face }, low, size)
+}
+
+fn meet(edit design: Design, line: Line, face: PanelFace, other: PanelFace) {
+  check_facing(design, line, face, other)
+  relate(edit design, line, face, other, 0)
+}
+
+fn add_joint(edit design: Design, line: Line, edge: PanelFace, into: Str) {
+  (board, receiver) = (find_panel(design, line, edge.panel), find_panel(design, line, into))
+  if board.across == edge.face.axis or receiver.across != edge.face.axis {
+    fail line.error("a joint goes from the edge of one panel into the broad face of another")
+  }
+
+  if board.thickness / 2 <= design.drilling.radius() {
+    fail line.error("{edge.panel} is too thin for a dowel")
+  }
+
+  if receiver.thickness <= design.drilling.face_depth {
+    fail line.error("a dowel's hole would go through {into}")
+  }
+
+  if design.joints.any(joint => joint.edge == edge and joint.into == into) {
+    fail line.error("{edge} is already joined to {into}")
+  }
+
+  design.joints.push(Joint { line: line.number, edge, into })
 }
 
 fn check_facing(design: Design, line: Line, first: PanelFace, second: PanelFace) {

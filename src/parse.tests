@@ -78,3 +78,38 @@ test "a divider's own left and right can't be related to anything" {
   expect equations_of("divider middle 19 between door.back and side.front when over 800")
     == "line 3: a divider goes between a right face and a left one"
 }
+
+test "a joint makes its faces meet" {
+  design = parse(panels + "flat a, b 19\njoin a.left, b.left to side.right")
+  expect design.joints.map(joint => "{joint.edge} {joint.into}") == ["a.left side", "b.left side"]
+  expect design.equations.last().map(equation => "{equation}") == "b.left = side.right"
+}
+
+test "a joint has to be one that dowels can make" {
+  edge_to_face = "line 3: a joint goes from the edge of one panel into the broad face of another"
+  expect equations_of("join door.back to side.front") == edge_to_face
+  expect equations_of("join door.top to side.bottom") == edge_to_face
+  expect equations_of("flat a 8.1\njoin a.left to side.right")
+    == "line 4: a is too thin for a dowel"
+  expect equations_of("flat a 12\njoin side.top to a.bottom")
+    == "line 4: a dowel's hole would go through a"
+  expect equations_of("join door.left, door.left to side.right")
+    == "line 3: door.left is already joined to side"
+}
+
+test "a design can choose its own drilling, before it has any panels" {
+  drill = "drill grid 25 from 9.5 dowel 6 edge 18 face 9"
+  expect parse(drill).drilling
+    == Drilling { pitch: 250, first_line: 95, diameter: 60, edge_depth: 180, face_depth: 90 }
+  expect equations_of(drill) == "line 3: drill has to come before the first panel"
+  expect parse(drill.replace("grid 25", "grid 6")) fails _
+}
+
+test "only pieces that touch their dividers can be joined to them" {
+  divided = "upright end 19\ndivider middle 19 between side.right and end.left when over 800"
+  expect parse("{panels}{divided}\nsplit door at middle joined").joints
+      .map(joint => joint.edge.face)
+    == [Face.left, :right]
+  expect equations_of("{divided}\nsplit door at middle gap 2 joined")
+    == `line 5: expected the line to end before "joined"`
+}

@@ -4,13 +4,19 @@
 pub module
 
 import ./src/design
+import ./src/dowels { are_sound, drill }
 import ./src/geometry
+import ./src/hole
 import ./src/layout { Layout }
 import ./src/order
 import ./src/parse { parse }
 import ./src/part { are_apart, refuse_overlaps }
 import ./src/pieces { cut_parts }
 import ./src/solving_order { solving_order }
+
+pub type Drilling = design.Drilling
+
+pub type PositiveLength = geometry.PositiveLength
 
 pub type Pair = order.Pair
 
@@ -27,12 +33,15 @@ pub type Refusal = order.Refusal
 pub type Part = part.Part
 pub type CutSize = part.CutSize
 pub type Strip = part.Strip
+pub type Point = geometry.Point
+pub type Hole = hole.Hole
+pub type Dowel = dowels.Dowel
 
 // A compiled design. Cutting only reads it, so several threads can share one.
 pub type Plan { source: design.Design, steps: List<design.Equation> }
 
 // All that the factory needs to make one cabinet.
-pub data Kit { parts: List<Part> }
+pub data Kit { parts: List<Part>, dowels: List<Dowel> }
 
 // Compiles the text of a design. It takes bytes, so that a file that isn't UTF-8 can't stop the
 // caller's process. Only a comment can have anything but ASCII in it.
@@ -48,6 +57,7 @@ export fn Plan.describe_steps(self) -> List<Text> { @steps.map(step => "{step}")
 // Works out the parts for one order, or says why it can't be built.
 export fn Plan.cut(self, ordered: Order) -> Kit fails Refusal {
   claim if succeeds { are_apart(result.parts) }
+  claim if succeeds { are_sound(result.dowels, result.parts, @source.drilling) }
   claim if succeeds {
     every each in result.parts { each.adds_up() }
   }
@@ -55,7 +65,7 @@ export fn Plan.cut(self, ordered: Order) -> Kit fails Refusal {
   faces = Layout.solve(@steps, @source.equations, ordered.outline())
   parts = cut_parts(@source, faces)
   refuse_overlaps(parts)
-  Kit { parts }
+  Kit { parts, dowels: drill(@source.joints, parts, @source.drilling) }
 }
 
 // A sentence to show the designer.

@@ -160,3 +160,90 @@ test "gaps that leave nothing of a door are refused" {
     width: 8381,
   ) fails :too_small("door")
 }
+
+// Where the holes in one face of a part are, from that part's own corner.
+fn Kit.holes(self, name: Str, face: Face) -> List<(Int, Int, Int)> {
+  @dowels
+    .flat_map(dowel => [dowel.in_edge, dowel.in_face])
+    .filter(each => @parts[each.part].name == name and each.face == face)
+    .map(each => (Int(each.center.x), Int(each.center.y), Int(each.center.z)))
+}
+
+const top_joint = "join top.left to left_side.right"
+
+test "a joint's holes are on the first and last grid lines that fit, in the middle of the board" {
+  kit = cut(top_joint, depth: 3010)
+  expect kit.holes("top", :left) == [(0, 95, 370), (0, 95, 2930)]
+  expect kit.holes("left_side", :right) == [(190, 7105, 370), (190, 7105, 2930)]
+  expect kit.dowels.all(dowel => dowel.in_edge.depth == 200 and dowel.in_face.depth == 120)
+  expect cut(top_joint, depth: 3009).holes("top", :left) == [(0, 95, 370), (0, 95, 2610)]
+}
+
+test "a long joint has dowels between its ends too" {
+  expect cut(top_joint, depth: 3330).holes("top", :left).map(center => center.2)
+    == [370, 1650, 3250]
+}
+
+test "a joint needs room for two dowels" {
+  expect cut(top_joint, depth: 770).dowels.size == 2
+  expect cut(top_joint, depth: 769) fails :loose_joint(Pair { first: "top", second: "left_side" })
+}
+
+test "holes keep away from a strip" {
+  expect cut("{top_joint}\nedge top 29 at front", depth: 1500).holes("top", :left)[0].2 == 370
+  expect cut("{top_joint}\nedge top 29.1 at front", depth: 1500).holes("top", :left)[0].2 == 690
+}
+
+test "a part that's set back has its holes where the other part does" {
+  rail = """
+    flat rail 19
+    inset rail 50.5 from cabinet at top, front, back
+    flush rail with top at right
+    join rail.left to left_side.right
+    """
+
+  kit = cut(rail, depth: 2500)
+  expect kit.holes("left_side", :right) == [(190, 6600, 690), (190, 6600, 1650)]
+  expect kit.holes("rail", :left) == [(0, 95, 690 - 505), (0, 95, 1650 - 505)]
+}
+
+test "shelves on both sides of a divider take different grid lines" {
+  kit = cut(
+    "{dividers}\n{boards}\nsplit thin at divider joined\nsplit thick at divider",
+    width: 9000,
+    depth: 3010,
+  )
+  expect kit.holes("divider", :right).map(center => center.2) == [370, 2930]
+  expect kit.holes("divider", :left).map(center => center.2) == [690, 2610]
+  expect kit.dowels.size == 4
+}
+
+test "holes from the two ends of a short part don't meet" {
+  both_ends = "{top_joint}\njoin top.right to right_side.left"
+  expect cut(both_ends, width: 781, depth: 770).dowels.size == 4
+  expect cut(both_ends, width: 780, depth: 770) fails :loose_joint(Pair {
+    first: "top",
+    second: "right_side",
+  })
+}
+
+test "a hole can't go through a short part" {
+  expect cut(top_joint, width: 581) succeeds
+  expect cut(top_joint, width: 580) fails :loose_joint(_)
+}
+
+test "a joint between parts that don't touch is refused" {
+  post = """
+    upright post 19
+    inset post 100 from cabinet at left, top
+    inset post 50 from cabinet at front, back
+    flat ledge 19
+    flush ledge with cabinet at front, back
+    size ledge width 50
+    inset ledge 300 from cabinet at bottom
+    meet ledge.right with right_side.left
+    join post.bottom to ledge.top
+    """
+
+  expect cut(post) fails :loose_joint(Pair { first: "post", second: "ledge" })
+}

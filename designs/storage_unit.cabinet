@@ -1,19 +1,20 @@
 # An office storage unit, for any width. Lengths are in millimeters.
 
+# The doors take up the first 20 mm, so this puts the first holes 37 mm into the carcass.
+drill grid 32 from 57 dowel 8 edge 20 face 12
+
 # The carcass. The bottom and the top go between the sides, and the back goes inside all four.
 upright left_side, right_side 19
 flat bottom, top 19
-facing back 8
+facing back 16
 flush left_side with cabinet at left, bottom, top, back
 flush right_side with cabinet at right, bottom, top, back
 flush right_side, bottom, top with left_side at front, back
 flush bottom with cabinet at bottom
 flush top with cabinet at top
-meet bottom.left with left_side.right
-meet bottom.right with right_side.left
-meet top.left with left_side.right
-meet top.right with right_side.left
-flush back with top at left, right, back
+flush back with cabinet at back
+join bottom.left, top.left, back.left to left_side.right
+join bottom.right, top.right, back.right to right_side.left
 meet back.bottom with bottom.top
 meet back.top with top.bottom
 edge left_side, right_side, bottom, top 2 at front
@@ -25,16 +26,12 @@ flat lower_shelf, upper_shelf 19
 space lower_shelf, upper_shelf between bottom.top and top.bottom
 flush divider with left_side at front
 inset lower_shelf, upper_shelf 10 from left_side at front
-meet divider.back with back.front
-meet lower_shelf.back with back.front
-meet upper_shelf.back with back.front
-meet divider.bottom with bottom.top
-meet divider.top with top.bottom
-meet lower_shelf.left with left_side.right
-meet lower_shelf.right with right_side.left
-meet upper_shelf.left with left_side.right
-meet upper_shelf.right with right_side.left
-split lower_shelf, upper_shelf at divider
+meet divider.back, lower_shelf.back, upper_shelf.back with back.front
+join divider.bottom to bottom.top
+join divider.top to top.bottom
+join lower_shelf.left, upper_shelf.left to left_side.right
+join lower_shelf.right, upper_shelf.right to right_side.left
+split lower_shelf, upper_shelf at divider joined
 edge divider, lower_shelf, upper_shelf 2 at front
 
 # The doors lie over the front of the carcass. Each bay has one, or a pair if it's wide.

@@ -1,6 +1,6 @@
 // What a designer says about a cabinet. None of it depends on the ordered size.
 
-import ./geometry { Axis, Face, Length, PositiveLength, millimeters }
+import ./geometry { Axis, Face, Length, PositiveLength, max_length, millimeters }
 
 // The name by which a design refers to the outside of the ordered cabinet.
 pub const cabinet = "cabinet"
@@ -59,8 +59,21 @@ const standard_drilling = Drilling {
   face_depth: 120,
 }
 
-// Half of the diameter, rounded up so that all of a hole lies within it.
-pub fn Drilling.radius(self) -> PositiveLength { (@diameter + 1) / 2 }
+// The first line of the grid that's at or beyond a position.
+pub fn Drilling.line_from(self, position: Int) -> Int {
+  require position <= 2 * max_length
+  claim @has_line_at(result) and result >= position
+
+  if position <= @first_line {
+    @first_line
+  } else {
+    @first_line + (position - @first_line).round_up(@pitch)
+  }
+}
+
+pub spec fn Drilling.has_line_at(self, position: Int) -> Bool {
+  position >= @first_line and (position - @first_line) % @pitch == 0
+}
 
 // One face of a panel, or of the cabinet. These are the unknowns of a design.
 pub data PanelFace { panel: Text, face: Face }
@@ -72,7 +85,7 @@ pub PanelFace is Shown {
 // A relationship from the design's `line`, which says that `face` lies where `formula` puts it.
 pub data Equation { line: Int, face: PanelFace, formula: Formula }
 
-pub type Offset = Int where -1_000_000 <= it <= 1_000_000
+pub type Offset = Int where -max_length <= it <= max_length
 
 pub type Formula = offset(PanelFace, Offset) | spaced(Spacing)
 

@@ -36,6 +36,28 @@ pub fn Face.opposite(self) -> Face {
   if @is_high { @axis.low_face } else { @axis.high_face }
 }
 
+// Half of a diameter, rounded up so that the whole circle lies within it.
+pub fn radius(diameter: PositiveLength) -> PositiveLength { (diameter + 1) / 2 }
+
+pub data Point { x: Length, y: Length, z: Length }
+
+pub fn Point.along(self, axis: Axis) -> Length {
+  match axis {
+    :x => @x
+    :y => @y
+    :z => @z
+  }
+}
+
+// The same point, at another position along one axis.
+pub fn Point.moved(self, axis: Axis, position: Length) -> Point {
+  match axis {
+    :x => Point { ..self, x: position }
+    :y => Point { ..self, y: position }
+    :z => Point { ..self, z: position }
+  }
+}
+
 // Where something starts and ends along one axis.
 pub data Extent { low: Length, high: Length } where low < high
 
@@ -44,7 +66,13 @@ pub fn Extent.length(self) -> Length { @high - @low }
 // Extents that only touch don't overlap.
 pub fn Extent.overlaps(self, other: Extent) -> Bool { @low < other.high and other.low < @high }
 
+pub fn Extent.touches(self, other: Extent) -> Bool { @low <= other.high and other.low <= @high }
+
 pub fn Extent.contains(self, other: Extent) -> Bool { @low <= other.low and other.high <= @high }
+
+pub fn Extent.union(self, other: Extent) -> Extent {
+  Extent { low: min(@low, other.low), high: max(@high, other.high) }
+}
 
 // The space that something takes up in the cabinet.
 pub data Block { x: Extent, y: Extent, z: Extent }
@@ -85,8 +113,22 @@ pub fn Block.overlaps(self, other: Block) -> Bool {
   @x.overlaps(other.x) and @y.overlaps(other.y) and @z.overlaps(other.z)
 }
 
+pub fn Block.touches(self, other: Block) -> Bool {
+  @x.touches(other.x) and @y.touches(other.y) and @z.touches(other.z)
+}
+
+// Whether the blocks would overlap if one of them slid far enough along an axis.
+pub fn Block.is_in_line_with(self, other: Block, axis: Axis) -> Bool {
+  @resized(axis, other.along(axis)).overlaps(other)
+}
+
 pub fn Block.contains(self, other: Block) -> Bool {
   @x.contains(other.x) and @y.contains(other.y) and @z.contains(other.z)
+}
+
+// The smallest block that contains both.
+pub fn Block.union(self, other: Block) -> Block {
+  Block { x: @x.union(other.x), y: @y.union(other.y), z: @z.union(other.z) }
 }
 
 // Whether a block fills the cube of a tenth of a millimeter whose lowest corner is at x, y and z.

@@ -39,6 +39,8 @@ pub type Refusal =
   // There's no room for this panel.
   | too_small(Text)
   | overlap(Pair)
+  // The first part's edge should be joined to the second, but they have no room for two dowels.
+  | loose_joint(Pair)
 
 pub Refusal is Shown {
   fn text(self) -> Text {
@@ -48,6 +50,7 @@ pub Refusal is Shown {
       :outside(panel) => "{panel} would stick out of the cabinet"
       :too_small(panel) => "there's no room for {panel}"
       :overlap(pair) => "{pair.first} and {pair.second} would overlap"
+      :loose_joint(pair) => "there's no room for two dowels from {pair.first} into {pair.second}"
     }
   }
 }

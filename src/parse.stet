@@ -3,7 +3,7 @@
 import ./design {
   Design, Drilling, Equation, Joint, Offset, Panel, PanelFace, Spacing, Split, cabinet,
 }
-import ./geometry { Axis, Face, Length }
+import ./geometry { Axis, Face, Length, radius }
 import ./line { Line }
 
 pub fn parse(text: Str) -> Design {
@@ -277,7 +277,7 @@ fn add_joint(edit design: Design, line: Line, edge: PanelFace, into: Str) {
     fail line.error("a joint goes from the edge of one panel into the broad face of another")
   }
 
-  if board.thickness / 2 <= design.drilling.radius() {
+  if board.thickness / 2 <= radius(design.drilling.diameter) {
     fail line.error("{edge.panel} is too thin for a dowel")
   }
 

@@ -19,7 +19,7 @@ pub data Part {
   cut: CutSize,
   // Where two strips meet, the earlier one covers the end of the later one.
   strips: List<Strip>,
-}
+} where finished.contains(blank)
 
 // The length is the height of an upright or facing board, and runs from left to right in a flat
 // one.

@@ -32,12 +32,22 @@ std::optional<std::string> read_file(const char *path) {
 const char *const face_names[] = {"left", "right", "bottom", "top", "front", "back"};
 
 void print_kit(const cabinet_Kit &kit) {
-  for (const cabinet_Part &part : items(kit.parts)) {
+  std::vector<std::vector<cabinet_Hole>> holes_by_part(kit.parts.size);
+  for (const cabinet_Dowel &dowel : items(kit.dowels)) {
+    for (const cabinet_Hole &hole : {dowel.in_edge, dowel.in_face}) holes_by_part[hole.part].push_back(hole);
+  }
+
+  for (size_t index = 0; index < kit.parts.size; index++) {
+    const cabinet_Part &part = kit.parts.data[index];
     std::cout << view(part.name) << ": cut " << mm(part.cut.length) << " x " << mm(part.cut.width) << " x "
               << mm(part.cut.thickness) << "\n";
     for (const cabinet_Strip &strip : items(part.strips)) {
       std::cout << "  strip on " << face_names[strip.face] << ": " << mm(strip.length) << " x "
                 << mm(strip.thickness) << "\n";
+    }
+    for (const cabinet_Hole &hole : holes_by_part[index]) {
+      std::cout << "  hole in " << face_names[hole.face] << ": " << mm(hole.diameter) << " x " << mm(hole.depth)
+                << " at " << mm(hole.center.x) << ", " << mm(hole.center.y) << ", " << mm(hole.center.z) << "\n";
     }
   }
 }

@@ -5,6 +5,7 @@
 #include <iostream>
 #include <sstream>
 #include <thread>
+#include <tuple>
 
 #include "cabinet.hpp"
 
@@ -60,6 +61,19 @@ void a_bad_order_is_refused(const cabinet::Plan &plan) {
   EXPECT(std::string(refused.what()) == "there's no room for bottom");
 }
 
+void holes_line_up(const cabinet::Plan &plan) {
+  cabinet::Kit kit = plan.cut({24007, 11000, 4200});
+  auto in_cabinet = [&](const cabinet_Hole &hole) {
+    const cabinet_Block &part = kit->parts.data[hole.part].finished;
+    return std::tuple(part.x.low + hole.center.x, part.y.low + hole.center.y, part.z.low + hole.center.z);
+  };
+
+  EXPECT(kit->dowels.size > 0);
+  for (const cabinet_Dowel &dowel : items(kit->dowels)) {
+    EXPECT(dowel.in_edge.part != dowel.in_face.part && in_cabinet(dowel.in_edge) == in_cabinet(dowel.in_face));
+  }
+}
+
 void threads_share_a_plan(const cabinet::Plan &plan) {
   std::vector<std::thread> threads;
   for (int64_t first = 4000; first < 4004; first++) {
@@ -84,5 +98,6 @@ int main(int count, char **arguments) {
   a_kit_outlives_its_plan(design.str());
   a_bad_design_is_rejected();
   a_bad_order_is_refused(plan);
+  holes_line_up(plan);
   threads_share_a_plan(plan);
 }

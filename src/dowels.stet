@@ -1,0 +1,216 @@
+// Drills the joints. Each dowel's two holes are worked out from one point in the cabinet.
+
+import ./design { Drilling, Joint }
+import ./geometry { Axis, Block, Face, Length, Point, radius, third_axis }
+import ./hole { Hole }
+import ./order { Pair, Refusal }
+import ./part { Part }
+
+// The two holes that one dowel goes into.
+pub data Dowel { in_edge: Hole, in_face: Hole }
+
+// A long joint has a dowel on at least every eighth grid line that's free.
+const most_lines_per_dowel = 8
+
+pub fn drill(joints: [Joint], parts: [Part], drilling: Drilling) -> List<Dowel> fails Refusal {
+  claim if succeeds { are_sound(result, parts, drilling) }
+
+  var dowels = List<Dowel>()
+  for joint in joints {
+    for contact in contacts_of(joint, parts) { drill_row(edit dowels, contact, parts, drilling) }
+  }
+
+  dowels
+}
+
+// Where the edge `face` of one part lies against another, which are given by their indexes.
+data Contact { board: Size, face: Face, receiver: Size }
+
+// The axis that a contact's dowels stand in a row along.
+fn Contact.row(self, parts: [Part]) -> Axis { third_axis(parts[@board].across, @face.axis) }
+
+// A joint is between two panels, and each of those may have several parts.
+fn contacts_of(joint: Joint, parts: [Part]) -> List<Contact> fails Refusal {
+  claim if succeeds {
+    every contact in result { contact.is_flush(parts) }
+  }
+
+  face = joint.edge.face
+  receivers = indexes_of(joint.into, parts)
+  var contacts = List<Contact>()
+  for board in indexes_of(joint.edge.panel, parts) {
+    if parts[board].across == face.axis { panic("parse only lets an edge be joined") }
+    block = parts[board].finished
+    level = receivers.filter(
+      at => parts[at].finished.position_of(face.opposite()) == block.position_of(face)
+    )
+
+    // Of a shelf that's split at its dividers, only the first piece reaches the left side.
+    [nearest, ..] = level else continue
+    touching = level.filter(at => parts[at].finished.is_in_line_with(block, face.axis))
+    if touching.is_empty() {
+      fail :loose_joint(Pair { first: parts[board].name, second: parts[nearest].name })
+    }
+
+    for receiver in touching { contacts.push(Contact { board, face, receiver }) }
+  }
+
+  contacts
+}
+
+fn indexes_of(panel: Str, parts: [Part]) -> List<Size> {
+  var indexes = List<Size>()
+  for at, part in parts {
+    if part.panel == panel { indexes.push(at) }
+  }
+
+  indexes
+}
+
+// Uses the first and last free grid lines, and spreads any more dowels between them. Shelves on the
+// two sides of a divider end up on different lines if their holes would otherwise meet.
+fn drill_row(edit dowels: List<Dowel>, contact: Contact, parts: [Part], drilling: Drilling)
+    fails Refusal {
+  proved require are_sound(dowels, parts, drilling) and contact.is_flush(parts)
+  claim are_sound(dowels, parts, drilling)
+
+  free = clear_of(places_along(contact, parts, drilling), dowels)
+
+  // A board would turn on a single dowel.
+  if free.size < 2 {
+    fail :loose_joint(Pair {
+      first: parts[contact.board].name,
+      second: parts[contact.receiver].name,
+    })
+  }
+
+  steps = (free.size - 1).ceil_div(most_lines_per_dowel)
+  chosen = Set.of(List.filled_by(steps + 1, step => step * (free.size - 1) / steps))
+  for at, dowel in free {
+    invariant are_sound(dowels, parts, drilling)
+    invariant every later in at..free.size { is_clear(free[later], dowels) }
+
+    if chosen.has(at) { dowels.push(dowel) }
+  }
+}
+
+// A dowel for each grid line of a contact where one fits.
+fn places_along(contact: Contact, parts: [Part], drilling: Drilling) -> List<Dowel> {
+  proved require contact.is_flush(parts)
+  claim are_sound(result, parts, drilling)
+
+  (board, receiver) = (parts[contact.board], parts[contact.receiver])
+  row = contact.row(parts)
+
+  // A hole that's any closer to the end of a board would split it.
+  first = max(board.blank.along(row).low, receiver.blank.along(row).low) + drilling.diameter
+  last = min(board.blank.along(row).high, receiver.blank.along(row).high) - drilling.diameter
+
+  var places = List<Dowel>(), place = drilling.line_from(first)
+  while place <= last {
+    invariant drilling.has_line_at(place) and are_sound(places, parts, drilling)
+    invariant every dowel in places { dowel.reach(row) < place - radius(drilling.diameter) }
+
+    if dowel_at(contact, place, parts, drilling) is some(dowel) { places.push(dowel) }
+    place += drilling.pitch
+  }
+
+  places
+}
+
+// The places that no hole so far is in the way of. Comparing each with only the holes near its row
+// is what keeps a very large order from taking minutes.
+fn clear_of(places: [Dowel], drilled: [Dowel]) -> List<Dowel> {
+  claim result == places.filter(dowel => is_clear(dowel, drilled))
+
+  row = bounds_of(places) else return []
+  nearby =
+    drilled.filter(other => other.in_edge.block.touches(row) or other.in_face.block.touches(row))
+  places.filter(dowel => is_clear(dowel, nearby))
+}
+
+fn bounds_of(dowels: [Dowel]) -> Block? {
+  claim (result is none) == dowels.is_empty()
+
+  claim if result is some(bounds) {
+    every dowel in dowels {
+      bounds.contains(dowel.in_edge.block) and bounds.contains(dowel.in_face.block)
+    }
+  }
+
+  var bounds = (try dowels.first()).in_edge.block
+  for dowel in dowels {
+    bounds = bounds.union(dowel.in_edge.block).union(dowel.in_face.block)
+  }
+
+  bounds
+}
+
+// The dowel at one place along a contact, in the middle of the board, unless a hole would break
+// out.
+fn dowel_at(contact: Contact, place: Length, parts: [Part], drilling: Drilling) -> Dowel? {
+  proved require contact.is_flush(parts) and drilling.has_line_at(place)
+  claim if result is some(dowel) { dowel.is_sound(parts, drilling) }
+
+  (board, face) = (parts[contact.board], contact.face)
+  thickness = board.finished.along(board.across)
+  center = Point { x: place, y: place, z: place }
+    .moved(board.across, (thickness.low + thickness.high) / 2)
+    .moved(face.axis, board.finished.position_of(face))
+
+  Drilling { diameter, edge_depth, face_depth, .. } = drilling
+  Dowel {
+    in_edge: try Hole.at(center, parts, contact.board, face, diameter, edge_depth),
+    in_face: try Hole.at(center, parts, contact.receiver, face.opposite(), diameter, face_depth),
+  }
+}
+
+fn is_clear(dowel: Dowel, others: [Dowel]) -> Bool {
+  claim result == every other in others { not dowel.runs_into(other) }
+
+  others.all(other => not dowel.runs_into(other))
+}
+
+fn Dowel.runs_into(self, other: Dowel) -> Bool {
+  @in_edge.runs_into(other.in_edge)
+    or @in_edge.runs_into(other.in_face)
+    or @in_face.runs_into(other.in_edge)
+    or @in_face.runs_into(other.in_face)
+}
+
+// Whether every dowel is sound, and no two of them run into each other.
+pub spec fn are_sound(dowels: [Dowel], parts: [Part], drilling: Drilling) -> Bool {
+  every at, dowel in dowels {
+    dowel.is_sound(parts, drilling)
+      and every earlier in 0..at { not dowel.runs_into(dowels[earlier]) }
+  }
+}
+
+// Whether the holes face each other at one point of the grid, and neither breaks out of its part.
+pub spec fn Dowel.is_sound(self, parts: [Part], drilling: Drilling) -> Bool {
+  @in_edge.is_sound(parts)
+    and @in_face.is_sound(parts)
+    and @in_face.face == @in_edge.face.opposite()
+    and @in_edge.diameter == drilling.diameter
+    and @in_face.diameter == drilling.diameter
+    and @in_edge.depth == drilling.edge_depth
+    and @in_face.depth == drilling.face_depth
+    and every axis: Axis {
+      position = @in_edge.position(parts, axis)
+      is_along_joint = axis != @in_edge.face.axis and axis != parts[@in_edge.part].across
+      position == @in_face.position(parts, axis)
+        and if is_along_joint { drilling.has_line_at(position) }
+    }
+}
+
+spec fn Dowel.reach(self, axis: Axis) -> Int {
+  max(@in_edge.block.along(axis).high, @in_face.block.along(axis).high)
+}
+
+spec fn Contact.is_flush(self, parts: [Part]) -> Bool {
+  @board < parts.size
+    and @receiver < parts.size
+    and parts[@board].across != @face.axis
+    and parts[@board].finished.position_of(@face)
+      == parts[@receiver].finished.position_of(@face.opposite())
+}

@@ -13,6 +13,7 @@ import ./src/parse { parse }
 import ./src/part { are_apart, refuse_overlaps }
 import ./src/pieces { cut_parts }
 import ./src/solving_order { solving_order }
+import ./src/spans { are_held_up, refuse_long_spans }
 
 pub type Drilling = design.Drilling
 
@@ -29,6 +30,7 @@ pub type Extent = geometry.Extent
 pub type Block = geometry.Block
 pub type DesignError = design.DesignError
 pub type Order = order.Order
+pub type LongSpan = order.LongSpan
 pub type Refusal = order.Refusal
 pub type Part = part.Part
 pub type CutSize = part.CutSize
@@ -58,6 +60,7 @@ export fn Plan.describe_steps(self) -> List<Text> { @steps.map(step => "{step}")
 export fn Plan.cut(self, ordered: Order) -> Kit fails Refusal {
   claim if succeeds { are_apart(result.parts) }
   claim if succeeds { are_sound(result.dowels, result.parts, @source.drilling) }
+  claim if succeeds { are_held_up(@source, result.parts, result.dowels) }
   claim if succeeds {
     every each in result.parts { each.adds_up() }
   }
@@ -65,7 +68,9 @@ export fn Plan.cut(self, ordered: Order) -> Kit fails Refusal {
   faces = Layout.solve(@steps, @source.equations, ordered.outline())
   parts = cut_parts(@source, faces)
   refuse_overlaps(parts)
-  Kit { parts, dowels: drill(@source.joints, parts, @source.drilling) }
+  drilled = drill(@source.joints, parts, @source.drilling)
+  refuse_long_spans(@source, parts, drilled)
+  Kit { parts, dowels: drilled }
 }
 
 // A sentence to show the designer.

@@ -247,3 +247,57 @@ test "a joint between parts that don't touch is refused" {
 
   expect cut(post) fails :loose_joint(Pair { first: "post", second: "ledge" })
 }
+
+const joined_shelf = """
+  shelf shelf 19 span 800
+  flush shelf with cabinet at front, back
+  space shelf between bottom.top and top.bottom
+  join shelf.left to left_side.right
+  join shelf.right to right_side.left
+  """
+
+test "a shelf may span what it's allowed to, and no more" {
+  expect cut(joined_shelf, width: 8380) succeeds
+  expect cut(joined_shelf, width: 8381) fails :long_span(LongSpan {
+    shelf: "shelf",
+    span: 8001,
+    allowed: 8000,
+  })
+}
+
+test "dividers only help a shelf that's joined to them" {
+  split = "{dividers}\n{joined_shelf}\nsplit shelf at divider"
+  expect cut("{split} joined", width: 16570) succeeds
+  expect cut(split, width: 16570) fails :long_span(LongSpan {
+    shelf: "shelf 1",
+    span: 16000,
+    allowed: 8000,
+  })
+}
+
+test "dividers that are too far apart don't save a shelf" {
+  sparse = "{dividers.replace("800", "900")}\n{joined_shelf}\nsplit shelf at divider joined"
+  expect cut(sparse, width: 16571) fails :long_span(LongSpan {
+    shelf: "shelf 1",
+    span: 8001,
+    allowed: 8000,
+  })
+}
+
+test "a shelf that only touches the sides has nothing to hold it" {
+  touching = joined_shelf.replace("join", "meet").replace(" to ", " with ")
+  expect cut(touching) fails :unsupported("shelf")
+}
+
+test "a shelf is held by dividers under its middle, and not by those on top of it" {
+  under = "{joined_shelf}\n{dividers.replace("top.bottom", "shelf.bottom")}"
+  on_top = "{joined_shelf}\n{dividers.replace("bottom.top", "shelf.top")}"
+  at_the_back = under.replace(
+    "divider with bottom at front, back",
+    "divider with bottom at back\nsize divider depth 200",
+  )
+  expect cut(under, width: 30000) succeeds
+  expect cut(on_top, width: 30000) fails :long_span(_)
+  expect cut(at_the_back, width: 30000, depth: 3999) succeeds
+  expect cut(at_the_back, width: 30000, depth: 4000) fails :long_span(_)
+}

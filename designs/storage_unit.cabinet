@@ -5,7 +5,8 @@ drill grid 32 from 57 dowel 8 edge 20 face 12
 
 # The carcass. The bottom and the top go between the sides, and the back goes inside all four.
 upright left_side, right_side 19
-flat bottom, top 19
+flat bottom 19
+shelf top 19 span 900
 facing back 16
 flush left_side with cabinet at left, bottom, top, back
 flush right_side with cabinet at right, bottom, top, back
@@ -22,7 +23,7 @@ edge left_side, right_side 0.4 at bottom, top
 
 # Dividers keep each bay to 800 mm, and every bay has two shelves.
 divider divider 19 between left_side.right and right_side.left when over 800
-flat lower_shelf, upper_shelf 19
+shelf lower_shelf, upper_shelf 19 span 800
 space lower_shelf, upper_shelf between bottom.top and top.bottom
 flush divider with left_side at front
 inset lower_shelf, upper_shelf 10 from left_side at front

@@ -18,6 +18,8 @@ pub data Panel {
   across: Axis,
   thickness: PositiveLength,
   edging: Edging = [0; 6],
+  // Only a shelf has this.
+  allowed_span: Length? = none,
   // Only a divider has this. It's repeated across an opening until no bay is wider, and its left
   // and right faces stand for the ends of that opening.
   widest_bay: PositiveLength? = none,

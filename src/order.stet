@@ -29,6 +29,9 @@ fn extent_of(length: Int) -> Extent fails Refusal {
 // The names of two parts.
 pub data Pair { first: Text, second: Text }
 
+// An overhang counts as a span of twice its length.
+pub data LongSpan { shelf: Text, span: Int, allowed: Length }
+
 pub type Refusal =
   // The width, height or depth isn't from 0.1 mm to 100 m.
   | bad_size
@@ -41,6 +44,9 @@ pub type Refusal =
   | overlap(Pair)
   // The first part's edge should be joined to the second, but they have no room for two dowels.
   | loose_joint(Pair)
+  // Nothing holds this shelf up.
+  | unsupported(Text)
+  | long_span(LongSpan)
 
 pub Refusal is Shown {
   fn text(self) -> Text {
@@ -51,6 +57,8 @@ pub Refusal is Shown {
       :too_small(panel) => "there's no room for {panel}"
       :overlap(pair) => "{pair.first} and {pair.second} would overlap"
       :loose_joint(pair) => "there's no room for two dowels from {pair.first} into {pair.second}"
+      :unsupported(shelf) => "nothing holds {shelf} up"
+      :long_span(long) => "{long.shelf} would span {millimeters(long.span)}, and may only span {millimeters(long.allowed)}"
     }
   }
 }

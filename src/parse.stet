@@ -23,6 +23,7 @@ fn read_statement(edit design: Design, edit line: Line) {
     "upright" => read_panels(edit design, edit line, :x)
     "flat" => read_panels(edit design, edit line, :y)
     "facing" => read_panels(edit design, edit line, :z)
+    "shelf" => read_shelves(edit design, edit line)
     "divider" => read_divider(edit design, edit line)
     "size" => read_size(edit design, edit line)
     "flush" => read_flush(edit design, edit line)
@@ -45,6 +46,24 @@ fn read_panels(edit design: Design, edit line: Line, across: Axis) {
   for name in names {
     declare(edit design, line, name, Panel { line: line.number, across, thickness })
     set_size(edit design, line, name, across, thickness)
+  }
+}
+
+// shelf lower, upper 19 span 800
+fn read_shelves(edit design: Design, edit line: Line) {
+  names = line.names()
+  thickness = line.positive_length()
+  line.keyword("span")
+  allowed_span = line.positive_length()
+  for name in names {
+    declare(edit design, line, name, Panel {
+      line: line.number,
+      across: :y,
+      thickness,
+      allowed_span,
+    })
+
+    set_size(edit design, line, name, :y, thickness)
   }
 }
 

@@ -34,6 +34,7 @@ test equations_of {
   "split door at side"              => "line 3: side isn't a divider"
   "split door by side"              => `line 3: expected "at", "over" or "wider than"`
   "split side wider than 5"         => "line 3: side is upright, so it has no width to split"
+  "shelf top 19"                    => `line 3: expected "span"`
   "glue door"                       => `line 3: "glue" isn't a statement`
   "flat door 19"                    => "line 3: door is already declared on line 2"
   "flat cabinet 19"                 => "line 3: a panel can't be named cabinet"

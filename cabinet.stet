@@ -12,7 +12,7 @@ import ./src/order
 import ./src/parse { parse }
 import ./src/part { are_apart, refuse_overlaps }
 import ./src/pieces { cut_parts }
-import ./src/solving_order { solving_order }
+import ./src/solving_order { finds_every_face, is_drawn_from, is_in_order, solving_order }
 import ./src/spans { are_held_up, refuse_long_spans }
 
 pub type Drilling = design.Drilling
@@ -41,6 +41,8 @@ pub type Dowel = dowels.Dowel
 
 // A compiled design. Cutting only reads it, so several threads can share one.
 pub type Plan { source: design.Design, steps: List<design.Equation> }
+  claim is_in_order(@steps) and is_drawn_from(@steps, @source.equations)
+  claim finds_every_face(@steps, @source)
 
 // All that the factory needs to make one cabinet.
 pub data Kit { parts: List<Part>, dowels: List<Dowel> }
@@ -59,6 +61,15 @@ export fn Plan.describe_steps(self) -> List<Text> { @steps.map(step => "{step}")
 // Works out the parts for one order, or says why it can't be built.
 export fn Plan.cut(self, ordered: Order) -> Kit fails Refusal {
   claim if succeeds { are_apart(result.parts) }
+
+  claim if succeeds {
+    every each in result.parts {
+      each.finished.x.high <= ordered.width
+        and each.finished.y.high <= ordered.height
+        and each.finished.z.high <= ordered.depth
+    }
+  }
+
   claim if succeeds { are_sound(result.dowels, result.parts, @source.drilling) }
   claim if succeeds { are_held_up(@source, result.parts, result.dowels) }
   claim if succeeds {

@@ -1,15 +1,18 @@
 // Runs a solving order for one ordered size, which gives the position of every face.
 
-import ./design { Equation, PanelFace, cabinet }
+import ./design { Design, Equation, PanelFace, cabinet }
 import ./geometry { Axis, Block, Extent, Face, Length }
 import ./order { Refusal }
+import ./solving_order { finds_every_face, is_drawn_from, is_found, is_in_order }
 import ./shares { exact_shares, first_shares }
 
-pub type Layout { outline: Block, positions: Map<PanelFace, Length> }
+pub type Layout { pub readonly outline: Block, positions: Map<PanelFace, Length> }
 
 // Follows `steps`, and then checks all of `equations`, since the steps only use some of them.
 pub fn Layout.solve(steps: [Equation], equations: [Equation], outline: Block) -> Layout
     fails Refusal {
+  claim if succeeds { result.outline == outline }
+
   // Every thickness, gap and meeting of faces is exact, from one side of the cabinet to the other.
   claim if succeeds {
     every equation in equations { result.satisfies(equation) }
@@ -88,5 +91,28 @@ pub spec fn Layout.satisfies(self, equation: Equation) -> Bool {
       and end - start >= row.boards
       and position - start - row.boards_before
         == exact_shares(end - start - row.boards, row.gaps, row.gaps_before)
+  }
+}
+
+// A design that has a solving order leaves nothing open. At one ordered size, any two layouts that
+// meet its relationships agree on every face of every panel.
+pub proof fn nothing_is_guessed(design: Design, steps: [Equation], a: Layout, b: Layout) {
+  require is_in_order(steps) and is_drawn_from(steps, design.equations)
+  require finds_every_face(steps, design)
+  require a.outline == b.outline
+  require every equation in design.equations { a.satisfies(equation) and b.satisfies(equation) }
+
+  claim every panel, _ in design.panels {
+    every face: Face {
+      a.lookup(PanelFace { panel, face }) == b.lookup(PanelFace { panel, face })
+    }
+  }
+
+  prove every step in steps { a.satisfies(step) and b.satisfies(step) }
+
+  prove every count in 0..=steps.size {
+    every face: PanelFace {
+      if is_found(face, steps[..count]) { a.lookup(face) == b.lookup(face) }
+    }
   }
 }

@@ -37,7 +37,10 @@ pub fn Part.new(name: Str, panel: Str, across: Axis, finished: Block, edging: Ed
   claim succeeds
     == every axis in Axis.all { finished.along(axis).length() > edging_along(edging, axis) }
   claim if succeeds {
-    result.name == name and result.across == across and result.finished == finished
+    result.name == name
+      and result.panel == panel
+      and result.across == across
+      and result.finished == finished
   }
 
   claim if succeeds { result.adds_up() }

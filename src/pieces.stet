@@ -1,7 +1,7 @@
 // Turns each panel into as many parts as the ordered width calls for.
 
-import ./design { Design, Panel, Split }
-import ./geometry { Block, Extent }
+import ./design { Design, Panel, PanelFace, Split }
+import ./geometry { Block, Extent, Face, PositiveLength }
 import ./layout { Layout }
 import ./order { Refusal }
 import ./part { Part }
@@ -10,7 +10,16 @@ import ./shares { cut_out, divide }
 // Returns the parts in the order that their panels were declared, and then from left to right.
 pub fn cut_parts(design: Design, layout: Layout) -> List<Part> fails Refusal {
   claim if succeeds {
-    every part in result { part.adds_up() }
+    every part in result {
+      part.adds_up() and layout.outline.contains(part.finished) and follows(part, design, layout)
+    }
+  }
+
+  // Only a divider can be left out.
+  claim if succeeds {
+    every name, panel in design.panels {
+      panel.widest_bay is not none or any part in result { part.panel == name }
+    }
   }
 
   var parts = List<Part>()
@@ -26,10 +35,32 @@ pub fn cut_parts(design: Design, layout: Layout) -> List<Part> fails Refusal {
   parts
 }
 
+// Whether a part's faces are where the layout has its panel's. That leaves out the left and right
+// of a divider or of a panel that's split, which `divide` and `cut_out` answer for.
+spec fn follows(part: Part, design: Design, layout: Layout) -> Bool {
+  panel = design.panels.get(part.panel) else return false
+  is_whole = panel.widest_bay is none and panel.splits.is_empty()
+  every face: Face {
+    if is_whole or face.axis != :x {
+      layout.lookup(PanelFace { panel: part.panel, face }) == part.finished.position_of(face)
+    }
+  }
+}
+
 // Where each of a panel's parts lies from left to right.
 fn pieces_of(name: Str, panel: Panel, whole: Extent, design: Design, layout: Layout) -> List<Extent>
     fails Refusal {
-  if panel.widest_bay is not none { return dividers_of(name, design, layout) }
+  claim if succeeds {
+    every piece in result { whole.contains(piece) }
+  }
+
+  claim if succeeds and panel.widest_bay is none {
+    result.size > 0 and if panel.splits.is_empty() { result == [whole] }
+  }
+
+  if panel.widest_bay is some(widest_bay) {
+    return dividers_in(whole, panel.thickness, widest_bay) else fail :too_small(name)
+  }
 
   var pieces: List<Extent> = [whole]
   for split in panel.splits {
@@ -46,28 +77,40 @@ fn pieces_of(name: Str, panel: Panel, whole: Extent, design: Design, layout: Lay
 
 fn split_piece(piece: Extent, split: Split, design: Design, layout: Layout) -> List<Extent>?
     fails Refusal {
+  claim if succeeds and result is some(pieces) {
+    pieces.size > 0 and every each in pieces { piece.contains(each) }
+  }
+
   match split {
     :wider_than(widest, gap) => divide(piece, gap, widest)
-    :at(divider, gap) => {
-      starts = dividers_of(divider, design, layout).map(extent => extent.low - gap)
-      cut_out(piece, starts, divider_named(divider, design).thickness + 2 * gap)
+    :at(name, gap) => {
+      dividers = dividers_of(name, design, layout)
+      thickness = (dividers.first() else return [piece]).length()
+      cut_out(piece, dividers.map(divider => divider.low - gap), thickness + 2 * gap)
     }
-    :over(divider, gap) => {
-      starts = dividers_of(divider, design, layout)
-        .map(extent => (extent.low + extent.high - gap).floor_div(2))
-      cut_out(piece, starts, gap)
+    :over(name, gap) => {
+      dividers = dividers_of(name, design, layout)
+      cut_out(piece, dividers.map(divider => (divider.low + divider.high - gap).floor_div(2)), gap)
     }
   }
 }
 
-// Where each of a divider's parts lies. There are none if its opening is narrow enough as it is.
 fn dividers_of(name: Str, design: Design, layout: Layout) -> List<Extent> fails Refusal {
-  panel = divider_named(name, design)
+  panel = design.panels.get(name) else panic("parse checks that a divider is declared")
   widest_bay = panel.widest_bay else panic("parse only lets a panel be split by a divider")
-  bays = divide(layout.block_of(name).x, panel.thickness, widest_bay) else fail :too_small(name)
-  List.filled_by(bays.size - 1, at => Extent { low: bays[at].high, high: bays[at + 1].low })
+  dividers_in(layout.block_of(name).x, panel.thickness, widest_bay) else fail :too_small(name)
 }
 
-fn divider_named(name: Str, design: Design) -> Panel {
-  design.panels.get(name) else panic("parse checks that a divider is declared")
+// Where each divider lies. The list is empty if the opening is narrow enough as it is.
+fn dividers_in(
+  opening: Extent,
+  thickness: PositiveLength,
+  widest_bay: PositiveLength,
+) -> List<Extent>? {
+  claim if result is some(dividers) {
+    every divider in dividers { divider.length() == thickness and opening.contains(divider) }
+  }
+
+  bays = try divide(opening, thickness, widest_bay)
+  List.filled_by(bays.size - 1, at => Extent { low: bays[at].high, high: bays[at + 1].low })
 }

@@ -3,6 +3,9 @@
 
 pub module
 
+// A panic would end the design program, so each index and sum has to be proved.
+must only panic explicitly
+
 import ./src/design
 import ./src/dowels { are_sound, drill }
 import ./src/geometry

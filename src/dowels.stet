@@ -23,11 +23,9 @@ pub fn drill(joints: [Joint], parts: [Part], drilling: Drilling) -> List<Dowel> 
   dowels
 }
 
-// Where the edge `face` of one part lies against another, which are given by their indexes.
-data Contact { board: Size, face: Face, receiver: Size }
-
-// The axis that a contact's dowels stand in a row along.
-fn Contact.row(self, parts: [Part]) -> Axis { third_axis(parts[@board].across, @face.axis) }
+// Where the edge `face` of one part lies against another, which are given by their indexes. Its
+// dowels stand in a line along `row`.
+data Contact { board: Size, face: Face, receiver: Size, row: Axis }
 
 // A joint is between two panels, and each of those may have several parts.
 fn contacts_of(joint: Joint, parts: [Part]) -> List<Contact> fails Refusal {
@@ -52,7 +50,8 @@ fn contacts_of(joint: Joint, parts: [Part]) -> List<Contact> fails Refusal {
       fail :loose_joint(Pair { first: parts[board].name, second: parts[nearest].name })
     }
 
-    for receiver in touching { contacts.push(Contact { board, face, receiver }) }
+    row = third_axis(parts[board].across, face.axis)
+    for receiver in touching { contacts.push(Contact { board, face, receiver, row }) }
   }
 
   contacts
@@ -84,8 +83,7 @@ fn drill_row(edit dowels: List<Dowel>, contact: Contact, parts: [Part], drilling
     })
   }
 
-  steps = (free.size - 1).ceil_div(most_lines_per_dowel)
-  chosen = Set.of(List.filled_by(steps + 1, step => step * (free.size - 1) / steps))
+  chosen = spread_to(free.size - 1)
   for at, dowel in free {
     invariant are_sound(dowels, parts, drilling)
     invariant every later in at..free.size { is_clear(free[later], dowels) }
@@ -94,13 +92,25 @@ fn drill_row(edit dowels: List<Dowel>, contact: Contact, parts: [Part], drilling
   }
 }
 
+// The fewest evenly spread indexes from 0 to `last` that keep to `most_lines_per_dowel`.
+fn spread_to(last: Size) -> Set<Int> {
+  require last > 0
+
+  steps = last.ceil_div(most_lines_per_dowel)
+  Set.of(
+    List.filled_by(
+      steps + 1,
+      step => last.mul_div(step, steps, :down) else panic("it's at most `last`"),
+    )
+  )
+}
+
 // A dowel for each grid line of a contact where one fits.
 fn places_along(contact: Contact, parts: [Part], drilling: Drilling) -> List<Dowel> {
   proved require contact.is_flush(parts)
   claim are_sound(result, parts, drilling)
 
-  (board, receiver) = (parts[contact.board], parts[contact.receiver])
-  row = contact.row(parts)
+  (board, receiver, row) = (parts[contact.board], parts[contact.receiver], contact.row)
 
   // A hole that's any closer to the end of a board would split it.
   first = max(board.blank.along(row).low, receiver.blank.along(row).low) + drilling.diameter
@@ -211,6 +221,7 @@ spec fn Contact.is_flush(self, parts: [Part]) -> Bool {
   @board < parts.size
     and @receiver < parts.size
     and parts[@board].across != @face.axis
+    and @row == third_axis(parts[@board].across, @face.axis)
     and parts[@board].finished.position_of(@face)
       == parts[@receiver].finished.position_of(@face.opposite())
 }

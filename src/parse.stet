@@ -177,20 +177,30 @@ fn read_gap(edit design: Design, edit line: Line) {
 fn read_space(edit design: Design, edit line: Line) {
   names = line.names()
   (from, to) = read_opening(design, edit line)
-  boards = Length.of(names.sum(name => find_panel(design, line, name).thickness))
-    else fail line.error("these panels are thicker than any cabinet")
-
-  var boards_before: Length = 0
-  for at, name in names {
+  var boards: Length = 0, boards_before = Map<Text, Length>()
+  for name in names {
     panel = find_panel(design, line, name)
     if panel.across != from.face.axis { fail line.error("{name} isn't parallel to {from}") }
-    if names[..at].has(name) { fail line.error("{name} is listed twice") }
+    if boards_before.has(name) { fail line.error("{name} is listed twice") }
+    boards_before[name] = boards
+    boards = Length.of(boards + panel.thickness)
+      else fail line.error("these panels are thicker than any cabinet")
+  }
 
-    row = Spacing { from, to, boards, boards_before, gaps: names.size + 1, gaps_before: at + 1 }
-    face = PanelFace { panel: name, face: panel.across.low_face }
+  placed = boards_before.entry_list()
+  for at, entry in placed {
+    face = PanelFace { panel: entry.key, face: from.face.axis.low_face }
     check_face(design, line, face)
+    row = Spacing {
+      from,
+      to,
+      boards,
+      boards_before: entry.value,
+      gaps: placed.size + 1,
+      gaps_before: at + 1,
+    }
+
     design.equations.push(Equation { line: line.number, face, formula: :spaced(row) })
-    boards_before += panel.thickness
   }
 }
 

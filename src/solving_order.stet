@@ -1,6 +1,6 @@
 // Puts a design's equations in an order in which each finds one face from those before it.
 
-import ./design { Design, DesignError, Equation, PanelFace, cabinet }
+import ./design { Design, DesignError, Equation, Offset, PanelFace, cabinet }
 import ./geometry { Face, millimeters }
 
 // Returns one step for each face of each panel. The equations that aren't needed for that still
@@ -106,7 +106,7 @@ fn reject_undetermined(design: Design, steps: [Equation]) {
 }
 
 // A face that's at a fixed distance from `face`, whatever size is ordered.
-data Anchor { face: PanelFace, distance: Int }
+data Anchor { face: PanelFace, distance: Offset }
 
 // Two faces with the same anchor are always the same distance apart, so an equation between them
 // holds at every size or at none.
@@ -115,7 +115,12 @@ fn reject_contradictions(equations: [Equation], steps: [Equation]) {
   for step in steps {
     :offset(from, distance) = step.formula else continue
     anchor = anchor_of(from, anchors)
-    anchors[step.face] = Anchor { ..anchor, distance: anchor.distance + distance }
+    total = Offset.of(anchor.distance + distance) else {
+      message = "{step.face} is further from {anchor.face} than any cabinet allows"
+      fail DesignError { mistake: :invalid, line: step.line, message }
+    }
+
+    anchors[step.face] = Anchor { ..anchor, distance: total }
   }
 
   for equation in equations {

@@ -67,3 +67,9 @@ test "a relationship may be repeated, but not contradicted" {
 test "a relationship that holds at only some sizes is left for the order to meet" {
   expect verdict("{bridge}\nsize left_side height 720") == "18 steps"
 }
+
+test "a face that no cabinet could hold is rejected" {
+  far = "upright post 19\nflush post with top at bottom, top, front, back\ngap 100000 between left_side.right and post.left"
+  expect verdict("{bridge}\n{far}")
+    == "invalid, line 11: post.left is further from cabinet.left than any cabinet allows"
+}

@@ -7,6 +7,7 @@ import ./order { LongSpan, Refusal }
 import ./part { Part }
 
 pub fn refuse_long_spans(design: Design, parts: [Part], dowels: [Dowel]) fails Refusal {
+  proved require every dowel in dowels { dowel.in_face.part < parts.size }
   claim if succeeds { are_held_up(design, parts, dowels) }
 
   for at, shelf in parts {
@@ -22,6 +23,8 @@ pub fn refuse_long_spans(design: Design, parts: [Part], dowels: [Dowel]) fails R
 // Where the uprights are that a shelf lies on or has an end joined to. One that only touches its
 // end, or stands on top of it, doesn't hold it up.
 fn supports_of(shelf: Size, parts: [Part], dowels: [Dowel]) -> List<Extent> {
+  proved require shelf < parts.size and every dowel in dowels { dowel.in_face.part < parts.size }
+
   under = parts.filter_map(part => if lies_on(parts[shelf], part) { part.finished.x } else { none })
   joined = dowels.filter(dowel => dowel.in_edge.part == shelf and dowel.in_edge.face.axis == :x)
   under + joined.map(dowel => parts[dowel.in_face.part].finished.x)

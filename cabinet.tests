@@ -301,3 +301,27 @@ test "a shelf is held by dividers under its middle, and not by those on top of i
   expect cut(at_the_back, width: 30000, depth: 3999) succeeds
   expect cut(at_the_back, width: 30000, depth: 4000) fails :long_span(_)
 }
+
+test "dividers that leave no room for the bays are refused" {
+  thick = dividers.replace("19", "900")
+  expect cut(thick, width: 9000) fails :too_small("divider")
+  expect cut("{boards}\n{thick}\nsplit thin at divider", width: 9000) fails :too_small("divider")
+}
+
+test "a hole can't break into a strip beside it, or go through a short part from the right" {
+  expect cut("{top_joint}\nedge left_side 5.4 at top") succeeds
+  expect cut("{top_joint}\nedge left_side 5.5 at top") fails :loose_joint(_)
+  expect cut("join top.right to right_side.left", width: 580) fails :loose_joint(_)
+}
+
+const pair = Pair { first: "top", second: "side" }
+
+test describe_refusal {
+  :bad_size           => "each dimension has to be from 0.1 mm to 100000 mm"
+  :mismatch(7)        => "line 7 of the design doesn't hold at this size"
+  :outside("top")     => "top would stick out of the cabinet"
+  :overlap(pair)      => "top and side would overlap"
+  :loose_joint(pair)  => "there's no room for two dowels from top into side"
+  :unsupported("top") => "nothing holds top up"
+  :long_span(LongSpan { shelf: "top", span: 8001, allowed: 8000 }) => "top would span 800.1 mm, and may only span 800 mm"
+}

@@ -58,6 +58,13 @@ test "a design that ignores the ordered width is rejected" {
   expect verdict("") == "undetermined, no panel is flush with cabinet.left or inset from it"
 }
 
+test "the cabinet can be named first, but its own size doesn't place a panel" {
+  right = "flush right_side with cabinet at right"
+  expect verdict(bridge.replace(right, "flush cabinet with right_side at right")) == "18 steps"
+  expect verdict(bridge.replace(right, "size top width 500\nsize cabinet width 600"))
+    == "undetermined, no panel is flush with cabinet.right or inset from it"
+}
+
 test "a relationship may be repeated, but not contradicted" {
   expect verdict("{bridge}\nflush top with right_side at top") == "18 steps"
   expect verdict("{bridge}\ninset top 0.1 from right_side at top")

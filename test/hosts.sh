@@ -18,9 +18,13 @@ compile() {
 compile tests -g -fsanitize=address
 "$work/tests" "$design"
 
-compile cut_list
+compile cut_list -O2
 "$work/cut_list" "$design" 1200.5 1100 420 | diff test/expected/storage_unit.txt -
 "$work/cut_list" "$design" | grep -qx 'left_side.front = door.back + 1 mm'
+
+# The largest order has 123 bays, with a pair of doors on each.
+timeout 60 "$work/cut_list" "$design" 100000 100000 100000 > "$work/largest.txt"
+[ "$(grep -c '^door ' "$work/largest.txt")" = 246 ]
 
 # Usage: fails_with CODE MESSAGE ARGUMENTS...
 fails_with() {

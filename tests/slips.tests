@@ -1,0 +1,38 @@
+// Makes the slips that a designer might in the sample design. None of them may cause a panic.
+
+import cabinet { Order, Plan }
+
+const storage_unit: [u8] = embed "../designs/storage_unit.cabinet"
+
+// Replaces a word with one from elsewhere in the design, or leaves out a line.
+type Slip = wrong_word(u16, u16, u16) | missing_line(u16)
+type Slips = List<Slip> where it.size <= 3
+
+fn with_slips(slips: [Slip]) -> Text {
+  statements = storage_unit.utf8_lossy()
+    .lines()
+    .filter(line => not line.is_blank() and not line.starts_with("#"))
+  var lines: List<List<Text>> = statements.map(line => line.words().map(word => "{word}"))
+  words = lines.flat_map(line => line)
+  for slip in slips {
+    match slip {
+      :wrong_word(line, word, other) => {
+        edit changed = lines[Int(line) % lines.size]
+        changed[Int(word) % changed.size] = words[Int(other) % words.size]
+      }
+      :missing_line(line) => _ = lines.remove(Int(line) % lines.size)
+    }
+  }
+
+  lines.map(line => line.join(" ")).join("\n")
+}
+
+test "a design with slips in it is rejected, refused or built" (slips: Slips, width: u16) {
+  order = Order { width, height: 11_000, depth: 4_200 }
+  kit = Plan.compile(with_slips(slips)).cut(order) catch e {
+    expect not "{e}".is_empty()
+    return
+  }
+
+  expect kit.parts.all(part => part.finished.x.high <= width)
+}

@@ -1,0 +1,112 @@
+// Checks the sample design against a cut list that's worked out the way a joiner would, by hand.
+
+import cabinet { Kit, Order, Plan }
+
+const storage_unit: [u8] = embed "../designs/storage_unit.cabinet"
+
+type Width = Int where 1_000 <= it <= 60_000
+type Height = Int where 3_000 <= it <= 25_000
+type Depth = Int where 2_500 <= it <= 9_000
+
+// Deals out a length a tenth at a time, starting from the left.
+fn deal(length: Int, count: Int) -> List<Int> {
+  var shares = List.filled(count, 0)
+  for tenth in 0..length { shares[tenth % count] += 1 }
+  shares
+}
+
+fn bays_for(width: Int) -> List<Int> {
+  var count = 1
+  while width - 190 * (count + 1) > 8_000 * count { count += 1 }
+  deal(width - 190 * (count + 1), count)
+}
+
+// A door reaches 17.5 mm over a side, and 8 mm over a divider.
+fn doors_for(bays: [Int]) -> List<Int> {
+  var doors = List<Int>()
+  for at, bay in bays {
+    front = bay + (if at == 0 { 175 } else { 80 }) + (if at == bays.size - 1 { 175 } else { 80 })
+    doors.append(if front <= 6_000 { [front] } else { deal(front - 30, 2) })
+  }
+
+  doors
+}
+
+// Each part's panel, length and width.
+fn cut_list_for(width: Int, height: Int, depth: Int) -> List<(Text, Int, Int)> {
+  bays = bays_for(width)
+  var list: List<(Text, Int, Int)> = [
+    ("left_side", height - 8, depth - 220),
+    ("right_side", height - 8, depth - 220),
+    ("bottom", width - 380, depth - 220),
+    ("top", width - 380, depth - 220),
+    ("back", height - 380, width - 380),
+  ]
+
+  for _ in 1..bays.size { list.push(("divider", height - 380, depth - 380)) }
+  for bay in bays { list.push(("lower_shelf", bay, depth - 480)) }
+  for bay in bays { list.push(("upper_shelf", bay, depth - 480)) }
+  for door in doors_for(bays) { list.push(("door", height - 70, door - 40)) }
+  list
+}
+
+// Every two parts that the design joins, as the part whose edge is drilled and then the other.
+fn joints_for(bay_count: Int) -> Set<(Text, Text)> {
+  var uprights: List<Text> = ["left_side"], joints = Set<(Text, Text)>()
+  for at in 1..bay_count {
+    divider = if bay_count == 2 { "divider" } else { "divider {at}" }
+    uprights.push(divider)
+    for end in ["bottom", "top"] { joints.add((divider, end)) }
+  }
+
+  uprights.push("right_side")
+  for side in ["left_side", "right_side"] {
+    for panel in ["bottom", "top", "back"] { joints.add((panel, side)) }
+  }
+
+  for shelf in ["lower_shelf", "upper_shelf"] {
+    for at in 0..bay_count {
+      piece = if bay_count == 1 { "{shelf}" } else { "{shelf} {at + 1}" }
+      for upright in uprights[at..at + 2] { joints.add((piece, upright)) }
+    }
+  }
+
+  joints
+}
+
+fn dowels_by_joint(kit: Kit) -> Map<(Text, Text), Int> {
+  var counts = Map<(Text, Text), Int>()
+  for dowel in kit.dowels {
+    counts.increment((kit.parts[dowel.in_edge.part].name, kit.parts[dowel.in_face.part].name))
+  }
+
+  counts
+}
+
+fn check_order(width: Int, height: Int, depth: Int) {
+  kit = Plan.compile(storage_unit).cut(Order { width, height, depth })
+  expect kit.parts.map(part => (part.panel, Int(part.cut.length), Int(part.cut.width)))
+    == cut_list_for(width, height, depth)
+
+  counts = dowels_by_joint(kit)
+  expect Set.of(counts.keys()) == joints_for(bays_for(width).size)
+  expect counts.values().all(count => count >= 2)
+}
+
+test "any ordinary size is built, with the right parts and every joint" (
+  width: Width,
+  height: Height,
+  depth: Depth,
+) {
+  check_order(width, height, depth)
+}
+
+test "the widths on both sides of another divider or another door are built" {
+  check_order(each(6_030, 8_380, 12_060, 16_570, 24_760) + each(-1..=2), 11_000, 4_200)
+}
+
+test "any size at all is either built or refused" (width: u16, height: u16, depth: u16) {
+  plan = Plan.compile(storage_unit)
+  kit = plan.cut(Order { width, height, depth }) catch _ { return }
+  expect kit.parts.size == cut_list_for(width, height, depth).size
+}

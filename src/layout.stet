@@ -12,6 +12,9 @@ pub type Layout { pub readonly outline: Block, positions: Map<PanelFace, Length>
 pub fn Layout.solve(steps: [Equation], equations: [Equation], outline: Block) -> Layout
     fails Refusal {
   claim if succeeds { result.outline == outline }
+  claim if succeeds {
+    every step in steps { result.lookup(step.face) is not none }
+  }
 
   // Every thickness, gap and meeting of faces is exact, from one side of the cabinet to the other.
   claim if succeeds {
@@ -37,6 +40,7 @@ pub fn Layout.solve(steps: [Equation], equations: [Equation], outline: Block) ->
 
 // The space that a panel takes up, with its edge strips and before it's split.
 pub fn Layout.block_of(self, panel: Str) -> Block fails Refusal {
+  require @has_panel(panel)
   claim if succeeds { @outline.contains(result) }
 
   claim if succeeds {
@@ -48,6 +52,14 @@ pub fn Layout.block_of(self, panel: Str) -> Block fails Refusal {
   block = Block { x: @extent_of(panel, :x), y: @extent_of(panel, :y), z: @extent_of(panel, :z) }
   if not @outline.contains(block) { fail :outside(panel) }
   block
+}
+
+pub fn Layout.has_panel(self, panel: Str) -> Bool {
+  Face.all.all(face => @lookup(PanelFace { panel, face }) is not none)
+}
+
+pub spec fn Layout.covers(self, design: Design) -> Bool {
+  every panel, _ in design.panels { @has_panel(panel) }
 }
 
 fn Layout.extent_of(self, panel: Str, axis: Axis) -> Extent fails Refusal {

@@ -9,6 +9,8 @@ import ./shares { cut_out, divide }
 
 // Returns the parts in the order that their panels were declared, and then from left to right.
 pub fn cut_parts(design: Design, layout: Layout) -> List<Part> fails Refusal {
+  proved require layout.covers(design)
+
   claim if succeeds {
     every part in result {
       part.adds_up() and layout.outline.contains(part.finished) and follows(part, design, layout)
@@ -50,6 +52,8 @@ spec fn follows(part: Part, design: Design, layout: Layout) -> Bool {
 // Where each of a panel's parts lies from left to right.
 fn pieces_of(name: Str, panel: Panel, whole: Extent, design: Design, layout: Layout) -> List<Extent>
     fails Refusal {
+  proved require layout.covers(design)
+
   claim if succeeds {
     every piece in result { whole.contains(piece) }
   }
@@ -77,6 +81,8 @@ fn pieces_of(name: Str, panel: Panel, whole: Extent, design: Design, layout: Lay
 
 fn split_piece(piece: Extent, split: Split, design: Design, layout: Layout) -> List<Extent>?
     fails Refusal {
+  proved require layout.covers(design)
+
   claim if succeeds and result is some(pieces) {
     pieces.size > 0 and every each in pieces { piece.contains(each) }
   }
@@ -96,6 +102,8 @@ fn split_piece(piece: Extent, split: Split, design: Design, layout: Layout) -> L
 }
 
 fn dividers_of(name: Str, design: Design, layout: Layout) -> List<Extent> fails Refusal {
+  proved require layout.covers(design)
+
   panel = design.panels.get(name) else panic("parse checks that a divider is declared")
   widest_bay = panel.widest_bay else panic("parse only lets a panel be split by a divider")
   dividers_in(layout.block_of(name).x, panel.thickness, widest_bay) else fail :too_small(name)

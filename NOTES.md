@@ -3,8 +3,9 @@
 ## Open questions about the spec
 - **What holds a joint together?** The spec only says that its holes line up. Here every joint is a row of dowels, from the edge of one panel into the face of another. Hinges, cams and pins for loose shelves aren't drilled.
 - **Does the grid place shelves too?** Here it doesn't. Holes lie on the grid along a joint, and in the middle of the board across it, so a shelf stays exactly where the designer put it.
-- **What holds a shelf up?** Here it's an upright that the shelf's end is joined to, or one that the shelf lies on. Whether that upright reaches the floor is left to the designer.
+- **What holds a shelf up?** Here it's an upright that the shelf's end is joined to, or one that the shelf lies on. Only spans from left to right are checked, and whether the upright itself reaches the floor is left to the designer.
 - **Is the ordered size the outside of everything?** Here it is, doors and edge strips included, so a top can't overhang it.
+- **Are 100 m enough?** The spec gives no largest size. Lengths stop there so that no sum can overflow.
 
 ## Rules that must always hold
 1. Panels, edge strips and gaps add up exactly to the size that I ordered, to the tenth of a millimeter.
@@ -13,4 +14,18 @@
 4. No hole breaks out of its part or runs into another hole.
 5. I never get parts that would overlap.
 6. I never get a shelf that spans more than it's allowed to.
-7. An order that breaks none of these rules isn't refused.
+7. An order is only refused for a reason that it names.
+
+## Other rules that a user would notice
+- A design is rejected unless some panel is flush with, or inset from, each of the cabinet's six sides.
+- Relationships that could only be solved together, such as two panels that are each spaced from the other, count as undetermined.
+- A relationship that holds at only some sizes, such as a fixed height, compiles. Orders of other sizes are refused.
+- When a length doesn't share out evenly, the leftmost bays and leaves, and the lowest gaps, get the odd tenths.
+- Half a tenth is rounded toward the left, bottom or front when a hole or a door's gap is centered.
+- Each piece of a split panel gets all of that panel's strips.
+- Front and back strips cover the ends of left and right ones, and both cover the ends of bottom and top ones.
+- A joint uses the first and last free grid lines, and at least every eighth free one between. With fewer than two, the order is refused.
+- A hole's middle is at least one diameter from each end of its joint, not counting strips.
+- Joints are drilled in the order that they're written, and a later one takes the lines that are still free. An earlier one isn't moved to make room.
+- An upright under a shelf only holds it up if it crosses the middle of the shelf's depth.
+- A panel that's declared `flat` and not `shelf` has no limit on its span.

@@ -1,2 +1,88 @@
 # cabinet
-Compiles a cabinet's panel relationships into a solving order, and then produces cut sizes and matching drill holes for any ordered size. It's a library for a C++ program to call, and it's still being built.
+A library for a C++ design program. It compiles a cabinet's panel relationships into a solving order, and rejects a design that leaves a dimension open. It then turns any ordered size into cut sizes, edge strips and dowel holes, or says why that size can't be built.
+
+## Try it
+```sh
+stet build --lib c cabinet.stet -o dist/c
+c++ -std=c++17 -Idist/c hosts/cpp/cut_list.cpp dist/c/libcabinet.a -pthread -o dist/cut_list
+dist/cut_list designs/storage_unit.cabinet                   # the solving order
+dist/cut_list designs/storage_unit.cabinet 1200.5 1100 420   # the parts for a width, height and depth
+```
+Among the parts is this shelf. The unit is wide enough to need a divider, so the shelf is in two pieces.
+```text
+lower_shelf 1: cut 571.8 x 372.0 x 19.0
+  strip on front: 571.8 x 2.0
+  hole in left: 8.0 x 20.0 at 0.0, 9.5, 27.0
+```
+
+## Calling it from C++
+Include hosts/cpp/cabinet.hpp, and link as above. Lengths are whole tenths of a millimeter, up to 100 m.
+```cpp
+#include <iostream>
+#include "cabinet.hpp"
+
+int main() {
+  try {
+    cabinet::Plan plan(R"(
+      upright left_side, right_side 19
+      shelf top 19 span 900
+      flush left_side, right_side with cabinet at bottom, top, front, back
+      flush left_side with cabinet at left
+      flush right_side with cabinet at right
+      flush top with cabinet at top, front, back
+      join top.left to left_side.right
+      join top.right to right_side.left
+      edge top 2 at front
+    )");
+    for (int64_t width : {8000, 10000}) {
+      cabinet::Kit kit = plan.cut({width, 7200, 4000});
+      for (const cabinet_Part &part : cabinet::items(kit->parts)) {
+        std::cout << cabinet::view(part.name) << " " << part.cut.length << " x " << part.cut.width << "\n";
+      }
+    }
+  } catch (const cabinet::Rejected &rejected) {
+    std::cout << rejected.what() << "\n";
+  } catch (const cabinet::Refused &refused) {
+    std::cout << refused.what() << "\n";  // top would span 962 mm, and may only span 900 mm
+  }
+}
+```
+A kit has `parts` and `dowels`. A part has its cut size, its strips and, for the drawings, where it lies in the cabinet. A dowel has two holes, each measured from the left, bottom, front corner of its own finished part. x runs to the right, y up and z toward the back. dist/c/cabinet.h describes every field. Several threads may share a plan.
+
+## Writing a design
+Each line is one statement, lengths are in millimeters, and `#` starts a comment. Declare a panel before you name it. Relationships can come in any order. A panel's faces are `left`, `right`, `bottom`, `top`, `front` and `back`, and `cabinet` is the outside of the ordered size. Faces and gaps are those of the finished panel, with its strips on. designs/storage_unit.cabinet is a whole design.
+
+| Statement | What it says |
+|-|-|
+| `upright left_side, right_side 19` | Panels of this thickness that stand like a side |
+| `flat bottom 19` | One that lies flat |
+| `facing back, door 16` | Ones that face the front |
+| `shelf lower, upper 19 span 800` | Flat ones that may span this far between supports. An overhang counts double |
+| `divider middle 19 between left_side.right and right_side.left when over 800` | As few uprights as keep each of the equal bays to this width, which may be none |
+| `size plinth height 80` | A fixed `width`, `height` or `depth` |
+| `flush bottom with cabinet at front, back` | These faces are level with the same ones there |
+| `inset door 2 from cabinet at left, right` | They're set in from them |
+| `meet lower.back, upper.back with back.front` | Faces touch |
+| `gap 1 between door.back and left_side.front` | Faces are this far apart |
+| `join bottom.left to left_side.right` | An edge meets a broad face, and is doweled to it |
+| `space lower, upper between bottom.top and top.bottom` | Panels leave equal gaps, listed from the bottom, left or front |
+| `split lower, upper at middle joined` | A piece for each bay. With `joined`, its ends are doweled to the dividers |
+| `split door at middle gap 2` | The same for inset doors, with a gap on each side of a divider |
+| `split door over middle gap 3` | Overlaid doors, with a gap over the middle of each divider |
+| `split door wider than 600 gap 3` | Each piece that's wider becomes equal leaves. Splits apply in the order written |
+| `edge door 2 at left, right` | Strips of this thickness, which come off the cut size |
+| `drill grid 32 from 37 dowel 8 edge 20 face 12` | The grid's pitch and its first line from the cabinet's left, bottom and front, and the holes' diameter and depths. These are the defaults. It goes before the first panel |
+
+## What's proved
+These hold for every design and size. They're about a design as it was read, and reading its text is only tested.
+- **Nothing is guessed.** A design that compiles has a step for every face, and its relationships allow at most one layout at each size.
+- **Sizes add up.** Every part lies inside the ordered size, and its cut board and strips fill it exactly. Panels are laid out so that every thickness, gap and meeting of faces is exact, which is checked on every order. Each part's faces are its panel's, apart from the left and right of dividers and split panels. For those, each way of dividing a length gives pieces and gaps that add up to it exactly, and equal pieces are as few as possible and within 0.1 mm of each other. Applying the right ones to each panel is only tested.
+- **Holes line up.** A dowel's two holes face each other at one point, which is on a grid line along the joint. No hole breaks out of its board, and the block around one never touches the block around another in the same part. That every joint gets its dowels is only tested.
+- **No parts overlap.** This is checked on every order, and the check is proved to refuse exactly those that do.
+- **No shelf spans too far.** This is checked on every order too. In one that passes, every point along a shelf is within half of its allowed span of an upright that it's doweled to or lies on. The test for lying on one is itself only tested.
+- **No index or sum panics.** Five assumptions, such as that a name which was checked is still there, are tested at run time, and would end the process if a bug broke them. So would running out of memory.
+
+## What's only tested
+Besides those named above: that good designs and orders are accepted, the reasons given for the others, the lengths of strips, which grid lines a joint uses, and the C++ code. tests/ compares the sample design with a cut list worked out by hand, and made-up designs with a plain solver. test/hosts.sh runs the C++ tests under a memory checker, and the largest order.
+
+The sample design takes about 10 ms at 100 m wide, and 2 s at 100 m each way. The time grows with the square of the number of parts.

@@ -18,27 +18,26 @@ import ./src/pieces { cut_parts }
 import ./src/solving_order { finds_every_face, is_drawn_from, is_in_order, solving_order }
 import ./src/spans { are_held_up, refuse_long_spans }
 
-pub type Drilling = design.Drilling
-
-pub type PositiveLength = geometry.PositiveLength
-
-pub type Pair = order.Pair
-
-pub type Mistake = design.Mistake
-
 pub type Length = geometry.Length
+pub type PositiveLength = geometry.PositiveLength
 pub type Axis = geometry.Axis
 pub type Face = geometry.Face
+pub type Point = geometry.Point
 pub type Extent = geometry.Extent
 pub type Block = geometry.Block
+
+pub type Drilling = design.Drilling
 pub type DesignError = design.DesignError
+pub type Mistake = design.Mistake
+
 pub type Order = order.Order
-pub type LongSpan = order.LongSpan
 pub type Refusal = order.Refusal
+pub type Pair = order.Pair
+pub type LongSpan = order.LongSpan
+
 pub type Part = part.Part
 pub type CutSize = part.CutSize
 pub type Strip = part.Strip
-pub type Point = geometry.Point
 pub type Hole = hole.Hole
 pub type Dowel = dowels.Dowel
 

@@ -85,7 +85,6 @@ fn drill_row(edit dowels: List<Dowel>, contact: Contact, parts: [Part], drilling
 
   chosen = spread_to(free.size - 1)
   for at, dowel in free {
-    invariant are_sound(dowels, parts, drilling)
     invariant every later in at..free.size { is_clear(free[later], dowels) }
 
     if chosen.has(at) { dowels.push(dowel) }

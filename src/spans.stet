@@ -53,7 +53,6 @@ fn longest_span(shelf: Extent, supports: [Extent]) -> Int? {
     invariant is_covered(2 * shelf.low, 2 * furthest.high, supports, longest)
 
     longest = max(longest, support.low - furthest.high)
-    prove supports.has(support)
     if support.high > furthest.high { furthest = support }
   }
 

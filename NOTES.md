@@ -25,6 +25,7 @@
 - Each piece of a split panel gets all of that panel's strips.
 - Front and back strips cover the ends of left and right ones, and both cover the ends of bottom and top ones.
 - A joint uses the first and last free grid lines, and at least every eighth free one between. With fewer than two, the order is refused.
+- A panel that's split `joined` has to touch both sides of each divider that it runs past, or the order is refused. It needs no dowels in a divider that it doesn't come to.
 - A hole's middle is at least one diameter from each end of its joint, not counting strips.
 - Joints are drilled in the order that they're written, and a later one takes the lines that are still free. An earlier one isn't moved to make room.
 - An upright under a shelf only holds it up if it crosses the middle of the shelf's depth.

@@ -218,6 +218,47 @@ test "shelves on both sides of a divider take different grid lines" {
   expect kit.dowels.size == 4
 }
 
+test "a panel that an earlier split keeps away from a divider can't be joined to it" {
+  earlier = each("at divider gap 1", "over divider gap 30", "wider than 800 gap 30")
+  splits = "split thin {earlier}\nsplit thin at divider joined\nsplit thick at divider"
+  expect cut("{dividers}\n{boards}\n{splits}", width: 8380) succeeds
+  expect cut("{dividers}\n{boards}\n{splits}", width: 9000) fails :loose_joint(Pair {
+    first: "thin 2",
+    second: "divider",
+  })
+}
+
+test "a panel has to reach both sides of a divider that it's joined to" {
+  // The gap starts 1 mm before the divider, and ends at its right face.
+  shifted = """
+    flat ledge 19
+    flush ledge with bottom at left, front, back
+    inset ledge 1 from bottom at right
+    space ledge between bottom.top and top.bottom
+    split ledge wider than 800 gap 20
+    split ledge at divider joined
+    """
+
+  expect cut("{dividers}\n{shifted}", width: 9000) fails :loose_joint(Pair {
+    first: "ledge 1",
+    second: "divider",
+  })
+}
+
+test "a panel is only joined to the dividers that it comes to" {
+  ledge = """
+    flat ledge 19
+    flush ledge with bottom at left, front, back
+    size ledge width 700
+    space ledge between bottom.top and top.bottom
+    split ledge at divider joined
+    """
+
+  kit = cut("{dividers}\n{ledge}", width: 16571, depth: 3010)
+  expect kit.holes("divider 1", :left).size == 2 and kit.holes("divider 1", :right).size == 2
+  expect kit.dowels.size == 4
+}
+
 test "holes from the two ends of a short part don't meet" {
   both_ends = "{top_joint}\njoin top.right to right_side.left"
   expect cut(both_ends, width: 781, depth: 770).dowels.size == 4

@@ -34,9 +34,15 @@ fn contacts_of(joint: Joint, parts: [Part]) -> List<Contact> fails Refusal {
   }
 
   face = joint.edge.face
-  receivers = indexes_of(joint.into, parts)
+  (boards, receivers) = (indexes_of(joint.edge.panel, parts), indexes_of(joint.into, parts))
+  for receiver in receivers {
+    if stops_short_of(receiver, boards, face, parts) is some(board) {
+      fail :loose_joint(Pair { first: parts[board].name, second: parts[receiver].name })
+    }
+  }
+
   var contacts = List<Contact>()
-  for board in indexes_of(joint.edge.panel, parts) {
+  for board in boards {
     if parts[board].across == face.axis { panic("parse only lets an edge be joined") }
     block = parts[board].finished
     level = receivers.filter(
@@ -55,6 +61,19 @@ fn contacts_of(joint: Joint, parts: [Part]) -> List<Contact> fails Refusal {
   }
 
   contacts
+}
+
+// A panel that has pieces on both sides of a divider has to reach it, but an earlier split may have
+// left a gap there. If so, this is the piece that comes closest.
+fn stops_short_of(receiver: Size, boards: [Size], face: Face, parts: [Part]) -> Size? {
+  require receiver < parts.size and every board in boards { board < parts.size }
+
+  block = parts[receiver].finished
+  if not boards.any(at => parts[at].finished.gap_to(block, face) < 0) { return none }
+
+  before = boards.filter(at => parts[at].finished.gap_to(block, face) >= 0)
+  closest = try before.min_by(at => parts[at].finished.gap_to(block, face))
+  if parts[closest].finished.gap_to(block, face) > 0 { closest } else { none }
 }
 
 fn indexes_of(panel: Str, parts: [Part]) -> List<Size> {

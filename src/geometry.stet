@@ -109,6 +109,13 @@ pub fn Block.position_of(self, face: Face) -> Length {
   if face.is_high { @along(face.axis).high } else { @along(face.axis).low }
 }
 
+// How far one face would have to move outward to be level with the other block's opposite face.
+// It's negative if the face is already past that one.
+pub fn Block.gap_to(self, other: Block, face: Face) -> Int {
+  distance = other.position_of(face.opposite()) - @position_of(face)
+  if face.is_high { distance } else { -distance }
+}
+
 pub fn Block.overlaps(self, other: Block) -> Bool {
   @x.overlaps(other.x) and @y.overlaps(other.y) and @z.overlaps(other.z)
 }

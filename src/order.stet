@@ -42,7 +42,8 @@ pub type Refusal =
   // There's no room for this panel.
   | too_small(Text)
   | overlap(Pair)
-  // The first part's edge should be joined to the second, but they have no room for two dowels.
+  // The first part's edge should be joined to the second, but they don't touch, or have no room
+  // for two dowels.
   | loose_joint(Pair)
   // Nothing holds this shelf up.
   | unsupported(Text)

@@ -1,6 +1,6 @@
 // Checks the sample design against a cut list that's worked out the way a joiner would, by hand.
 
-import cabinet { Kit, Order, Plan }
+import cabinet { Kit, Order, Pair, Plan }
 
 const storage_unit: [u8] = embed "../designs/storage_unit.cabinet"
 
@@ -109,4 +109,16 @@ test "any size at all is either built or refused" (width: u16, height: u16, dept
   plan = Plan.compile(storage_unit)
   kit = plan.cut(Order { width, height, depth }) catch _ { return }
   expect kit.parts.size == cut_list_for(width, height, depth).size
+}
+
+test "shelves that are kept away from the divider that they're joined to are refused" {
+  split = "split lower_shelf, upper_shelf at divider"
+  design = storage_unit.utf8_lossy()
+    .replace("span 800", "span 1600")
+    .replace(split, "{split} gap 1\n{split}")
+  order = Order { width: 12_000, height: 11_000, depth: 4_200 }
+  expect Plan.compile(design).cut(order) fails :loose_joint(Pair {
+    first: "lower_shelf 2",
+    second: "divider",
+  })
 }

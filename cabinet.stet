@@ -15,7 +15,9 @@ import ./src/order
 import ./src/parse { parse }
 import ./src/part { are_apart, refuse_overlaps }
 import ./src/pieces { cut_parts }
-import ./src/solving_order { finds_every_face, is_drawn_from, is_in_order, solving_order }
+import ./src/solving_order {
+  finds_every_face, is_drawn_from, is_in_order, reaches_every_side, solving_order,
+}
 import ./src/spans { are_held_up, refuse_long_spans }
 
 pub type Length = geometry.Length
@@ -44,7 +46,7 @@ pub type Dowel = dowels.Dowel
 // A compiled design. Cutting only reads it, so several threads can share one.
 pub type Plan { source: design.Design, steps: List<design.Equation> }
   claim is_in_order(@steps) and is_drawn_from(@steps, @source.equations)
-  claim finds_every_face(@steps, @source)
+  claim finds_every_face(@steps, @source) and reaches_every_side(@source)
 
 // All that the factory needs to make one cabinet.
 pub data Kit { parts: List<Part>, dowels: List<Dowel> }

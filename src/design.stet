@@ -12,6 +12,11 @@ pub data Design {
   drilling: Drilling = standard_drilling,
 }
 
+// Whether a panel is declared and isn't a divider, which a narrow order goes without.
+pub spec fn Design.always_has(self, name: Str) -> Bool {
+  @panels.get(name) is some(panel) and panel.widest_bay is none
+}
+
 // A board, whose thickness lies along the axis `across`.
 pub data Panel {
   line: Int,

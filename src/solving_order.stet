@@ -1,6 +1,6 @@
 // Puts a design's equations in an order in which each finds one face from those before it.
 
-import ./design { Design, DesignError, Equation, Offset, PanelFace, cabinet }
+import ./design { Design, DesignError, Equation, Offset, Panel, PanelFace, cabinet }
 import ./geometry { Face, millimeters }
 
 // Returns one step for each face of each panel. The equations that aren't needed for that still
@@ -10,12 +10,14 @@ pub fn solving_order(design: Design) -> List<Equation> fails DesignError {
     is_in_order(result) and is_drawn_from(result, design.equations)
   }
 
-  claim if succeeds { finds_every_face(result, design) }
+  claim if succeeds {
+    finds_every_face(result, design) and reaches_every_side(design)
+  }
 
   steps = propagate(design.equations)
   reject_undetermined(design, steps)
   reject_contradictions(design.equations, steps)
-  reject_unreached_sides(design.equations)
+  reject_unreached_sides(design)
   steps
 }
 
@@ -138,19 +140,40 @@ fn anchor_of(face: PanelFace, anchors: Map<PanelFace, Anchor>) -> Anchor {
   anchors.get(face) else Anchor { face, distance: 0 }
 }
 
-// If no panel follows one of the cabinet's sides, the parts wouldn't add up to the ordered size.
-fn reject_unreached_sides(equations: [Equation]) {
+// If no panel follows one of the cabinet's sides, the parts wouldn't add up to the ordered size. A
+// divider doesn't count, since a narrow order has none.
+fn reject_unreached_sides(design: Design) {
+  claim succeeds == reaches_every_side(design)
+
   for face in Face.all {
     side = PanelFace { panel: cabinet, face }
-    if not equations.any(equation => ties_panel_to(equation, side)) {
-      message = "no panel is flush with {side} or inset from it"
-      fail DesignError { mistake: :undetermined, line: none, message }
+    tied = design.equations.filter_map(equation => panel_tied_to(side, equation, design))
+    if tied.any(panel => panel.widest_bay is none) { continue }
+
+    message = if tied.is_empty() {
+      "no panel is flush with {side} or inset from it"
+    } else {
+      "only a divider is flush with {side} or inset from it, and an order may have none"
     }
+
+    fail DesignError { mistake: :undetermined, line: none, message }
   }
 }
 
-fn ties_panel_to(equation: Equation, side: PanelFace) -> Bool {
-  :offset(from, _) = equation.formula else return false
-  (from == side and equation.face.panel != cabinet)
-    or (equation.face == side and from.panel != cabinet)
+fn panel_tied_to(side: PanelFace, equation: Equation, design: Design) -> Panel? {
+  :offset(from, _) = equation.formula else return none
+  if from == side { return design.panels.get(equation.face.panel) }
+  if equation.face == side { design.panels.get(from.panel) } else { none }
+}
+
+// Whether each of the cabinet's sides is at a fixed distance from a panel that every order has.
+pub spec fn reaches_every_side(design: Design) -> Bool {
+  every face: Face {
+    side = PanelFace { panel: cabinet, face }
+    any equation in design.equations {
+      equation.formula is :offset(from, _)
+        and ((from == side and design.always_has(equation.face.panel))
+          or (equation.face == side and design.always_has(from.panel)))
+    }
+  }
 }

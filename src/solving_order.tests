@@ -65,6 +65,19 @@ test "the cabinet can be named first, but its own size doesn't place a panel" {
     == "undetermined, no panel is flush with cabinet.right or inset from it"
 }
 
+test "a divider alone doesn't reach the ordered size, since a narrow order has none" {
+  low = bridge.replace("at bottom, top, front", "at bottom, front")
+  divided = """
+    size left_side, right_side height 500
+    divider middle 19 between left_side.right and right_side.left when over 800
+    flush middle with cabinet at bottom, top, front, back
+    """
+
+  expect verdict("{low}\n{divided}")
+    == "undetermined, only a divider is flush with cabinet.top or inset from it, and an order may have none"
+  expect verdict("{bridge}\n{divided}") == "24 steps"
+}
+
 test "a relationship may be repeated, but not contradicted" {
   expect verdict("{bridge}\nflush top with right_side at top") == "18 steps"
   expect verdict("{bridge}\ninset top 0.1 from right_side at top")

@@ -1,0 +1,131 @@
+// Makes up cabinets with dividers, splits and strips. They're only a few centimeters wide, so that
+// faces and gaps often fall on the same tenth of a millimeter.
+
+import cabinet { Face, Order }
+import random
+
+// Where the left, right, bottom, top, front and back are. Axis n has faces 2n and 2n + 1.
+pub type Faces = [Int; 6]
+
+pub type Cut = at(Text, Int) | over(Text, Int) | wider_than(Int, Int)
+
+// A divider's left and right are the ends of its opening.
+pub data Board {
+  name: Text,
+  across: Int,
+  thickness: Int,
+  faces: Faces,
+  strips: [Int; 6] = [0; 6],
+  widest_bay: Int? = none,
+  cuts: List<Cut> = [],
+}
+
+pub data Sketch { order: Order, boards: List<Board> }
+
+fn between(edit rng: random.Rng, low: Int, high: Int) -> Int {
+  low + Int(rng.below(high - low + 1))
+}
+
+fn one_in(edit rng: random.Rng, count: Int) -> Bool { rng.below(count) == 0 }
+
+fn board(name: Str, across: Int, faces: Faces) -> Board {
+  Board { name, across, thickness: faces[2 * across + 1] - faces[2 * across], faces }
+}
+
+fn draw_divider(edit rng: random.Rng, name: Str, faces: Faces) -> Board {
+  thickness = between(edit rng, 9, 16)
+  Board { name, across: 0, thickness, faces, widest_bay: between(edit rng, 12, 150) }
+}
+
+fn draw_cut(edit rng: random.Rng) -> Cut {
+  divider = if one_in(edit rng, 2) { "lower" } else { "upper" }
+  gap = between(edit rng, 0, if one_in(edit rng, 4) { 24 } else { 3 })
+  match between(edit rng, 0, 2) {
+    0 => :at(divider, gap)
+    1 => :over(divider, gap)
+    else => :wider_than(between(edit rng, 10, 200), gap)
+  }
+}
+
+// A carcass with a door, a back and a middle shelf. The `upper` dividers stand on that shelf, and
+// the `lower` ones are under it, or else pass through it.
+pub fn draw_sketch(edit rng: random.Rng) -> Sketch {
+  (width, depth) = (between(edit rng, 60, 400), between(edit rng, 70, 180))
+  (height, thickness) = (between(edit rng, 120, 160), between(edit rng, 9, 13))
+  (left, right, front, back) = (thickness, width - between(edit rng, 9, 13), 10, depth - thickness)
+  (floor, under, over, ceiling) = (thickness, 50, between(edit rng, 59, 63), height - thickness)
+  is_through = one_in(edit rng, 2)
+  lower_top = if is_through { over } else { under }
+  (door_left, door_right) = (between(edit rng, 0, 30), width - between(edit rng, 0, 29))
+  (lower_front, middle_front) = (between(edit rng, front, 50), between(edit rng, front, 20))
+
+  var boards: List<Board> = [
+    board("left_side", 0, [0, left, 0, height, front, depth]),
+    board("right_side", 0, [right, width, 0, height, front, depth]),
+    board("bottom", 1, [left, right, 0, floor, front, back]),
+    draw_divider(edit rng, "lower", [left, right, floor, lower_top, lower_front, back]),
+    board("middle", 1, [left, right, under, over, middle_front, back]),
+    board("top", 1, [left, right, ceiling, height, front, back]),
+    board("back", 2, [left, right, 0, height, back, depth]),
+    board("door", 2, [door_left, door_right, 1, height - 2, 0, 9]),
+    draw_divider(edit rng, "upper", [left, right, over, ceiling, front, back]),
+  ]
+
+  for edit each in boards {
+    for face in 0..6 {
+      if face / 2 != each.across and one_in(edit rng, 4) {
+        each.strips[face] = between(edit rng, 1, 3)
+      }
+    }
+
+    if each.across == 0 { continue }
+    while each.cuts.size < 3 and one_in(edit rng, if each.name == "door" { 2 } else { 5 }) {
+      each.cuts.push(draw_cut(edit rng))
+    }
+
+    if each.name == "middle" and is_through and not one_in(edit rng, 10) {
+      each.cuts.push(:at("lower", 0))
+    }
+  }
+
+  Sketch { order: Order { width, height, depth }, boards }
+}
+
+fn mm(tenths: Int) -> Text { "{tenths / 10}.{tenths % 10}" }
+
+fn declaration(board: Board) -> Text {
+  named = "{board.name} {mm(board.thickness)}"
+  if board.widest_bay is some(widest) {
+    return "divider {named} between left_side.right and right_side.left when over {mm(widest)}"
+  }
+
+  "{["upright", "flat", "facing"][board.across]} {named}"
+}
+
+// The sketch as a design. Each face is simply inset from the cabinet, since stacks.tests is about
+// solving relationships.
+pub fn Sketch.design(self) -> Text {
+  size = [@order.width, @order.height, @order.depth]
+  var lines = @boards.map(board => declaration(board))
+  for board in @boards {
+    for at, face in Face.all {
+      if board.strips[at] > 0 {
+        lines.push("edge {board.name} {mm(board.strips[at])} at {face}")
+      }
+
+      if board.widest_bay is not none and at < 2 { continue }
+      inset = if at % 2 == 0 { board.faces[at] } else { size[at / 2] - board.faces[at] }
+      lines.push("inset {board.name} {mm(inset)} from cabinet at {face}")
+    }
+
+    for cut in board.cuts {
+      lines.push(match cut {
+        :at(divider, gap) => "split {board.name} at {divider} gap {mm(gap)}"
+        :over(divider, gap) => "split {board.name} over {divider} gap {mm(gap)}"
+        :wider_than(widest, gap) => "split {board.name} wider than {mm(widest)} gap {mm(gap)}"
+      })
+    }
+  }
+
+  lines.join("\n")
+}

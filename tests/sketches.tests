@@ -1,13 +1,13 @@
-// Makes up cabinets with dividers, splits and strips. They're only a few centimeters wide, so that
-// faces and gaps often fall on the same tenth of a millimeter.
+// Makes up cabinets with dividers, splits, strips, joints and shelves. They're only a few
+// centimeters wide, so that faces, gaps and holes often fall on the same tenth of a millimeter.
 
-import cabinet { Face, Order }
+import cabinet { Drilling, Face, Order }
 import random
 
 // Where the left, right, bottom, top, front and back are. Axis n has faces 2n and 2n + 1.
 pub type Faces = [Int; 6]
 
-pub type Cut = at(Text, Int) | over(Text, Int) | wider_than(Int, Int)
+pub type Cut = at(Text, Int) | joined(Text) | over(Text, Int) | wider_than(Int, Int)
 
 // A divider's left and right are the ends of its opening.
 pub data Board {
@@ -17,10 +17,13 @@ pub data Board {
   faces: Faces,
   strips: [Int; 6] = [0; 6],
   widest_bay: Int? = none,
+  span: Int? = none,
   cuts: List<Cut> = [],
 }
 
-pub data Sketch { order: Order, boards: List<Board> }
+pub data Join { board: Text, face: Int, into: Text }
+
+pub data Sketch { order: Order, drilling: Drilling, boards: List<Board>, joins: List<Join> }
 
 fn between(edit rng: random.Rng, low: Int, high: Int) -> Int {
   low + Int(rng.below(high - low + 1))
@@ -45,6 +48,39 @@ fn draw_cut(edit rng: random.Rng) -> Cut {
     1 => :over(divider, gap)
     else => :wider_than(between(edit rng, 10, 200), gap)
   }
+}
+
+fn draw_drilling(edit rng: random.Rng) -> Drilling {
+  diameter = between(edit rng, 1, 6)
+  Drilling {
+    pitch: diameter + between(edit rng, 2, 9),
+    first_line: between(edit rng, 0, 30),
+    diameter,
+    edge_depth: between(edit rng, 1, 12),
+    face_depth: between(edit rng, 1, 8),
+  }
+}
+
+// Some of the joints that the boards could have, in any order.
+fn draw_joins(edit rng: random.Rng, is_through: Bool) -> List<Join> {
+  var joins = List<Join>()
+  for board in ["bottom", "middle", "top", "back"] {
+    joins.push(Join { board, face: 0, into: "left_side" })
+    joins.push(Join { board, face: 1, into: "right_side" })
+  }
+
+  for board in ["bottom", "middle", "lower", "upper"] {
+    joins.push(Join { board, face: 5, into: "back" })
+  }
+
+  joins.push(Join { board: "lower", face: 2, into: "bottom" })
+  joins.push(Join { board: "upper", face: 2, into: "middle" })
+  joins.push(Join { board: "upper", face: 3, into: "top" })
+  if not is_through { joins.push(Join { board: "lower", face: 3, into: "middle" }) }
+
+  rng.shuffle(edit joins)
+  joins.truncate(between(edit rng, 0, joins.size))
+  joins
 }
 
 // A carcass with a door, a back and a middle shelf. The `upper` dividers stand on that shelf, and
@@ -79,16 +115,20 @@ pub fn draw_sketch(edit rng: random.Rng) -> Sketch {
     }
 
     if each.across == 0 { continue }
+    if each.across == 1 and one_in(edit rng, 4) { each.span = between(edit rng, 20, 400) }
     while each.cuts.size < 3 and one_in(edit rng, if each.name == "door" { 2 } else { 5 }) {
       each.cuts.push(draw_cut(edit rng))
     }
 
     if each.name == "middle" and is_through and not one_in(edit rng, 10) {
-      each.cuts.push(:at("lower", 0))
+      each.cuts.push(if one_in(edit rng, 4) { :at("lower", 0) } else { :joined("lower") })
+    } else if one_in(edit rng, 50) {
+      each.cuts.push(:joined("upper"))
     }
   }
 
-  Sketch { order: Order { width, height, depth }, boards }
+  (drilling, joins) = (draw_drilling(edit rng), draw_joins(edit rng, is_through))
+  Sketch { order: Order { width, height, depth }, drilling, boards, joins }
 }
 
 fn mm(tenths: Int) -> Text { "{tenths / 10}.{tenths % 10}" }
@@ -99,6 +139,7 @@ fn declaration(board: Board) -> Text {
     return "divider {named} between left_side.right and right_side.left when over {mm(widest)}"
   }
 
+  if board.span is some(span) { return "shelf {named} span {mm(span)}" }
   "{["upright", "flat", "facing"][board.across]} {named}"
 }
 
@@ -106,7 +147,15 @@ fn declaration(board: Board) -> Text {
 // solving relationships.
 pub fn Sketch.design(self) -> Text {
   size = [@order.width, @order.height, @order.depth]
-  var lines = @boards.map(board => declaration(board))
+  Drilling { pitch, first_line, diameter, edge_depth, face_depth } = @drilling
+  holes = "dowel {mm(diameter)} edge {mm(edge_depth)} face {mm(face_depth)}"
+  var lines: List<Text> = ["drill grid {mm(pitch)} from {mm(first_line)} {holes}"]
+  for board in @boards { lines.push(declaration(board)) }
+  for join in @joins {
+    (edge, face) = (Face.all[join.face], Face.all[join.face ^ 1])
+    lines.push("join {join.board}.{edge} to {join.into}.{face}")
+  }
+
   for board in @boards {
     for at, face in Face.all {
       if board.strips[at] > 0 {
@@ -121,6 +170,7 @@ pub fn Sketch.design(self) -> Text {
     for cut in board.cuts {
       lines.push(match cut {
         :at(divider, gap) => "split {board.name} at {divider} gap {mm(gap)}"
+        :joined(divider) => "split {board.name} at {divider} joined"
         :over(divider, gap) => "split {board.name} over {divider} gap {mm(gap)}"
         :wider_than(widest, gap) => "split {board.name} wider than {mm(widest)} gap {mm(gap)}"
       })

@@ -2,21 +2,26 @@
 // has to give the same kit, or refuse for the same reason. The model uses none of its code.
 
 import arrays
-import cabinet { Block, Face, Pair, Part, Plan, Refusal }
+import cabinet { Block, Drilling, Hole, LongSpan, Pair, Part, Plan, Refusal }
 import random
-import ./sketches { Board, Cut, Faces, Sketch, draw_sketch }
+import ./sketches { Board, Cut, Faces, Join, Sketch, draw_sketch }
 
 // A part. `cut` is its length, width and thickness, and a strip is its face, length and thickness.
 data Piece {
   name: Text,
   panel: Text,
+  across: Int,
   finished: Faces,
   blank: Faces,
   cut: [Int; 3],
   strips: List<(Int, Int, Int)>,
 }
 
-type Outcome = built(List<Piece>) | refused(Refusal)
+// A hole, whose center is measured from its piece's corner.
+data Bore { piece: Int, face: Int, center: [Int; 3], diameter: Int, depth: Int, box: Faces }
+
+// Each dowel is the hole in an edge, and then the one in a broad face.
+type Outcome = built(List<Piece>, List<[Bore; 2]>) | refused(Refusal)
 
 // Adds pieces until they're narrow enough, and deals the length out a tenth at a time.
 fn equal_pieces(low: Int, high: Int, gap: Int, widest: Int, name: Str) -> List<(Int, Int)> {
@@ -65,6 +70,9 @@ fn after_cut(pieces: [(Int, Int)], cut: Cut, sketch: Sketch, name: Str) -> List<
     :at(divider, gap) => for (low, high) in dividers(sketch, divider) {
       left = saw(left, low - gap, high + gap, name)
     }
+    :joined(divider) => for (low, high) in dividers(sketch, divider) {
+      left = saw(left, low, high, name)
+    }
     :over(divider, gap) => for (low, high) in dividers(sketch, divider) {
       var from = low - gap
       while (from + 1) - low <= high - (from + 1 + gap) { from += 1 }
@@ -95,7 +103,7 @@ fn piece_of(board: Board, name: Str, finished: Faces) -> Piece {
   faces = [4, 5, 0, 1, 2, 3].filter(face => board.strips[face] > 0)
   strips = faces.map(face => (face, lengths[face / 2], board.strips[face]))
   cut = [[y, z, x], [x, z, y], [y, x, z]][board.across]
-  Piece { name, panel: board.name, finished, blank, cut, strips }
+  Piece { name, panel: board.name, across: board.across, finished, blank, cut, strips }
 }
 
 fn pieces_for(sketch: Sketch) -> List<Piece> {
@@ -129,11 +137,147 @@ fn check_overlaps(pieces: [Piece]) {
   }
 }
 
+fn loose(board: Piece, receiver: Piece) -> Refusal {
+  :loose_joint(Pair { first: board.name, second: receiver.name })
+}
+
+// The pairs of pieces that a joint has to hold together.
+fn pairs_for(join: Join, pieces: [Piece]) -> List<(Int, Int)> {
+  indexes = List.filled_by(pieces.size, at => Int(at))
+  boards = indexes.filter(at => pieces[at].panel == join.board)
+  receivers = indexes.filter(at => pieces[at].panel == join.into)
+
+  // A divider can't stand in a gap between two of the pieces, unless it's touched.
+  for receiver in receivers {
+    plane = pieces[receiver].finished[join.face ^ 1]
+    for at in 1..boards.size {
+      (left, right) = (pieces[boards[at - 1]], pieces[boards[at]])
+      (from, to) = (left.finished[1], right.finished[0])
+      if join.face == 0 and from < plane < to { fail loose(right, pieces[receiver]) }
+      if join.face == 1 and from < plane < to { fail loose(left, pieces[receiver]) }
+    }
+  }
+
+  var pairs = List<(Int, Int)>()
+  others = [0, 1, 2].filter(axis => axis != join.face / 2)
+  for board in boards {
+    box = pieces[board].finished
+    level = receivers.filter(at => pieces[at].finished[join.face ^ 1] == box[join.face])
+    touched = level.filter(at => others.all(axis => shared(box, pieces[at].finished, axis) > 0))
+    if level.size > 0 and touched.size == 0 { fail loose(pieces[board], pieces[level[0]]) }
+    for receiver in touched { pairs.push((board, receiver)) }
+  }
+
+  pairs
+}
+
+// The hole that opens at a point of the cabinet, if it has board on five sides.
+fn bore(pieces: [Piece], piece: Int, face: Int, at: [Int; 3], diameter: Int, depth: Int) -> Bore? {
+  (finished, blank) = (pieces[piece].finished, pieces[piece].blank)
+  var box = [0; 6]
+  for side in 0..6 {
+    reach = if side == face { 0 } else if side == face ^ 1 { depth } else { diameter.ceil_div(2) }
+    box[side] = at[side / 2] + [-1, 1][side % 2] * reach
+    wood = [1, -1][side % 2] * (box[side] - blank[side])
+    if side != face and wood <= 0 { return none }
+  }
+
+  center = [at[0] - finished[0], at[1] - finished[2], at[2] - finished[4]]
+  Bore { piece, face, center, diameter, depth, box }
+}
+
+fn meet(a: Bore, b: Bore) -> Bool {
+  a.piece == b.piece and [0, 1, 2].all(axis => shared(a.box, b.box, axis) >= 0)
+}
+
+// Tries every line of the grid.
+fn free_places(
+  pair: (Int, Int),
+  face: Int,
+  pieces: [Piece],
+  drilling: Drilling,
+  drilled: [[Bore; 2]],
+) -> List<[Bore; 2]> {
+  Drilling { pitch, first_line, diameter, edge_depth, face_depth } = drilling
+  (board, receiver) = (pieces[pair.0], pieces[pair.1])
+  row = 3 - board.across - face / 2
+  var free = List<[Bore; 2]>(), line = first_line - pitch
+  while line < board.finished[2 * row + 1] {
+    line += pitch
+    ends = [board.blank, receiver.blank]
+    if ends.any(box => min(line - box[2 * row], box[2 * row + 1] - line) < diameter) { continue }
+
+    var at = [line; 3]
+    at[board.across] = board.finished[2 * board.across] + board.cut[2] / 2
+    at[face / 2] = board.finished[face]
+    in_edge = bore(pieces, pair.0, face, at, diameter, edge_depth) else continue
+    in_face = bore(pieces, pair.1, face ^ 1, at, diameter, face_depth) else continue
+    if drilled.any(dowel => dowel.any(hole => meet(hole, in_edge) or meet(hole, in_face))) {
+      continue
+    }
+
+    free.push([in_edge, in_face])
+  }
+
+  free
+}
+
+fn dowels_for(sketch: Sketch, pieces: [Piece]) -> List<[Bore; 2]> {
+  var joins = copy sketch.joins, dowels = List<[Bore; 2]>()
+  for board in sketch.boards {
+    for cut in board.cuts {
+      :joined(into) = cut else continue
+      for face in 0..2 { joins.push(Join { board: board.name, face, into }) }
+    }
+  }
+
+  for join in joins {
+    for pair in pairs_for(join, pieces) {
+      free = free_places(pair, join.face, pieces, sketch.drilling, dowels)
+      if free.size < 2 { fail loose(pieces[pair.0], pieces[pair.1]) }
+
+      var steps = 1
+      while 8 * steps < free.size - 1 { steps += 1 }
+      for step in 0..=steps { dowels.push(free[(free.size - 1) * step / steps]) }
+    }
+  }
+
+  dowels
+}
+
+// Walks along each shelf in half tenths. Its span is twice the furthest that it gets from a
+// support.
+fn check_spans(sketch: Sketch, pieces: [Piece], dowels: [[Bore; 2]]) {
+  for at, piece in pieces {
+    allowed = sketch.boards.first_where(board => board.name == piece.panel)?.span else continue
+    (box, middle) = (piece.finished, piece.finished[4] + piece.finished[5])
+    ends = dowels.filter(dowel => dowel[0].piece == at and dowel[0].face < 2)
+    var supports = ends.map(dowel => pieces[dowel[1].piece].finished)
+    for other in pieces {
+      under = other.finished
+      is_under = other.across == 0 and under[3] == box[2] and shared(under, box, 0) > 0
+      if is_under and 2 * under[4] < middle < 2 * under[5] { supports.push(under) }
+    }
+
+    var span = 0
+    for point in 2 * box[0]..=2 * box[1] {
+      distances = supports.map(support => max(2 * support[0] - point, point - 2 * support[1]))
+      span = max(span, distances.min() else fail Refusal.unsupported(piece.name))
+    }
+
+    if span > allowed {
+      fail Refusal.long_span(LongSpan { shelf: piece.name, span, allowed })
+    }
+  }
+}
+
 fn by_model(sketch: Sketch) -> Outcome {
   {
     pieces = pieces_for(sketch)
     check_overlaps(pieces)
-    Outcome.built(pieces)
+    dowels = dowels_for(sketch, pieces)
+    check_spans(sketch, pieces, dowels)
+    Outcome.built(pieces, dowels)
   } catch refusal {
     :refused(refusal)
   }
@@ -147,6 +291,7 @@ fn as_piece(part: Part) -> Piece {
   Piece {
     name: part.name,
     panel: part.panel,
+    across: Int(part.across),
     finished: faces_of(part.finished),
     blank: faces_of(part.blank),
     cut: [part.cut.length, part.cut.width, part.cut.thickness],
@@ -154,10 +299,22 @@ fn as_piece(part: Part) -> Piece {
   }
 }
 
+fn as_bore(hole: Hole) -> Bore {
+  Bore {
+    piece: hole.part,
+    face: Int(hole.face),
+    center: [hole.center.x, hole.center.y, hole.center.z],
+    diameter: hole.diameter,
+    depth: hole.depth,
+    box: faces_of(hole.block),
+  }
+}
+
 fn by_library(sketch: Sketch) -> Outcome {
   plan = Plan.compile(sketch.design())
   kit = plan.cut(sketch.order) catch refusal { return :refused(refusal) }
-  :built(kit.parts.map(part => as_piece(part)))
+  dowels = kit.dowels.map(dowel => [as_bore(dowel.in_edge), as_bore(dowel.in_face)])
+  :built(kit.parts.map(part => as_piece(part)), dowels)
 }
 
 test "a made-up cabinet gets the kit or the refusal that the model gives" (seed: u64) {
@@ -168,17 +325,20 @@ test "a made-up cabinet gets the kit or the refusal that the model gives" (seed:
 
 test "the library agrees with the model on many cabinets of each outcome" {
   var rng = random.new(1), counts = Map<Text, Int>()
-  for _ in 0..600 {
+  for _ in 0..2_000 {
     sketch = draw_sketch(edit rng)
     outcome = by_library(sketch)
     expect outcome == by_model(sketch)
     counts.increment(match outcome {
-      :built(_) => "built"
+      :built(_, _) => "built"
       :refused(:too_small(_)) => "too small"
       :refused(:overlap(_)) => "overlap"
+      :refused(:loose_joint(_)) => "loose joint"
+      :refused(:unsupported(_)) => "unsupported"
+      :refused(:long_span(_)) => "long span"
       else => "other"
     })
   }
 
-  expect counts.size == 3 and counts.values().all(count => count >= 10)
+  expect counts.size == 6 and counts.values().all(count => count >= 10)
 }

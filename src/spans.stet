@@ -2,19 +2,30 @@
 
 import ./design { Design }
 import ./dowels { Dowel }
-import ./geometry { Extent, Length }
+import ./geometry { Block, Extent, Length }
 import ./order { LongSpan, Refusal }
 import ./part { Part }
 
 pub fn refuse_long_spans(design: Design, parts: [Part], dowels: [Dowel]) fails Refusal {
-  proved require every dowel in dowels { dowel.in_face.part < parts.size }
-  claim if succeeds { are_held_up(design, parts, dowels) }
+  proved require every dowel in dowels { dowel.is_sound(parts, design.drilling) }
+  claim succeeds == are_held_up(design, parts, dowels)
+  claim if fails refusal { names_weak_shelf(refusal, design, parts, dowels) }
 
   for at, shelf in parts {
     allowed = design.panels.get(shelf.panel)?.allowed_span else continue
-    span = longest_span(shelf.finished.x, supports_of(at, parts, dowels))
-      else fail :unsupported(shelf.name)
+    supports = supports_of(at, parts, dowels)
+    prove every support in supports { support.touches(shelf.finished.x) }
+    prove if supports.is_empty() {
+      every span: Int {
+        not is_held_near(2 * shelf.finished.x.low, span, at, parts, dowels)
+      }
+    }
+
+    span = longest_span(shelf.finished.x, supports) else fail :unsupported(shelf.name)
+    prove spans_at_most(span, at, parts, dowels)
     if span > allowed {
+      prove not spans_at_most(span - 1, at, parts, dowels)
+      prove not spans_at_most(allowed, at, parts, dowels)
       fail :long_span(LongSpan { shelf: shelf.name, span, allowed })
     }
   }
@@ -24,6 +35,10 @@ pub fn refuse_long_spans(design: Design, parts: [Part], dowels: [Dowel]) fails R
 // end, or stands on top of it, doesn't hold it up.
 fn supports_of(shelf: Size, parts: [Part], dowels: [Dowel]) -> List<Extent> {
   proved require shelf < parts.size and every dowel in dowels { dowel.in_face.part < parts.size }
+  claim every point: Int, span: Int {
+    is_held_near(point, span, shelf, parts, dowels)
+      == any support in result { is_near(point, support, span) }
+  }
 
   under = parts.filter_map(part => if lies_on(parts[shelf], part) { part.finished.x } else { none })
   joined = dowels.filter(dowel => dowel.in_edge.part == shelf and dowel.in_edge.face.axis == :x)
@@ -33,7 +48,15 @@ fn supports_of(shelf: Size, parts: [Part], dowels: [Dowel]) -> List<Extent> {
 // An upright under just the front or the back would let the shelf tip, so it has to cross the
 // middle.
 fn lies_on(shelf: Part, upright: Part) -> Bool {
+  claim result == rests_on(shelf, upright)
+
   (above, below) = (shelf.finished, upright.finished)
+  prove if below.x.overlaps(above.x) {
+    stands_under(max(above.x.low, below.x.low), above, below)
+      == (below.y.high == above.y.low
+        and 2 * below.z.low < above.z.low + above.z.high < 2 * below.z.high)
+  }
+
   upright.across == :x
     and below.y.high == above.y.low
     and below.x.overlaps(above.x)
@@ -46,14 +69,41 @@ fn longest_span(shelf: Extent, supports: [Extent]) -> Int? {
   claim (result is none) == supports.is_empty()
   claim if result is some(span) { is_covered(2 * shelf.low, 2 * shelf.high, supports, span) }
 
+  // No shorter span would do.
+  claim if result is some(span) and span > 0 and supports.all(support => support.touches(shelf)) {
+    any point: Int { is_bare(point, shelf, supports, span - 1) }
+  }
+
   var furthest = try supports.min_by(support => support.low)
   var longest = max(0, 2 * (furthest.low - shelf.low))
-  for support in supports.sorted_by(support => support.low) {
+  rising = supports.sorted_by(support => support.low)
+
+  // The point of the shelf that's furthest from any support so far.
+  spec var weakest = 2 * shelf.low
+  for at, support in rising {
+    invariant every done in rising[..at] { done.high <= furthest.high }
+    invariant if longest > 0 and supports.all(each => each.touches(shelf)) {
+      is_bare(weakest, shelf, supports, longest - 1)
+    }
+
     invariant longest >= 0 and supports.has(furthest)
     invariant is_covered(2 * shelf.low, 2 * furthest.high, supports, longest)
 
+    prove every other in rising { other.high <= furthest.high or other.low >= support.low }
+    prove every other in supports { other.high <= furthest.high or other.low >= support.low }
+    spec weakest = if support.low - furthest.high > longest {
+      support.low + furthest.high
+    } else {
+      weakest
+    }
+
     longest = max(longest, support.low - furthest.high)
     if support.high > furthest.high { furthest = support }
+  }
+
+  prove every other in supports { other.high <= furthest.high }
+  prove if shelf.high > furthest.high {
+    is_bare(2 * shelf.high, shelf, supports, 2 * (shelf.high - furthest.high) - 1)
   }
 
   max(longest, 2 * (shelf.high - furthest.high))
@@ -63,6 +113,11 @@ spec fn is_covered(first: Int, last: Int, supports: [Extent], span: Int) -> Bool
   every point in first..=last {
     any support in supports { is_near(point, support, span) }
   }
+}
+
+spec fn is_bare(point: Int, shelf: Extent, supports: [Extent], span: Int) -> Bool {
+  2 * shelf.low <= point <= 2 * shelf.high
+    and every support in supports { not is_near(point, support, span) }
 }
 
 // Whether a point is within half of `span` of a support. Points are counted in twentieths of a
@@ -75,10 +130,38 @@ spec fn is_near(point: Int, support: Extent, span: Int) -> Bool {
 pub spec fn are_held_up(design: Design, parts: [Part], dowels: [Dowel]) -> Bool {
   every at, shelf in parts {
     if design.panels.get(shelf.panel)?.allowed_span is some(span) {
-      every point in 2 * shelf.finished.x.low..=2 * shelf.finished.x.high {
-        is_held_near(point, span, at, parts, dowels)
-      }
+      spans_at_most(span, at, parts, dowels)
     }
+  }
+}
+
+// Whether a refusal names a shelf that nothing holds up, or one that spans exactly as far as it
+// says, which is more than the design allows.
+pub spec fn names_weak_shelf(
+  refusal: Refusal,
+  design: Design,
+  parts: [Part],
+  dowels: [Dowel],
+) -> Bool {
+  any at, shelf in parts {
+    design.panels.get(shelf.panel)?.allowed_span is some(allowed) and match refusal {
+      :unsupported(name) => name == shelf.name
+        and every span: Int { not spans_at_most(span, at, parts, dowels) }
+      :long_span(long) => long.shelf == shelf.name
+        and long.allowed == allowed
+        and long.span > allowed
+        and spans_at_most(long.span, at, parts, dowels)
+        and not spans_at_most(long.span - 1, at, parts, dowels)
+      else => false
+    }
+  }
+}
+
+spec fn spans_at_most(span: Int, shelf: Int, parts: [Part], dowels: [Dowel]) -> Bool {
+  require 0 <= shelf < parts.size
+
+  every point in 2 * parts[shelf].finished.x.low..=2 * parts[shelf].finished.x.high {
+    is_held_near(point, span, shelf, parts, dowels)
   }
 }
 
@@ -86,7 +169,7 @@ spec fn is_held_near(point: Int, span: Int, shelf: Int, parts: [Part], dowels: [
   require 0 <= shelf < parts.size
 
   (any part in parts {
-    lies_on(parts[shelf], part) and is_near(point, part.finished.x, span)
+    rests_on(parts[shelf], part) and is_near(point, part.finished.x, span)
   })
     or any dowel in dowels {
       dowel.in_edge.part == shelf
@@ -94,4 +177,17 @@ spec fn is_held_near(point: Int, span: Int, shelf: Int, parts: [Part], dowels: [
         and dowel.in_face.part < parts.size
         and is_near(point, parts[dowel.in_face.part].finished.x, span)
     }
+}
+
+spec fn rests_on(shelf: Part, upright: Part) -> Bool {
+  (above, below) = (shelf.finished, upright.finished)
+  upright.across == :x and any x in above.x.low..above.x.high { stands_under(x, above, below) }
+}
+
+// Whether one block's material ends right beneath the other's at `x`, both just in front of the
+// middle of its depth and just behind it.
+spec fn stands_under(x: Int, above: Block, below: Block) -> Bool {
+  (y, middle) = (above.y.low, above.z.low + above.z.high)
+  (front, back) = ((middle - 1) / 2, middle / 2)
+  below.fills(x, y - 1, front) and below.fills(x, y - 1, back) and not below.fills(x, y, back)
 }

@@ -1,7 +1,7 @@
 // Drills the joints. Each dowel's two holes are worked out from one point in the cabinet.
 
 import ./design { Drilling, Joint }
-import ./geometry { Axis, Block, Face, Length, Point, radius, third_axis }
+import ./geometry { Axis, Block, Extent, Face, Length, Point, radius, third_axis }
 import ./hole { Hole }
 import ./order { Pair, Refusal }
 import ./part { Part }
@@ -136,7 +136,7 @@ fn places_along(contact: Contact, parts: [Part], drilling: Drilling) -> List<Dow
 
   var places = List<Dowel>(), place = drilling.line_from(first)
   while place <= last {
-    invariant drilling.has_line_at(place) and are_sound(places, parts, drilling)
+    invariant place >= first and drilling.has_line_at(place) and are_sound(places, parts, drilling)
     invariant every dowel in places { dowel.reach(row) < place - radius(drilling.diameter) }
 
     if dowel_at(contact, place, parts, drilling) is some(dowel) { places.push(dowel) }
@@ -178,6 +178,12 @@ fn bounds_of(dowels: [Dowel]) -> Block? {
 // out.
 fn dowel_at(contact: Contact, place: Length, parts: [Part], drilling: Drilling) -> Dowel? {
   proved require contact.is_flush(parts) and drilling.has_line_at(place)
+  proved require is_inside(place, parts[contact.board].blank.along(contact.row), drilling.diameter)
+  proved require is_inside(
+    place,
+    parts[contact.receiver].blank.along(contact.row),
+    drilling.diameter,
+  )
   claim if result is some(dowel) { dowel.is_sound(parts, drilling) }
 
   (board, face) = (parts[contact.board], contact.face)
@@ -200,6 +206,12 @@ fn is_clear(dowel: Dowel, others: [Dowel]) -> Bool {
 }
 
 fn Dowel.runs_into(self, other: Dowel) -> Bool {
+  claim result == any mine in [@in_edge, @in_face] {
+    any theirs in [other.in_edge, other.in_face] {
+      mine.part == theirs.part and mine.block.touches(theirs.block)
+    }
+  }
+
   @in_edge.runs_into(other.in_edge)
     or @in_edge.runs_into(other.in_face)
     or @in_face.runs_into(other.in_edge)
@@ -214,7 +226,8 @@ pub spec fn are_sound(dowels: [Dowel], parts: [Part], drilling: Drilling) -> Boo
   }
 }
 
-// Whether the holes face each other at one point of the grid, and neither breaks out of its part.
+// Whether the holes face each other at one point, and neither breaks out of its part. That point is
+// in the middle of the board's edge, on a grid line, and a diameter from the ends of both boards.
 pub spec fn Dowel.is_sound(self, parts: [Part], drilling: Drilling) -> Bool {
   @in_edge.is_sound(parts)
     and @in_face.is_sound(parts)
@@ -223,12 +236,23 @@ pub spec fn Dowel.is_sound(self, parts: [Part], drilling: Drilling) -> Bool {
     and @in_face.diameter == drilling.diameter
     and @in_edge.depth == drilling.edge_depth
     and @in_face.depth == drilling.face_depth
+    and @in_edge.face.axis != parts[@in_edge.part].across
     and every axis: Axis {
+      (board, receiver) = (parts[@in_edge.part], parts[@in_face.part])
       position = @in_edge.position(parts, axis)
-      is_along_joint = axis != @in_edge.face.axis and axis != parts[@in_edge.part].across
       position == @in_face.position(parts, axis)
-        and if is_along_joint { drilling.has_line_at(position) }
+        and if axis == board.across {
+          position == (board.finished.along(axis).low + board.finished.along(axis).high) / 2
+        } else if axis != @in_edge.face.axis {
+          drilling.has_line_at(position)
+            and is_inside(position, board.blank.along(axis), drilling.diameter)
+            and is_inside(position, receiver.blank.along(axis), drilling.diameter)
+        }
     }
+}
+
+spec fn is_inside(position: Int, extent: Extent, margin: Int) -> Bool {
+  extent.low + margin <= position <= extent.high - margin
 }
 
 spec fn Dowel.reach(self, axis: Axis) -> Int {

@@ -33,6 +33,8 @@ pub fn third_axis(first: Axis, second: Axis) -> Axis {
 }
 
 pub fn Face.opposite(self) -> Face {
+  claim result.axis == @axis and result != self
+
   if @is_high { @axis.low_face } else { @axis.high_face }
 }
 
@@ -121,6 +123,18 @@ pub fn Block.overlaps(self, other: Block) -> Bool {
 }
 
 pub fn Block.touches(self, other: Block) -> Bool {
+  claim result == any point: Point { @reaches(point) and other.reaches(point) }
+
+  spec corner = Point {
+    x: max(@x.low, other.x.low),
+    y: max(@y.low, other.y.low),
+    z: max(@z.low, other.z.low),
+  }
+
+  prove if @x.touches(other.x) and @y.touches(other.y) and @z.touches(other.z) {
+    @reaches(corner) and other.reaches(corner)
+  }
+
   @x.touches(other.x) and @y.touches(other.y) and @z.touches(other.z)
 }
 
@@ -141,6 +155,11 @@ pub fn Block.union(self, other: Block) -> Block {
 // Whether a block fills the cube of a tenth of a millimeter whose lowest corner is at x, y and z.
 pub spec fn Block.fills(self, x: Int, y: Int, z: Int) -> Bool {
   @x.low <= x < @x.high and @y.low <= y < @y.high and @z.low <= z < @z.high
+}
+
+// Whether a point is inside a block or on its surface.
+pub spec fn Block.reaches(self, point: Point) -> Bool {
+  @x.low <= point.x <= @x.high and @y.low <= point.y <= @y.high and @z.low <= point.z <= @z.high
 }
 
 // Blocks overlap exactly when some material would have to be in both.

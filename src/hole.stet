@@ -76,7 +76,7 @@ pub spec fn Hole.position(self, parts: [Part], axis: Axis) -> Int {
   parts[@part].finished.along(axis).low + @center.along(axis)
 }
 
-// Whether the hole opens on its face, lies within its block, and has board on its other five sides.
+// Whether the hole opens on its face, just fits its block, and has board on its other five sides.
 pub spec fn Hole.is_sound(self, parts: [Part]) -> Bool {
   @part < parts.size and every axis: Axis {
     (center, bored, blank) =
@@ -87,7 +87,8 @@ pub spec fn Hole.is_sound(self, parts: [Part]) -> Bool {
         and bored.length() == @depth
         and if @face.is_high { blank.low < bored.low } else { bored.high < blank.high }
     } else {
-      2 * min(center - bored.low, bored.high - center) >= @diameter
+      center - bored.low == bored.high - center
+        and @diameter <= bored.length() <= @diameter + 1
         and blank.low < bored.low
         and bored.high < blank.high
     }

@@ -1,6 +1,6 @@
 // Drills the joints. Each dowel's two holes are worked out from one point in the cabinet.
 
-import ./contacts { Contact, contacts_of }
+import ./contacts { Contact, contacts_of, is_closed, joins }
 import ./design { Drilling, Joint }
 import ./geometry { Axis, Block, Extent, Face, Length, Point, radius }
 import ./hole { Hole }
@@ -15,10 +15,23 @@ const most_lines_per_dowel = 8
 
 pub fn drill(joints: [Joint], parts: [Part], drilling: Drilling) -> List<Dowel> fails Refusal {
   claim if succeeds { are_sound(result, parts, drilling) }
+  claim if succeeds { are_joined(joints, parts, result) }
 
   var dowels = List<Dowel>()
-  for joint in joints {
-    for contact in contacts_of(joint, parts) { drill_row(edit dowels, contact, parts, drilling) }
+  for done, joint in joints {
+    invariant are_sound(dowels, parts, drilling) and are_joined(joints[..done], parts, dowels)
+
+    contacts = contacts_of(joint, parts)
+    for at, contact in contacts {
+      invariant are_sound(dowels, parts, drilling)
+      invariant every dowel in dowels { dowel.is_for(joints[..=done], parts) }
+      invariant every earlier in joints[..done] { is_doweled(earlier, parts, dowels) }
+      invariant every each in contacts[..at] {
+        has_two(dowels, each.board, each.face, each.receiver)
+      }
+
+      drill_row(edit dowels, contact, parts, drilling)
+    }
   }
 
   dowels
@@ -30,6 +43,14 @@ fn drill_row(edit dowels: List<Dowel>, contact: Contact, parts: [Part], drilling
     fails Refusal {
   proved require are_sound(dowels, parts, drilling) and contact.is_flush(parts)
   claim are_sound(dowels, parts, drilling)
+  claim (old dowels).is_prefix_of(dowels)
+  claim every at in (old dowels).size..dowels.size {
+    dowels[at].links(contact.board, contact.face, contact.receiver)
+  }
+
+  claim if succeeds {
+    has_two(dowels, contact.board, contact.face, contact.receiver)
+  }
 
   free = clear_of(places_along(contact, parts, drilling), dowels)
 
@@ -44,6 +65,8 @@ fn drill_row(edit dowels: List<Dowel>, contact: Contact, parts: [Part], drilling
   chosen = spread_to(free.size - 1)
   for at, dowel in free {
     invariant every later in at..free.size { is_clear(free[later], dowels) }
+    invariant dowels.size
+      >= (old dowels).size + (if at > 0 { 1 } else { 0 }) + (if at == free.size { 1 } else { 0 })
 
     if chosen.has(at) { dowels.push(dowel) }
   }
@@ -52,6 +75,7 @@ fn drill_row(edit dowels: List<Dowel>, contact: Contact, parts: [Part], drilling
 // The fewest evenly spread indexes from 0 to `last` that keep to `most_lines_per_dowel`.
 fn spread_to(last: Size) -> Set<Int> {
   require last > 0
+  claim result.has(0) and result.has(last)
 
   steps = last.ceil_div(most_lines_per_dowel)
   Set.of(
@@ -66,6 +90,7 @@ fn spread_to(last: Size) -> Set<Int> {
 fn places_along(contact: Contact, parts: [Part], drilling: Drilling) -> List<Dowel> {
   proved require contact.is_flush(parts)
   claim are_sound(result, parts, drilling)
+  claim every dowel in result { dowel.links(contact.board, contact.face, contact.receiver) }
 
   (board, receiver, row) = (parts[contact.board], parts[contact.receiver], contact.row)
 
@@ -196,4 +221,37 @@ spec fn is_inside(position: Int, extent: Extent, margin: Int) -> Bool {
 
 spec fn Dowel.reach(self, axis: Axis) -> Int {
   max(@in_edge.block.along(axis).high, @in_face.block.along(axis).high)
+}
+
+// Whether every joint has its dowels, and there are no others.
+pub spec fn are_joined(joints: [Joint], parts: [Part], dowels: [Dowel]) -> Bool {
+  (every joint in joints { is_doweled(joint, parts, dowels) })
+    and every dowel in dowels { dowel.is_for(joints, parts) }
+}
+
+// Whether a joint's parts touch where they should, and have at least two dowels wherever they do.
+spec fn is_doweled(joint: Joint, parts: [Part], dowels: [Dowel]) -> Bool {
+  is_closed(joint, parts) and every board in 0..parts.size {
+    every receiver in 0..parts.size {
+      if joins(joint, parts[board], parts[receiver]) {
+        has_two(dowels, board, joint.edge.face, receiver)
+      }
+    }
+  }
+}
+
+spec fn has_two(dowels: [Dowel], board: Int, face: Face, receiver: Int) -> Bool {
+  any at in 1..dowels.size {
+    dowels[at - 1].links(board, face, receiver) and dowels[at].links(board, face, receiver)
+  }
+}
+
+spec fn Dowel.links(self, board: Int, face: Face, receiver: Int) -> Bool {
+  @in_edge.part == board and @in_edge.face == face and @in_face.part == receiver
+}
+
+spec fn Dowel.is_for(self, joints: [Joint], parts: [Part]) -> Bool {
+  @in_edge.part < parts.size and @in_face.part < parts.size and any joint in joints {
+    joint.edge.face == @in_edge.face and joins(joint, parts[@in_edge.part], parts[@in_face.part])
+  }
 }

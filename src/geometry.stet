@@ -140,6 +140,8 @@ pub fn Block.touches(self, other: Block) -> Bool {
 
 // Whether the blocks would overlap if one of them slid far enough along an axis.
 pub fn Block.is_in_line_with(self, other: Block, axis: Axis) -> Bool {
+  claim result == every each: Axis { each == axis or @along(each).overlaps(other.along(each)) }
+
   @resized(axis, other.along(axis)).overlaps(other)
 }
 

@@ -18,6 +18,8 @@ pub fn contacts_of(joint: Joint, parts: [Part]) -> List<Contact> fails Refusal {
     every contact in result { contact.is_flush(parts) and contact.is_of(joint, parts) }
   }
 
+  claim if succeeds { are_distinct(result) }
+
   claim if succeeds {
     every board in 0..parts.size {
       every receiver in 0..parts.size {
@@ -43,6 +45,8 @@ pub fn contacts_of(joint: Joint, parts: [Part]) -> List<Contact> fails Refusal {
 
   var contacts = List<Contact>()
   for done, board in boards {
+    invariant are_distinct(contacts)
+      and every contact in contacts { boards[..done].has(contact.board) }
     invariant every contact in contacts { contact.is_flush(parts) and contact.is_of(joint, parts) }
     invariant every at in boards[..done] {
       every other in parts {
@@ -79,6 +83,9 @@ pub fn contacts_of(joint: Joint, parts: [Part]) -> List<Contact> fails Refusal {
     row = third_axis(parts[board].across, face.axis)
     added = touching.map(receiver => Contact { board, face, receiver, row })
     prove every at in touching { has_contact(added, board, at) }
+    prove are_distinct(level)
+    prove are_distinct(touching)
+    prove are_distinct(added)
     contacts.append(added)
   }
 
@@ -112,6 +119,8 @@ fn indexes_of(panel: Str, parts: [Part]) -> List<Size> {
     if part.panel == panel { result.has(at) }
   }
 
+  claim are_distinct(result)
+
   var indexes = List<Size>()
   for at, part in parts {
     if part.panel == panel { indexes.push(at) }
@@ -134,6 +143,12 @@ pub spec fn Contact.is_of(self, joint: Joint, parts: [Part]) -> Bool {
     and @receiver < parts.size
     and @face == joint.edge.face
     and joins(joint, parts[@board], parts[@receiver])
+}
+
+pub spec fn Contact.is_named_by(self, refusal: Refusal, parts: [Part]) -> Bool {
+  refusal is :loose_joint(pair)
+    and parts.get(@board)?.name == pair.first
+    and parts.get(@receiver)?.name == pair.second
 }
 
 // Whether these are parts of a joint's two panels, and one's edge lies against the other.
@@ -191,4 +206,10 @@ pub spec fn clearance(board: Part, face: Face, receiver: Part) -> Int {
 
 pub spec fn has_contact(contacts: [Contact], board: Int, receiver: Int) -> Bool {
   any contact in contacts { contact.board == board and contact.receiver == receiver }
+}
+
+pub spec fn are_distinct<T: Exact + Equal>(items: [T]) -> Bool {
+  every i in 0..items.size {
+    every j in 0..i { items[j] != items[i] }
+  }
 }

@@ -70,6 +70,7 @@ const standard_drilling = Drilling {
 pub fn Drilling.line_from(self, position: Int) -> Int {
   require position <= 2 * max_length
   claim @has_line_at(result) and result >= position
+  claim every line in position..result { not @has_line_at(line) }
 
   if position <= @first_line {
     @first_line
@@ -80,6 +81,11 @@ pub fn Drilling.line_from(self, position: Int) -> Int {
 
 pub spec fn Drilling.has_line_at(self, position: Int) -> Bool {
   position >= @first_line and (position - @first_line) % @pitch == 0
+}
+
+pub proof fn lines_are_a_pitch_apart(drilling: Drilling, line: Int) {
+  require drilling.has_line_at(line)
+  claim every other in line + 1..line + drilling.pitch { not drilling.has_line_at(other) }
 }
 
 // One face of a panel, or of the cabinet. These are the unknowns of a design.

@@ -1,7 +1,7 @@
 // Drills the joints. Each dowel's two holes are worked out from one point in the cabinet.
 
-import ./contacts { Contact, contacts_of, is_closed, joins }
-import ./design { Drilling, Joint }
+import ./contacts { Contact, contacts_of, is_closed, joins, names_open_joint }
+import ./design { Drilling, Joint, lines_are_a_pitch_apart }
 import ./geometry { Axis, Block, Extent, Face, Length, Point, radius }
 import ./hole { Hole }
 import ./order { Pair, Refusal }
@@ -16,6 +16,7 @@ const most_lines_per_dowel = 8
 pub fn drill(joints: [Joint], parts: [Part], drilling: Drilling) -> List<Dowel> fails Refusal {
   claim if succeeds { are_sound(result, parts, drilling) }
   claim if succeeds { are_joined(joints, parts, result) }
+  claim if fails refusal { names_loose_joint(refusal, joints, parts, drilling) }
 
   var dowels = List<Dowel>()
   for done, joint in joints {
@@ -30,6 +31,12 @@ pub fn drill(joints: [Joint], parts: [Part], drilling: Drilling) -> List<Dowel> 
         has_two(dowels, each.board, each.face, each.receiver)
       }
 
+      invariant every dowel in dowels {
+        dowel.is_for(joints[..done], parts)
+          or any each in contacts[..at] { dowel.links(each.board, each.face, each.receiver) }
+      }
+
+      prove are_drilled_before(dowels, contact, joints[..done], joint, parts)
       drill_row(edit dowels, contact, parts, drilling)
     }
   }
@@ -43,6 +50,8 @@ fn drill_row(edit dowels: List<Dowel>, contact: Contact, parts: [Part], drilling
     fails Refusal {
   proved require are_sound(dowels, parts, drilling) and contact.is_flush(parts)
   claim are_sound(dowels, parts, drilling)
+  claim succeeds == has_room(contact, parts, drilling, old dowels)
+  claim if fails refusal { contact.is_named_by(refusal, parts) }
   claim (old dowels).is_prefix_of(dowels)
   claim every at in (old dowels).size..dowels.size {
     dowels[at].links(contact.board, contact.face, contact.receiver)
@@ -53,6 +62,16 @@ fn drill_row(edit dowels: List<Dowel>, contact: Contact, parts: [Part], drilling
   }
 
   free = clear_of(places_along(contact, parts, drilling), dowels)
+
+  prove every dowel: Dowel {
+    free.has(dowel) == fits(dowel, contact, parts, drilling, dowels)
+  }
+
+  prove if free.size >= 2 {
+    free[0] != free[1]
+      and fits(free[0], contact, parts, drilling, dowels)
+      and fits(free[1], contact, parts, drilling, dowels)
+  }
 
   // A board would turn on a single dowel.
   if free.size < 2 {
@@ -70,6 +89,9 @@ fn drill_row(edit dowels: List<Dowel>, contact: Contact, parts: [Part], drilling
 
     if chosen.has(at) { dowels.push(dowel) }
   }
+
+  prove dowels[dowels.size - 2].links(contact.board, contact.face, contact.receiver)
+  prove dowels[dowels.size - 1].links(contact.board, contact.face, contact.receiver)
 }
 
 // The fewest evenly spread indexes from 0 to `last` that keep to `most_lines_per_dowel`.
@@ -90,7 +112,11 @@ fn spread_to(last: Size) -> Set<Int> {
 fn places_along(contact: Contact, parts: [Part], drilling: Drilling) -> List<Dowel> {
   proved require contact.is_flush(parts)
   claim are_sound(result, parts, drilling)
-  claim every dowel in result { dowel.links(contact.board, contact.face, contact.receiver) }
+  claim every dowel: Dowel {
+    result.has(dowel)
+      == (dowel.is_sound(parts, drilling)
+        and dowel.links(contact.board, contact.face, contact.receiver))
+  }
 
   (board, receiver, row) = (parts[contact.board], parts[contact.receiver], contact.row)
 
@@ -102,7 +128,15 @@ fn places_along(contact: Contact, parts: [Part], drilling: Drilling) -> List<Dow
   while place <= last {
     invariant place >= first and drilling.has_line_at(place) and are_sound(places, parts, drilling)
     invariant every dowel in places { dowel.reach(row) < place - radius(drilling.diameter) }
+    invariant every dowel in places { dowel.links(contact.board, contact.face, contact.receiver) }
+    invariant every dowel: Dowel {
+      if dowel.is_sound(parts, drilling)
+          and dowel.links(contact.board, contact.face, contact.receiver) {
+        places.has(dowel) or dowel.in_edge.position(parts, row) >= place
+      }
+    }
 
+    proof lines_are_a_pitch_apart(drilling, place)
     if dowel_at(contact, place, parts, drilling) is some(dowel) { places.push(dowel) }
     place += drilling.pitch
   }
@@ -149,6 +183,15 @@ fn dowel_at(contact: Contact, place: Length, parts: [Part], drilling: Drilling) 
     drilling.diameter,
   )
   claim if result is some(dowel) { dowel.is_sound(parts, drilling) }
+
+  // No other dowel would be sound there.
+  claim every dowel: Dowel {
+    if dowel.is_sound(parts, drilling)
+        and dowel.links(contact.board, contact.face, contact.receiver)
+        and dowel.in_edge.position(parts, contact.row) == place {
+      result == dowel
+    }
+  }
 
   (board, face) = (parts[contact.board], contact.face)
   thickness = board.finished.along(board.across)
@@ -254,4 +297,58 @@ spec fn Dowel.is_for(self, joints: [Joint], parts: [Part]) -> Bool {
   @in_edge.part < parts.size and @in_face.part < parts.size and any joint in joints {
     joint.edge.face == @in_edge.face and joins(joint, parts[@in_edge.part], parts[@in_face.part])
   }
+}
+
+// Whether a refusal names two parts of a joint that don't touch, or that have no room for two
+// dowels beside some that could have been drilled before theirs.
+pub spec fn names_loose_joint(
+  refusal: Refusal,
+  joints: [Joint],
+  parts: [Part],
+  drilling: Drilling,
+) -> Bool {
+  any at, joint in joints {
+    names_open_joint(refusal, joint, parts) or any contact: Contact, drilled: List<Dowel> {
+      contact.is_of(joint, parts)
+        and contact.is_named_by(refusal, parts)
+        and are_sound(drilled, parts, drilling)
+        and are_drilled_before(drilled, contact, joints[..at], joint, parts)
+        and not has_room(contact, parts, drilling, drilled)
+    }
+  }
+}
+
+// Whether each dowel is for an earlier joint, or for two other parts of the contact's own.
+spec fn are_drilled_before(
+  dowels: [Dowel],
+  contact: Contact,
+  earlier: [Joint],
+  joint: Joint,
+  parts: [Part],
+) -> Bool {
+  every dowel in dowels {
+    dowel.is_for(earlier, parts)
+      or (dowel.is_for([joint], parts)
+        and not dowel.links(contact.board, contact.face, contact.receiver))
+  }
+}
+
+spec fn has_room(contact: Contact, parts: [Part], drilling: Drilling, drilled: [Dowel]) -> Bool {
+  any first: Dowel, second: Dowel {
+    first != second
+      and fits(first, contact, parts, drilling, drilled)
+      and fits(second, contact, parts, drilling, drilled)
+  }
+}
+
+spec fn fits(
+  dowel: Dowel,
+  contact: Contact,
+  parts: [Part],
+  drilling: Drilling,
+  drilled: [Dowel],
+) -> Bool {
+  dowel.is_sound(parts, drilling)
+    and dowel.links(contact.board, contact.face, contact.receiver)
+    and every other in drilled { not dowel.runs_into(other) }
 }

@@ -43,13 +43,8 @@ pub fn Part.new(name: Str, panel: Str, across: Axis, finished: Block, edging: Ed
       and result.finished == finished
   }
 
-  claim if succeeds { result.adds_up() }
-
-  claim if succeeds {
-    every face: Face {
-      (result.blank.position_of(face) - finished.position_of(face)).abs() == edging[Int(face)]
-    }
-  }
+  claim if succeeds { result.adds_up() and result.is_edged(edging) }
+  claim if fails refusal { refusal == :too_small(name) }
 
   var blank = finished, strips = List<Strip>()
   for face in strip_order {
@@ -85,6 +80,24 @@ pub spec fn Part.adds_up(self) -> Bool {
     and @cut.width == (if @across == :z { @blank.x } else { @blank.z }).length()
 }
 
+// Whether a part has one strip on each face that should, and the board is that much smaller there.
+pub spec fn Part.is_edged(self, edging: Edging) -> Bool {
+  (every face: Face {
+    (@blank.position_of(face) - @finished.position_of(face)).abs() == edging[Int(face)]
+      and @strips.count(strip => strip.face == face) == min(edging[Int(face)], 1)
+  })
+    and every strip in @strips {
+      strip.thickness == edging[Int(strip.face)] and strip.is_on(@finished, @across)
+    }
+}
+
+// Whether a strip lies on its face, and is as long and as thick as the space that it takes up.
+spec fn Strip.is_on(self, finished: Block, across: Axis) -> Bool {
+  @block.position_of(@face) == finished.position_of(@face)
+    and @thickness == @block.along(@face.axis).length()
+    and @length == @block.along(third_axis(across, @face.axis)).length()
+}
+
 spec fn fill_exactly(blank: Block, strips: [Strip], finished: Block) -> Bool {
   every x: Int, y: Int, z: Int {
     layers = strips.count(strip => strip.block.fills(x, y, z))
@@ -99,8 +112,19 @@ pub spec fn are_apart(parts: [Part]) -> Bool {
   }
 }
 
+pub spec fn names_overlap(refusal: Refusal, parts: [Part]) -> Bool {
+  refusal is :overlap(pair) and any i in 0..parts.size {
+    any j in 0..i {
+      pair.first == parts[j].name
+        and pair.second == parts[i].name
+        and parts[j].finished.overlaps(parts[i].finished)
+    }
+  }
+}
+
 pub fn refuse_overlaps(parts: [Part]) fails Refusal {
   claim succeeds == are_apart(parts)
+  claim if fails refusal { names_overlap(refusal, parts) }
 
   for at, part in parts {
     if parts[..at].first_where(other => other.finished.overlaps(part.finished)) is some(earlier) {

@@ -41,7 +41,8 @@ pub fn Layout.solve(steps: [Equation], equations: [Equation], outline: Block) ->
 // The space that a panel takes up, with its edge strips and before it's split.
 pub fn Layout.block_of(self, panel: Str) -> Block fails Refusal {
   require @has_panel(panel)
-  claim if succeeds { @outline.contains(result) }
+  claim if succeeds { @outline.contains(result) and @place_of(panel) == result }
+  claim if fails refusal { @misplaces(panel, refusal) }
 
   claim if succeeds {
     every face: Face {
@@ -52,6 +53,27 @@ pub fn Layout.block_of(self, panel: Str) -> Block fails Refusal {
   block = Block { x: @extent_of(panel, :x), y: @extent_of(panel, :y), z: @extent_of(panel, :z) }
   if not @outline.contains(block) { fail :outside(panel) }
   block
+}
+
+// The block between a panel's six faces, if they leave room for one.
+pub spec fn Layout.place_of(self, panel: Str) -> Block? {
+  Block { x: try @between(panel, :x), y: try @between(panel, :y), z: try @between(panel, :z) }
+}
+
+spec fn Layout.between(self, panel: Str, axis: Axis) -> Extent? {
+  low = try @lookup(PanelFace { panel, face: axis.low_face })
+  high = try @lookup(PanelFace { panel, face: axis.high_face })
+  if low < high { Extent { low, high } } else { none }
+}
+
+// Whether a refusal names this panel, and its faces leave it no room or put it outside.
+pub spec fn Layout.misplaces(self, panel: Str, refusal: Refusal) -> Bool {
+  match refusal {
+    :too_small(name) => name == panel and @place_of(panel) is none
+    :outside(name) =>
+      name == panel and @place_of(panel) is some(block) and not @outline.contains(block)
+    else => false
+  }
 }
 
 pub fn Layout.has_panel(self, panel: Str) -> Bool {

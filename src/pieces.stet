@@ -1,11 +1,12 @@
 // Turns each panel into as many parts as the ordered width calls for.
 
-import ./design { Design, Panel, PanelFace, Split }
-import ./geometry { Block, Extent, Face, Length, PositiveLength }
+import ./design { Design, Panel, PanelFace }
+import ./dividers { dividers_in }
+import ./geometry { Block, Extent, Face }
 import ./layout { Layout }
 import ./order { Refusal }
 import ./part { Part }
-import ./shares { can_divide, cut_out, divide, is_division, piece_count, piece_start }
+import ./splits { split_panel }
 
 // Returns the parts in the order that their panels were declared, and then from left to right.
 pub fn cut_parts(design: Design, layout: Layout) -> List<Part> fails Refusal {
@@ -66,120 +67,5 @@ fn pieces_of(name: Str, panel: Panel, whole: Extent, design: Design, layout: Lay
     return dividers_in(whole, panel.thickness, widest_bay) else fail :too_small(name)
   }
 
-  var pieces: List<Extent> = [whole]
-  for split in panel.splits {
-    var smaller = List<Extent>()
-    for piece in pieces {
-      smaller.append(split_piece(piece, split, design, layout) else fail :too_small(name))
-    }
-
-    pieces = smaller
-  }
-
-  pieces
-}
-
-fn split_piece(piece: Extent, split: Split, design: Design, layout: Layout) -> List<Extent>?
-    fails Refusal {
-  proved require layout.covers(design)
-
-  claim if succeeds and result is some(pieces) {
-    pieces.size > 0 and every each in pieces { piece.contains(each) }
-  }
-
-  match split {
-    :wider_than(widest, gap) => divide(piece, gap, widest)
-    :at(name, gap) => {
-      dividers = dividers_of(name, design, layout)
-      thickness = (dividers.first() else return [piece]).length()
-      cut_out(piece, dividers.map(divider => divider.low - gap), thickness + 2 * gap)
-    }
-    :over(name, gap) => {
-      dividers = dividers_of(name, design, layout)
-      cut_out(piece, dividers.map(divider => (divider.low + divider.high - gap).floor_div(2)), gap)
-    }
-  }
-}
-
-fn dividers_of(name: Str, design: Design, layout: Layout) -> List<Extent> fails Refusal {
-  proved require layout.covers(design)
-
-  claim if succeeds {
-    every divider: Extent {
-      result.has(divider) == is_divider(divider, name, design, layout)
-    }
-  }
-
-  claim if succeeds { are_rising(result) }
-  claim if succeeds {
-    every divider in result { divider.length() == result[0].length() }
-  }
-
-  panel = design.panels.get(name) else panic("parse checks that a divider is declared")
-  widest_bay = panel.widest_bay else panic("parse only lets a panel be split by a divider")
-  dividers_in(layout.block_of(name).x, panel.thickness, widest_bay) else fail :too_small(name)
-}
-
-// Where each divider lies. The list is empty if the opening is narrow enough as it is.
-fn dividers_in(
-  opening: Extent,
-  thickness: PositiveLength,
-  widest_bay: PositiveLength,
-) -> List<Extent>? {
-  claim (result is not none) == can_divide(opening, thickness, widest_bay)
-
-  claim if result is some(dividers) {
-    every divider in dividers { divider.length() == thickness and opening.contains(divider) }
-  }
-
-  claim if result is some(dividers) { leave_equal_bays(dividers, opening, thickness, widest_bay) }
-  claim if result is some(dividers) { are_rising(dividers) }
-  claim if result is some(dividers) {
-    every divider: Extent {
-      dividers.has(divider) == stands_in(divider, opening, thickness, widest_bay)
-    }
-  }
-
-  bays = try divide(opening, thickness, widest_bay)
-  List.filled_by(bays.size - 1, at => Extent { low: bays[at].high, high: bays[at + 1].low })
-}
-
-// Whether the dividers and the bays between them fill an opening, with as few bays as will do.
-spec fn leave_equal_bays(
-  dividers: [Extent],
-  opening: Extent,
-  thickness: Int,
-  widest_bay: Int,
-) -> Bool {
-  any bays: List<Extent> {
-    is_division(bays, opening, thickness, widest_bay)
-      and bays.size == dividers.size + 1
-      and every at, divider in dividers {
-        bays[at].high == divider.low and divider.high == bays[at + 1].low
-      }
-  }
-}
-
-spec fn is_divider(divider: Extent, name: Str, design: Design, layout: Layout) -> Bool {
-  design.panels.get(name) is some(panel)
-    and panel.widest_bay is some(widest_bay)
-    and layout.place_of(name) is some(opening)
-    and stands_in(divider, opening.x, panel.thickness, widest_bay)
-}
-
-spec fn stands_in(
-  divider: Extent,
-  opening: Extent,
-  thickness: Length,
-  widest_bay: PositiveLength,
-) -> Bool {
-  divider.length() == thickness and any bay in 1..piece_count(opening, thickness, widest_bay) {
-    divider.high == piece_start(bay, opening, thickness, widest_bay)
-  }
-}
-
-spec fn are_rising(extents: [Extent]) -> Bool {
-  every i in 0..extents.size {
-    every j in 0..i { extents[j].high <= extents[i].low }
-  }
+  split_panel(name, whole, panel.splits, design, layout)
 }

@@ -14,7 +14,7 @@ import ./src/layout { Layout }
 import ./src/order
 import ./src/parse { parse }
 import ./src/part { are_apart, refuse_overlaps }
-import ./src/pieces { cut_parts }
+import ./src/pieces { cut_parts, follow_design }
 import ./src/solving_order {
   finds_every_face, is_drawn_from, is_in_order, reaches_every_side, solving_order,
 }
@@ -64,6 +64,13 @@ export fn Plan.describe_steps(self) -> List<Text> { @steps.map(step => "{step}")
 
 // Works out the parts for one order, or says why it can't be built.
 export fn Plan.cut(self, ordered: Order) -> Kit fails Refusal {
+  // There's only one such layout, as `nothing_is_guessed` shows.
+  claim if succeeds {
+    any faces: Layout {
+      faces.solves(@source, ordered) and follow_design(result.parts, @source, faces)
+    }
+  }
+
   claim if succeeds { are_apart(result.parts) }
 
   claim if succeeds {

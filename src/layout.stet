@@ -2,7 +2,7 @@
 
 import ./design { Design, Equation, PanelFace, cabinet }
 import ./geometry { Axis, Block, Extent, Face, Length }
-import ./order { Refusal }
+import ./order { Order, Refusal }
 import ./solving_order { finds_every_face, is_drawn_from, is_found, is_in_order }
 import ./shares { exact_shares, first_shares }
 
@@ -110,6 +110,12 @@ fn Layout.position(self, face: PanelFace) -> Length {
 
 pub fn Layout.lookup(self, face: PanelFace) -> Length? {
   if face.panel == cabinet { @outline.position_of(face.face) } else { @positions.get(face) }
+}
+
+// Whether a layout has the ordered size, and meets every one of a design's relationships.
+pub spec fn Layout.solves(self, design: Design, ordered: Order) -> Bool {
+  (every face: Face { @puts_side_at(face, ordered.position_of(face)) })
+    and every equation in design.equations { @satisfies(equation) }
 }
 
 pub spec fn Layout.puts_side_at(self, face: Face, position: Int) -> Bool {

@@ -1,6 +1,6 @@
 // What a customer orders, and why an order can be refused.
 
-import ./geometry { Block, Extent, Length, max_length, millimeters }
+import ./geometry { Block, Extent, Face, Length, max_length, millimeters }
 
 // The outside of a cabinet, in tenths of a millimeter.
 pub data Order { width: Int, height: Int, depth: Int }
@@ -19,6 +19,16 @@ pub fn Order.outline(self) -> Block fails Refusal {
   }
 
   Block { x: extent_of(@width), y: extent_of(@height), z: extent_of(@depth) }
+}
+
+// Where one of the cabinet's sides lies.
+pub spec fn Order.position_of(self, face: Face) -> Int {
+  match face {
+    :left | :bottom | :front => 0
+    :right => @width
+    :top => @height
+    :back => @depth
+  }
 }
 
 fn extent_of(length: Int) -> Extent fails Refusal {

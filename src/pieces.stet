@@ -1,66 +1,75 @@
 // Turns each panel into as many parts as the ordered width calls for.
 
-import ./design { Design, Panel, PanelFace }
-import ./dividers { dividers_in }
-import ./geometry { Block, Extent, Face }
+import ./design { Design, Panel }
+import ./dividers { dividers_in, leave_equal_bays, stands_in }
+import ./geometry { Block, Extent }
 import ./layout { Layout }
 import ./order { Refusal }
 import ./part { Part }
-import ./splits { split_panel }
+import ./splits { add_up, are_left_by, split_panel }
 
 // Returns the parts in the order that their panels were declared, and then from left to right.
 pub fn cut_parts(design: Design, layout: Layout) -> List<Part> fails Refusal {
   proved require layout.covers(design)
+  claim if succeeds { follow_design(result, design, layout) }
 
   claim if succeeds {
-    every part in result {
-      part.adds_up() and layout.outline.contains(part.finished) and follows(part, design, layout)
-    }
-  }
-
-  // Only a divider can be left out.
-  claim if succeeds {
-    every name, panel in design.panels {
-      panel.widest_bay is not none or any part in result { part.panel == name }
-    }
+    every part in result { part.adds_up() and layout.outline.contains(part.finished) }
   }
 
   var parts = List<Part>()
-  for panel_name, panel in design.panels {
-    whole = layout.block_of(panel_name)
-    pieces = pieces_of(panel_name, panel, whole.x, design, layout)
-    for at, x in pieces {
-      name = if pieces.size == 1 { panel_name } else { "{panel_name} {at + 1}" }
-      parts.push(Part(name, panel_name, panel.across, Block { ..whole, x }, panel.edging))
+  for name, panel in design.panels {
+    invariant every part in parts { design.panels.has(part.panel) and not _rest.has(part.panel) }
+    invariant every done, each in design.panels {
+      _rest.has(done)
+        or are_parts_of(done, each, parts.filter(part => part.panel == done), design, layout)
     }
+
+    added = parts_of(name, panel, design, layout)
+    prove parts.filter(part => part.panel == name).is_empty()
+    prove added.filter(part => part.panel == name) == added
+    prove every other, _ in design.panels {
+      other == name or added.filter(part => part.panel == other).is_empty()
+    }
+
+    parts.append(added)
   }
 
   parts
 }
 
-// Whether a part's faces are where the layout has its panel's. That leaves out the left and right
-// of a divider or of a panel that's split, which `divide` and `cut_out` answer for.
-spec fn follows(part: Part, design: Design, layout: Layout) -> Bool {
-  panel = design.panels.get(part.panel) else return false
-  is_whole = panel.widest_bay is none and panel.splits.is_empty()
-  every face: Face {
-    if is_whole or face.axis != :x {
-      layout.lookup(PanelFace { panel: part.panel, face }) == part.finished.position_of(face)
+fn parts_of(panel_name: Str, panel: Panel, design: Design, layout: Layout) -> List<Part>
+    fails Refusal {
+  proved require layout.covers(design) and layout.has_panel(panel_name)
+  claim if succeeds { are_parts_of(panel_name, panel, result, design, layout) }
+
+  claim if succeeds {
+    every part in result {
+      part.panel == panel_name and part.adds_up() and layout.outline.contains(part.finished)
     }
   }
+
+  whole = layout.block_of(panel_name)
+  pieces = pieces_of(panel_name, panel, whole.x, design, layout)
+  var parts = List<Part>()
+  for at, x in pieces {
+    invariant parts.map(part => part.finished.x) == pieces[..at]
+
+    name = if pieces.size == 1 { panel_name } else { "{panel_name} {at + 1}" }
+    parts.push(Part(name, panel_name, panel.across, Block { ..whole, x }, panel.edging))
+  }
+
+  parts
 }
 
 // Where each of a panel's parts lies from left to right.
 fn pieces_of(name: Str, panel: Panel, whole: Extent, design: Design, layout: Layout) -> List<Extent>
     fails Refusal {
   proved require layout.covers(design)
+  claim if succeeds { are_pieces_of(panel, result, whole, design, layout) }
 
   claim if succeeds {
     every piece in result { whole.contains(piece) }
-  }
-
-  claim if succeeds and panel.widest_bay is none {
-    result.size > 0 and if panel.splits.is_empty() { result == [whole] }
   }
 
   if panel.widest_bay is some(widest_bay) {
@@ -68,4 +77,54 @@ fn pieces_of(name: Str, panel: Panel, whole: Extent, design: Design, layout: Lay
   }
 
   split_panel(name, whole, panel.splits, design, layout)
+}
+
+// Whether these are all of the parts that a design has in a layout, and no others.
+pub spec fn follow_design(parts: [Part], design: Design, layout: Layout) -> Bool {
+  (every part in parts { design.panels.has(part.panel) }) and every name, panel in design.panels {
+    are_parts_of(name, panel, parts.filter(part => part.panel == name), design, layout)
+  }
+}
+
+// Whether each part has its panel's name, strips, height and depth, and they share out its width.
+spec fn are_parts_of(
+  name: Str,
+  panel: Panel,
+  parts: [Part],
+  design: Design,
+  layout: Layout,
+) -> Bool {
+  opaque
+
+  whole = layout.place_of(name) else return false
+  are_pieces_of(panel, parts.map(part => part.finished.x), whole.x, design, layout)
+    and every at, part in parts {
+      is_name_of(part.name, name, at, parts.size)
+        and part.across == panel.across
+        and part.finished.y == whole.y
+        and part.finished.z == whole.z
+        and part.is_edged(panel.edging)
+    }
+}
+
+spec fn are_pieces_of(
+  panel: Panel,
+  pieces: [Extent],
+  whole: Extent,
+  design: Design,
+  layout: Layout,
+) -> Bool {
+  if panel.widest_bay is some(widest_bay) {
+    // The second half ties these parts to the dividers that other panels are split at.
+    leave_equal_bays(pieces, whole, panel.thickness, widest_bay) and every divider: Extent {
+      pieces.has(divider) == stands_in(divider, whole, panel.thickness, widest_bay)
+    }
+  } else {
+    add_up(pieces, whole, panel.splits, design, layout)
+      and are_left_by(panel.splits, pieces, whole, design, layout)
+  }
+}
+
+spec fn is_name_of(name: Str, panel: Str, at: Int, count: Int) -> Bool {
+  name.bytes == if count == 1 { panel.bytes } else { panel.bytes + [' '] + signed_decimal(at + 1) }
 }

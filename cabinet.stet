@@ -14,7 +14,7 @@ import ./src/layout { Layout }
 import ./src/order
 import ./src/parse { parse }
 import ./src/part { are_apart, refuse_overlaps }
-import ./src/pieces { cut_parts, follow_design }
+import ./src/pieces { cut_parts, follow_design, parts_reach_the_sides, reach_side }
 import ./src/solving_order {
   finds_every_face, is_drawn_from, is_in_order, reaches_every_side, solving_order,
 }
@@ -71,6 +71,10 @@ export fn Plan.cut(self, ordered: Order) -> Kit fails Refusal {
     }
   }
 
+  claim if succeeds {
+    every side: Face { reach_side(side, result.parts, @source, ordered) }
+  }
+
   claim if succeeds { are_apart(result.parts) }
 
   claim if succeeds {
@@ -90,6 +94,7 @@ export fn Plan.cut(self, ordered: Order) -> Kit fails Refusal {
 
   faces = Layout.solve(@steps, @source.equations, ordered.outline())
   parts = cut_parts(@source, faces)
+  proof parts_reach_the_sides(parts, @source, faces, ordered)
   refuse_overlaps(parts)
   drilled = drill(@source.joints, parts, @source.drilling)
   refuse_long_spans(@source, parts, drilled)

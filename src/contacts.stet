@@ -181,7 +181,7 @@ pub spec fn names_open_joint(refusal: Refusal, joint: Joint, parts: [Part]) -> B
 
 // Whether two parts of a joint's panels should touch, and don't. Either the board's edge is level
 // with the receiver but lies against nothing, or its panel passes the receiver with a gap there.
-spec fn is_open(joint: Joint, board: Part, receiver: Part, parts: [Part]) -> Bool {
+pub spec fn is_open(joint: Joint, board: Part, receiver: Part, parts: [Part]) -> Bool {
   if board.panel != joint.edge.panel or receiver.panel != joint.into { return false }
 
   face = joint.edge.face

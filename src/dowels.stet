@@ -1,6 +1,6 @@
 // Drills the joints. Each dowel's two holes are worked out from one point in the cabinet.
 
-import ./contacts { Contact, contacts_of, is_closed, joins, names_open_joint }
+import ./contacts { Contact, clearance, contacts_of, is_closed, is_open, joins, names_open_joint }
 import ./design { Drilling, Joint, lines_are_a_pitch_apart }
 import ./geometry { Axis, Block, Extent, Face, Length, Point, radius }
 import ./hole { Hole }
@@ -279,6 +279,47 @@ spec fn is_doweled(joint: Joint, parts: [Part], dowels: [Dowel]) -> Bool {
       if joins(joint, parts[board], parts[receiver]) {
         has_two(dowels, board, joint.edge.face, receiver)
       }
+    }
+  }
+}
+
+// A panel that ends at a part that it's joined to, or runs past one, is never left without dowels.
+pub proof fn no_joint_is_skipped(
+  joints: [Joint],
+  parts: [Part],
+  dowels: [Dowel],
+  joint: Joint,
+  receiver: Part,
+) {
+  spec pieces = parts.filter(part => part.panel == joint.edge.panel)
+
+  require are_joined(joints, parts, dowels) and joints.has(joint)
+  require parts.has(receiver) and receiver.panel == joint.into
+  require any piece in pieces { clearance(piece, joint.edge.face, receiver) >= 0 }
+  require any piece in pieces { clearance(piece, joint.edge.face, receiver) <= 0 }
+
+  claim any dowel in dowels {
+    dowel.is_for([joint], parts)
+      and clearance(parts[dowel.in_edge.part], joint.edge.face, receiver) == 0
+  }
+
+  face = joint.edge.face
+  prove is_closed(joint, parts)
+  if pieces.first_where(piece => clearance(piece, face, receiver) > 0) is some(short) {
+    prove parts.has(short) and not is_open(joint, short, receiver, parts)
+  }
+
+  prove any piece in parts {
+    piece.panel == joint.edge.panel and clearance(piece, face, receiver) == 0
+  }
+
+  if parts.find_where(
+    piece => piece.panel == joint.edge.panel and clearance(piece, face, receiver) == 0
+  ) is some(board) {
+    prove not is_open(joint, parts[board], receiver, parts)
+    prove any other in parts { joins(joint, parts[board], other) }
+    if parts.find_where(other => joins(joint, parts[board], other)) is some(other) {
+      prove has_two(dowels, board, face, other)
     }
   }
 }

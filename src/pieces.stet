@@ -1,11 +1,12 @@
 // Turns each panel into as many parts as the ordered width calls for.
 
-import ./design { Design, Panel }
+import ./design { Design, Panel, PanelFace, cabinet }
 import ./dividers { dividers_in, leave_equal_bays, stands_in }
-import ./geometry { Block, Extent }
+import ./geometry { Block, Extent, Face }
 import ./layout { Layout }
-import ./order { Refusal }
+import ./order { Order, Refusal }
 import ./part { Part }
+import ./solving_order { reaches_every_side }
 import ./splits { add_up, are_left_by, split_panel }
 
 // Returns the parts in the order that their panels were declared, and then from left to right.
@@ -127,4 +128,52 @@ spec fn are_pieces_of(
 
 spec fn is_name_of(name: Str, panel: Str, at: Int, count: Int) -> Bool {
   name.bytes == if count == 1 { panel.bytes } else { panel.bytes + [' '] + signed_decimal(at + 1) }
+}
+
+// Whether some part is flush with a side of the ordered size, or as far from it as the design says.
+pub spec fn reach_side(face: Face, parts: [Part], design: Design, ordered: Order) -> Bool {
+  (side, position) = (PanelFace { panel: cabinet, face }, ordered.position_of(face))
+  any equation in design.equations {
+    equation.formula is :offset(from, distance)
+      and ((from == side and has_face_at(equation.face, position + distance, parts))
+        or (equation.face == side and has_face_at(from, position - distance, parts)))
+  }
+}
+
+spec fn has_face_at(face: PanelFace, position: Int, parts: [Part]) -> Bool {
+  any part in parts {
+    part.panel == face.panel and part.finished.position_of(face.face) == position
+  }
+}
+
+pub proof fn parts_reach_the_sides(parts: [Part], design: Design, layout: Layout, ordered: Order) {
+  require reaches_every_side(design) and layout.solves(design, ordered)
+  require follow_design(parts, design, layout)
+  claim every face: Face { reach_side(face, parts, design, ordered) }
+
+  prove every face: PanelFace {
+    if design.always_has(face.panel) {
+      layout.lookup(face) is some(position) and has_face_at(face, position, parts)
+    }
+  } by {
+    panel_faces_are_part_faces(face, parts, design, layout)
+  }
+}
+
+// However a panel is split, each of its six faces is a face of one of its parts.
+proof fn panel_faces_are_part_faces(
+  face: PanelFace,
+  parts: [Part],
+  design: Design,
+  layout: Layout,
+) {
+  require follow_design(parts, design, layout) and design.always_has(face.panel)
+  claim layout.lookup(face) is some(position) and has_face_at(face, position, parts)
+
+  own = parts.filter(part => part.panel == face.panel)
+  prove are_parts_of(face.panel, design.panels[face.panel], own, design, layout)
+  prove own.size > 0
+  end = if face.face == :right { own[own.size - 1] } else { own[0] }
+  prove parts.has(end) and end.panel == face.panel
+  prove layout.lookup(face) == end.finished.position_of(face.face)
 }

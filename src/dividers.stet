@@ -20,6 +20,8 @@ pub fn dividers_of(name: Str, design: Design, layout: Layout) -> List<Extent> fa
     every divider in result { divider.length() == result[0].length() }
   }
 
+  claim if fails refusal { names_misplaced_panel(refusal, design, layout) }
+
   panel = design.panels.get(name) else panic("parse checks that a divider is declared")
   widest_bay = panel.widest_bay else panic("parse only lets a panel be split by a divider")
   dividers_in(layout.block_of(name).x, panel.thickness, widest_bay) else fail :too_small(name)
@@ -86,5 +88,17 @@ pub spec fn stands_in(
 pub spec fn are_rising(extents: [Extent]) -> Bool {
   every i in 0..extents.size {
     every j in 0..i { extents[j].high <= extents[i].low }
+  }
+}
+
+// Whether a refusal names a panel that the layout has no place for, or a divider that would leave
+// no room for its bays.
+pub spec fn names_misplaced_panel(refusal: Refusal, design: Design, layout: Layout) -> Bool {
+  any name, panel in design.panels {
+    layout.misplaces(name, refusal)
+      or (refusal == :too_small(name)
+        and panel.widest_bay is some(widest_bay)
+        and layout.place_of(name) is some(opening)
+        and not can_divide(opening.x, panel.thickness, widest_bay))
   }
 }

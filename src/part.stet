@@ -34,8 +34,7 @@ const strip_order: [Face; 6] = [:front, :back, :left, :right, :bottom, :top]
 // Takes the strips out of a finished size, which leaves the size to cut.
 pub fn Part.new(name: Str, panel: Str, across: Axis, finished: Block, edging: Edging) -> Part
     fails Refusal {
-  claim succeeds
-    == every axis in Axis.all { finished.along(axis).length() > edging_along(edging, axis) }
+  claim succeeds == leaves_board(edging, finished)
   claim if succeeds {
     result.name == name
       and result.panel == panel
@@ -66,6 +65,10 @@ fn cut_size(blank: Block, across: Axis) -> CutSize {
     :y => CutSize { length: x, width: z, thickness: y }
     :z => CutSize { length: y, width: x, thickness: z }
   }
+}
+
+pub spec fn leaves_board(edging: Edging, finished: Block) -> Bool {
+  every axis in Axis.all { finished.along(axis).length() > edging_along(edging, axis) }
 }
 
 spec fn edging_along(edging: Edging, axis: Axis) -> Int {

@@ -1,18 +1,19 @@
 // Turns each panel into as many parts as the ordered width calls for.
 
 import ./design { Design, Panel, PanelFace, cabinet }
-import ./dividers { dividers_in, leave_equal_bays, stands_in }
+import ./dividers { dividers_in, leave_equal_bays, names_misplaced_panel, stands_in }
 import ./geometry { Block, Extent, Face }
 import ./layout { Layout }
 import ./order { Order, Refusal }
-import ./part { Part }
+import ./part { Part, leaves_board }
 import ./solving_order { reaches_every_side }
-import ./splits { add_up, are_left_by, split_panel }
+import ./splits { add_up, are_left_by, leave_nothing, split_panel }
 
 // Returns the parts in the order that their panels were declared, and then from left to right.
 pub fn cut_parts(design: Design, layout: Layout) -> List<Part> fails Refusal {
   proved require layout.covers(design)
   claim if succeeds { follow_design(result, design, layout) }
+  claim if fails refusal { names_unfit_panel(refusal, design, layout) }
 
   claim if succeeds {
     every part in result { part.adds_up() and layout.outline.contains(part.finished) }
@@ -41,7 +42,8 @@ pub fn cut_parts(design: Design, layout: Layout) -> List<Part> fails Refusal {
 
 fn parts_of(panel_name: Str, panel: Panel, design: Design, layout: Layout) -> List<Part>
     fails Refusal {
-  proved require layout.covers(design) and layout.has_panel(panel_name)
+  proved require layout.covers(design) and design.panels.get(panel_name) == panel
+  claim if fails refusal { names_unfit_panel(refusal, design, layout) }
   claim if succeeds { are_parts_of(panel_name, panel, result, design, layout) }
 
   claim if succeeds {
@@ -66,8 +68,10 @@ fn parts_of(panel_name: Str, panel: Panel, design: Design, layout: Layout) -> Li
 // Where each of a panel's parts lies from left to right.
 fn pieces_of(name: Str, panel: Panel, whole: Extent, design: Design, layout: Layout) -> List<Extent>
     fails Refusal {
-  proved require layout.covers(design)
+  proved require layout.covers(design) and design.panels.get(name) == panel
+  proved require layout.place_of(name)?.x == whole
   claim if succeeds { are_pieces_of(panel, result, whole, design, layout) }
+  claim if fails refusal { names_unfit_panel(refusal, design, layout) }
 
   claim if succeeds {
     every piece in result { whole.contains(piece) }
@@ -123,6 +127,24 @@ spec fn are_pieces_of(
   } else {
     add_up(pieces, whole, panel.splits, design, layout)
       and are_left_by(panel.splits, pieces, whole, design, layout)
+  }
+}
+
+// Whether a refusal names a panel that has no place, one that its splits leave nothing of, or a
+// part that its strips leave nothing of.
+pub spec fn names_unfit_panel(refusal: Refusal, design: Design, layout: Layout) -> Bool {
+  if names_misplaced_panel(refusal, design, layout) { return true }
+
+  :too_small(named) = refusal else return false
+  any name, panel in design.panels {
+    layout.place_of(name) is some(whole)
+      and ((named == name and leave_nothing(panel.splits, whole.x, design, layout))
+        or any pieces: List<Extent> {
+          are_pieces_of(panel, pieces, whole.x, design, layout) and any at, x in pieces {
+            is_name_of(named, name, at, pieces.size)
+              and not leaves_board(panel.edging, Block { ..whole, x })
+          }
+        })
   }
 }
 

@@ -1,11 +1,11 @@
 // Splits a panel into pieces that lie side by side.
 
 import ./design { Design, Split }
-import ./dividers { dividers_of, is_divider }
+import ./dividers { dividers_of, is_divider, names_misplaced_panel }
 import ./geometry { Extent }
 import ./layout { Layout }
 import ./order { Refusal }
-import ./shares { cut_out, divide, is_division }
+import ./shares { can_divide, cut_out, divide, is_division }
 
 // Applies each split in turn to the pieces that the one before it left.
 pub fn split_panel(
@@ -19,6 +19,11 @@ pub fn split_panel(
 
   claim if succeeds { add_up(result, whole, splits, design, layout) }
   claim if succeeds { are_left_by(splits, result, whole, design, layout) }
+
+  claim if fails refusal {
+    names_misplaced_panel(refusal, design, layout)
+      or (refusal == :too_small(name) and leave_nothing(splits, whole, design, layout))
+  }
 
   var pieces: List<Extent> = [whole]
   for done, split in splits {
@@ -61,6 +66,9 @@ fn split_piece(piece: Extent, split: Split, design: Design, layout: Layout) -> L
   proved require layout.covers(design)
 
   claim if succeeds and result is some(pieces) { is_split(piece, pieces, split, design, layout) }
+
+  claim if succeeds and result is none { leaves_nothing(split, piece, design, layout) }
+  claim if fails refusal { names_misplaced_panel(refusal, design, layout) }
 
   match split {
     :wider_than(widest, gap) => divide(piece, gap, widest)
@@ -175,4 +183,27 @@ spec fn is_split(
 ) -> Bool {
   add_up(pieces, whole, [split], design, layout)
     and if split is :wider_than(widest, gap) { is_division(pieces, whole, gap, widest) }
+}
+
+// Whether one of the splits has no room in a piece that those before it left.
+pub spec fn leave_nothing(splits: [Split], whole: Extent, design: Design, layout: Layout) -> Bool {
+  any at, split in splits {
+    any pieces: List<Extent> {
+      are_left_by(splits[..at], pieces, whole, design, layout)
+        and any piece in pieces { leaves_nothing(split, piece, design, layout) }
+    }
+  }
+}
+
+// Whether a piece has no room for its leaves, or a gap in it would reach its end or another gap.
+spec fn leaves_nothing(split: Split, piece: Extent, design: Design, layout: Layout) -> Bool {
+  if split is :wider_than(widest, gap) { return not can_divide(piece, gap, widest) }
+  any from: Int, to: Int {
+    is_gap(from, to, split, design, layout)
+      and piece.low < to
+      and from < piece.high
+      and (from <= piece.low or piece.high <= to or any start: Int, end: Int {
+        is_gap(start, end, split, design, layout) and start < from <= end
+      })
+  }
 }

@@ -15,6 +15,7 @@ import ./src/order
 import ./src/parse { parse }
 import ./src/part { are_apart, refuse_overlaps }
 import ./src/pieces { cut_parts, follow_design, parts_reach_the_sides, reach_side }
+import ./src/reasons { is_true_of }
 import ./src/solving_order {
   finds_every_face, is_drawn_from, is_in_order, reaches_every_side, solving_order,
 }
@@ -91,6 +92,8 @@ export fn Plan.cut(self, ordered: Order) -> Kit fails Refusal {
   claim if succeeds {
     every each in result.parts { each.adds_up() }
   }
+
+  claim if fails refusal { is_true_of(refusal, @source, ordered) }
 
   faces = Layout.solve(@steps, @source.equations, ordered.outline())
   parts = cut_parts(@source, faces)

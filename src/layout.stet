@@ -11,6 +11,7 @@ pub type Layout { pub readonly outline: Block, positions: Map<PanelFace, Length>
 // Follows `steps`, and then checks all of `equations`, since the steps only use some of them.
 pub fn Layout.solve(steps: [Equation], equations: [Equation], outline: Block) -> Layout
     fails Refusal {
+  proved require is_drawn_from(steps, equations)
   claim if succeeds { result.outline == outline }
   claim if succeeds {
     every step in steps { result.lookup(step.face) is not none }
@@ -25,8 +26,22 @@ pub fn Layout.solve(steps: [Equation], equations: [Equation], outline: Block) ->
     every face: Face { result.puts_side_at(face, outline.position_of(face)) }
   }
 
+  // It only gives up if there's no layout to find.
+  claim if fails refusal {
+    refusal is :mismatch(_) | :outside(_) | :too_small(_)
+      and every other: Layout { not other.meets(equations, outline) }
+  }
+
   var layout = Layout { outline, positions: Map() }
   for step in steps {
+    invariant every other: Layout {
+      if other.meets(equations, outline) { layout.is_part_of(other) }
+    }
+
+    prove every other: Layout {
+      if other.meets(equations, outline) { other.satisfies(step) }
+    }
+
     position = layout.evaluate(step)
     layout.positions[step.face] = Length.of(position) else fail :outside(step.face.panel)
   }
@@ -116,6 +131,15 @@ pub fn Layout.lookup(self, face: PanelFace) -> Length? {
 pub spec fn Layout.solves(self, design: Design, ordered: Order) -> Bool {
   (every face: Face { @puts_side_at(face, ordered.position_of(face)) })
     and every equation in design.equations { @satisfies(equation) }
+}
+
+spec fn Layout.meets(self, equations: [Equation], outline: Block) -> Bool {
+  (every face: Face { @puts_side_at(face, outline.position_of(face)) })
+    and every equation in equations { @satisfies(equation) }
+}
+
+spec fn Layout.is_part_of(self, other: Layout) -> Bool {
+  every face: PanelFace { @lookup(face) is none or @lookup(face) == other.lookup(face) }
 }
 
 pub spec fn Layout.puts_side_at(self, face: Face, position: Int) -> Bool {

@@ -7,7 +7,8 @@ pub data Order { width: Int, height: Int, depth: Int }
 
 // The space that the cabinet has to fill, with its left, bottom and front faces at 0.
 pub fn Order.outline(self) -> Block fails Refusal {
-  claim succeeds == [@width, @height, @depth].all(length => 0 < length <= max_length)
+  claim succeeds == @is_in_range()
+  claim if fails refusal { refusal == :bad_size }
 
   claim if succeeds {
     result.x.low == 0
@@ -19,6 +20,10 @@ pub fn Order.outline(self) -> Block fails Refusal {
   }
 
   Block { x: extent_of(@width), y: extent_of(@height), z: extent_of(@depth) }
+}
+
+pub spec fn Order.is_in_range(self) -> Bool {
+  every length in [@width, @height, @depth] { 0 < length <= max_length }
 }
 
 // Where one of the cabinet's sides lies.

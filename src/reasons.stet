@@ -1,0 +1,35 @@
+// Says what it means for the reason that an order is refused with to be true. Only claims use it.
+
+import ./design { Design }
+import ./dowels { Dowel, are_joined, are_sound, names_loose_joint }
+import ./layout { Layout }
+import ./order { Order, Refusal }
+import ./part { Part, names_overlap }
+import ./pieces { follow_design, names_unfit_panel }
+import ./spans { names_weak_shelf }
+
+pub spec fn is_true_of(refusal: Refusal, design: Design, ordered: Order) -> Bool {
+  if not ordered.is_in_range() { return refusal == :bad_size }
+
+  // This doesn't say which line or panel takes the blame.
+  if every layout: Layout { not layout.solves(design, ordered) } {
+    return refusal is :mismatch(_) | :outside(_) | :too_small(_)
+  }
+
+  any layout: Layout {
+    layout.solves(design, ordered)
+      and (names_unfit_panel(refusal, design, layout) or any parts: List<Part> {
+        follow_design(parts, design, layout) and is_true_of_parts(refusal, design, parts)
+      })
+  }
+}
+
+spec fn is_true_of_parts(refusal: Refusal, design: Design, parts: [Part]) -> Bool {
+  names_overlap(refusal, parts)
+    or names_loose_joint(refusal, design.joints, parts, design.drilling)
+    or any dowels: List<Dowel> {
+      are_sound(dowels, parts, design.drilling)
+        and are_joined(design.joints, parts, dowels)
+        and names_weak_shelf(refusal, design, parts, dowels)
+    }
+}

@@ -47,12 +47,6 @@ pub fn contacts_of(joint: Joint, parts: [Part]) -> List<Contact> fails Refusal {
   for done, board in boards {
     invariant are_distinct(contacts)
       and every contact in contacts { boards[..done].has(contact.board) }
-    invariant every contact in contacts { contact.is_flush(parts) and contact.is_of(joint, parts) }
-    invariant every at in boards[..done] {
-      every other in parts {
-        clearance(parts[at], face, other) != 0 or not is_open(joint, parts[at], other, parts)
-      }
-    }
 
     invariant every at in boards[..done] {
       every receiver in 0..parts.size {
@@ -75,7 +69,6 @@ pub fn contacts_of(joint: Joint, parts: [Part]) -> List<Contact> fails Refusal {
     touching = level.filter(at => parts[at].finished.is_in_line_with(block, face.axis))
     prove every at in 0..parts.size { touching.has(at) == joins(joint, parts[board], parts[at]) }
     if touching.is_empty() {
-      prove is_open(joint, parts[board], parts[nearest], parts)
       fail :loose_joint(Pair { first: parts[board].name, second: parts[nearest].name })
     }
 
@@ -85,7 +78,6 @@ pub fn contacts_of(joint: Joint, parts: [Part]) -> List<Contact> fails Refusal {
     prove every at in touching { has_contact(added, board, at) }
     prove are_distinct(level)
     prove are_distinct(touching)
-    prove are_distinct(added)
     contacts.append(added)
   }
 

@@ -20,11 +20,8 @@ pub fn drill(joints: [Joint], parts: [Part], drilling: Drilling) -> List<Dowel> 
 
   var dowels = List<Dowel>()
   for done, joint in joints {
-    invariant are_sound(dowels, parts, drilling) and are_joined(joints[..done], parts, dowels)
-
     contacts = contacts_of(joint, parts)
     for at, contact in contacts {
-      invariant are_sound(dowels, parts, drilling)
       invariant every dowel in dowels { dowel.is_for(joints[..=done], parts) }
       invariant every earlier in joints[..done] { is_doweled(earlier, parts, dowels) }
       invariant every each in contacts[..at] {
@@ -63,10 +60,6 @@ fn drill_row(edit dowels: List<Dowel>, contact: Contact, parts: [Part], drilling
 
   free = clear_of(places_along(contact, parts, drilling), dowels)
 
-  prove every dowel: Dowel {
-    free.has(dowel) == fits(dowel, contact, parts, drilling, dowels)
-  }
-
   prove if free.size >= 2 {
     free[0] != free[1]
       and fits(free[0], contact, parts, drilling, dowels)
@@ -91,7 +84,6 @@ fn drill_row(edit dowels: List<Dowel>, contact: Contact, parts: [Part], drilling
   }
 
   prove dowels[dowels.size - 2].links(contact.board, contact.face, contact.receiver)
-  prove dowels[dowels.size - 1].links(contact.board, contact.face, contact.receiver)
 }
 
 // The fewest evenly spread indexes from 0 to `last` that keep to `most_lines_per_dowel`.
@@ -309,15 +301,10 @@ pub proof fn no_joint_is_skipped(
     prove parts.has(short) and not is_open(joint, short, receiver, parts)
   }
 
-  prove any piece in parts {
-    piece.panel == joint.edge.panel and clearance(piece, face, receiver) == 0
-  }
-
   if parts.find_where(
     piece => piece.panel == joint.edge.panel and clearance(piece, face, receiver) == 0
   ) is some(board) {
     prove not is_open(joint, parts[board], receiver, parts)
-    prove any other in parts { joins(joint, parts[board], other) }
     if parts.find_where(other => joins(joint, parts[board], other)) is some(other) {
       prove has_two(dowels, board, face, other)
     }

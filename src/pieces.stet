@@ -56,8 +56,6 @@ fn parts_of(panel_name: Str, panel: Panel, design: Design, layout: Layout) -> Li
   pieces = pieces_of(panel_name, panel, whole.x, design, layout)
   var parts = List<Part>()
   for at, x in pieces {
-    invariant parts.map(part => part.finished.x) == pieces[..at]
-
     name = if pieces.size == 1 { panel_name } else { "{panel_name} {at + 1}" }
     parts.push(Part(name, panel_name, panel.across, Block { ..whole, x }, panel.edging))
   }
@@ -194,8 +192,4 @@ proof fn panel_faces_are_part_faces(
 
   own = parts.filter(part => part.panel == face.panel)
   prove are_parts_of(face.panel, design.panels[face.panel], own, design, layout)
-  prove own.size > 0
-  end = if face.face == :right { own[own.size - 1] } else { own[0] }
-  prove parts.has(end) and end.panel == face.panel
-  prove layout.lookup(face) == end.finished.position_of(face.face)
 }

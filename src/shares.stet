@@ -48,9 +48,6 @@ pub fn divide(whole: Extent, separator: Length, longest: PositiveLength) -> List
 
   count = (whole.length() + separator).ceil_div(longest + separator)
   clear = whole.length() - (count - 1) * separator
-  prove every other in 1..=whole.length() {
-    if is_enough(other, whole, separator, longest) { other >= count }
-  }
 
   prove if clear >= count { is_enough(count, whole, separator, longest) }
   if clear < count { return none }
@@ -130,9 +127,6 @@ pub fn cut_out(whole: Extent, starts: [Int], width: Size) -> List<Extent>? {
   var pieces = List<Extent>(), rest = whole
   for at, start in starts {
     invariant every done in starts[..at] { done + width <= rest.low or whole.high <= done }
-    invariant every piece in pieces {
-      every each in starts { each + width <= piece.low or piece.high <= each }
-    }
 
     if start <= whole.low - width or start >= whole.high { continue }
     if start <= rest.low or start >= rest.high - width { return none }

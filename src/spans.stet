@@ -1,5 +1,6 @@
 // Checks that each shelf is held up often enough along its length.
 
+import ./contacts { clearance }
 import ./design { Design }
 import ./dowels { Dowel }
 import ./geometry { Block, Extent, Length }
@@ -11,10 +12,10 @@ pub fn refuse_long_spans(design: Design, parts: [Part], dowels: [Dowel]) fails R
   claim succeeds == are_held_up(design, parts, dowels)
   claim if fails refusal { names_weak_shelf(refusal, design, parts, dowels) }
 
+  prove every dowel in dowels { is_seated(dowel, parts) }
   for at, shelf in parts {
     allowed = design.panels.get(shelf.panel)?.allowed_span else continue
     supports = supports_of(at, parts, dowels)
-    prove every support in supports { support.touches(shelf.finished.x) }
     prove if supports.is_empty() {
       every span: Int {
         not is_held_near(2 * shelf.finished.x.low, span, at, parts, dowels)
@@ -34,7 +35,8 @@ pub fn refuse_long_spans(design: Design, parts: [Part], dowels: [Dowel]) fails R
 // Where the uprights are that a shelf lies on or has an end joined to. One that only touches its
 // end, or stands on top of it, doesn't hold it up.
 fn supports_of(shelf: Size, parts: [Part], dowels: [Dowel]) -> List<Extent> {
-  proved require shelf < parts.size and every dowel in dowels { dowel.in_face.part < parts.size }
+  proved require shelf < parts.size and every dowel in dowels { is_seated(dowel, parts) }
+  claim every support in result { support.touches(parts[shelf].finished.x) }
   claim every point: Int, span: Int {
     is_held_near(point, span, shelf, parts, dowels)
       == any support in result { is_near(point, support, span) }
@@ -43,6 +45,14 @@ fn supports_of(shelf: Size, parts: [Part], dowels: [Dowel]) -> List<Extent> {
   under = parts.filter_map(part => if lies_on(parts[shelf], part) { part.finished.x } else { none })
   joined = dowels.filter(dowel => dowel.in_edge.part == shelf and dowel.in_edge.face.axis == :x)
   under + joined.map(dowel => parts[dowel.in_face.part].finished.x)
+}
+
+// Whether a dowel's edge lies in the same plane as the face that it goes into.
+spec fn is_seated(dowel: Dowel, parts: [Part]) -> Bool {
+  (board, face, receiver) = (dowel.in_edge.part, dowel.in_edge.face, dowel.in_face.part)
+  board < parts.size
+    and receiver < parts.size
+    and clearance(parts[board], face, parts[receiver]) == 0
 }
 
 // An upright under just the front or the back would let the shelf tip, so it has to cross the

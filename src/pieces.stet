@@ -7,7 +7,7 @@ import ./layout { Layout }
 import ./order { Order, Refusal }
 import ./part { Part, leaves_board }
 import ./solving_order { reaches_every_side }
-import ./splits { add_up, are_left_by, leave_nothing, split_panel }
+import ./splits { add_up, are_left_by, run_out_of_room, split_panel }
 
 // Returns the parts in the order that their panels were declared, and then from left to right.
 pub fn cut_parts(design: Design, layout: Layout) -> List<Part> fails Refusal {
@@ -136,7 +136,7 @@ pub spec fn names_unfit_panel(refusal: Refusal, design: Design, layout: Layout) 
   :too_small(named) = refusal else return false
   any name, panel in design.panels {
     layout.place_of(name) is some(whole)
-      and ((named == name and leave_nothing(panel.splits, whole.x, design, layout))
+      and ((named == name and run_out_of_room(panel.splits, whole.x, design, layout))
         or any pieces: List<Extent> {
           are_pieces_of(panel, pieces, whole.x, design, layout) and any at, x in pieces {
             is_name_of(named, name, at, pieces.size)

@@ -22,7 +22,7 @@ pub fn split_panel(
 
   claim if fails refusal {
     names_misplaced_panel(refusal, design, layout)
-      or (refusal == :too_small(name) and leave_nothing(splits, whole, design, layout))
+      or (refusal == :too_small(name) and run_out_of_room(splits, whole, design, layout))
   }
 
   var pieces: List<Extent> = [whole]
@@ -186,7 +186,12 @@ spec fn is_split(
 }
 
 // Whether one of the splits has no room in a piece that those before it left.
-pub spec fn leave_nothing(splits: [Split], whole: Extent, design: Design, layout: Layout) -> Bool {
+pub spec fn run_out_of_room(
+  splits: [Split],
+  whole: Extent,
+  design: Design,
+  layout: Layout,
+) -> Bool {
   any at, split in splits {
     any pieces: List<Extent> {
       are_left_by(splits[..at], pieces, whole, design, layout)

@@ -5,12 +5,13 @@
 - **Does the grid place shelves too?** Here it doesn't. Holes lie on the grid along a joint, and in the middle of the board across it, so a shelf stays exactly where the designer put it.
 - **What holds a shelf up?** Here it's an upright that the shelf's end is joined to, or one that the shelf lies on. Only spans from left to right are checked, and whether the upright itself reaches the floor is left to the designer.
 - **Is the ordered size the outside of everything?** Here it is, doors and edge strips included, so a top can't overhang it.
+- **Can a divider be what reaches the ordered size?** Here it can't, since a narrow order has none. So a panel that's only tied to a side through a divider has to be tied to the cabinet too.
 - **Are 100 m enough?** The spec gives no largest size. Lengths stop there so that no sum can overflow.
 
 ## Rules that must always hold
 1. Panels, edge strips and gaps add up exactly to the size that I ordered, to the tenth of a millimeter.
 2. A design that leaves a dimension open is rejected. The library never guesses one.
-3. The holes of a joint line up on both parts, and lie on the drilling grid.
+3. Every joint gets its dowels. Their holes line up on both parts, and lie on the drilling grid.
 4. No hole breaks out of its part or runs into another hole.
 5. I never get parts that would overlap.
 6. I never get a shelf that spans more than it's allowed to.

@@ -74,15 +74,31 @@ Each line is one statement, lengths are in millimeters, and `#` starts a comment
 | `drill grid 32 from 37 dowel 8 edge 20 face 12` | The grid's pitch and its first line from the cabinet's left, bottom and front, and the holes' diameter and depths. These are the defaults. It goes before the first panel |
 
 ## What's proved
-These hold for every design and size. They're about a design as it was read, and reading its text is only tested.
+These hold for every design and size. They're about a design as it was read, and reading its text is only tested. The claims are on `Plan` and `Plan.cut` in cabinet.stet.
 - **Nothing is guessed.** A design that compiles has a step for every face, and its relationships allow at most one layout at each size.
-- **Sizes add up.** Every part lies inside the ordered size, and its cut board and strips fill it exactly. Panels are laid out so that every thickness, gap and meeting of faces is exact, which is checked on every order. Each part's faces are its panel's, apart from the left and right of dividers and split panels. For those, each way of dividing a length gives pieces and gaps that add up to it exactly, and equal pieces are as few as possible and within 0.1 mm of each other. Applying the right ones to each panel is only tested.
-- **Holes line up.** A dowel's two holes face each other at one point, which is on a grid line along the joint. No hole breaks out of its board, and the block around one never touches the block around another in the same part. That every joint gets its dowels is only tested.
+- **Sizes add up.** A kit has all of the design's parts and no others. They come from a layout of the ordered size in which every thickness, gap and meeting of faces is exact, which is checked on every order. Every part lies inside the ordered size, and at each of the six sides some part is flush, or inset by what the design says.
+- **Dividers and splits add up.** Dividers and their bays fill their opening. A split panel's pieces, and the gaps that its splits ask for, run from one of its ends to the other. It's cut at or over every divider that it passes, if it's split by that divider. Bays and leaves are narrow enough, as few as possible and within 0.1 mm of each other.
+- **Strips add up.** Each part has the strips that its panel asks for. Its cut board and strips fill it exactly, and the sizes given for them are those of the space that they fill.
+- **Holes line up.** A dowel's two holes face each other at one point. That's on a grid line, in the middle of the board's edge, and at least a diameter from the joint's ends. No hole breaks out of its board, and the block around one never touches the block around another in the same part.
+- **Every joint gets its dowels.** Wherever a joined edge lies against the panel that it's joined to, the two parts have at least two dowels, and there are no others. A panel that ends at or runs past a part that it's joined to is never left without dowels there.
 - **No parts overlap.** This is checked on every order, and the check is proved to refuse exactly those that do.
-- **No shelf spans too far.** This is checked on every order too. In one that passes, every point along a shelf is within half of its allowed span of an upright that it's doweled to or lies on. The test for lying on one is itself only tested.
-- **No index or sum panics.** Five assumptions, such as that a name which was checked is still there, are tested at run time, and would end the process if a bug broke them. So would running out of memory.
+- **No shelf spans too far.** Every point along a shelf is within half of its allowed span of a part that its end is doweled to, or of an upright that it lies on. This is checked on every order too, and the check is proved to refuse exactly those where that's false.
+- **A refusal's reason is true.** The size is out of range, or no layout meets the relationships, or the panel or parts that it names have that fault. A span that it gives is exact. The proof stops short in two places:
+  - If no layout meets the relationships, it doesn't say which line or panel is blamed, or whether for a mismatch, for sticking out or for having no room.
+  - A joint with no room for two dowels is proved to have none beside some sound dowels of the joints before it. `drill_row` proves that of the dowels that it's given, but which lines the earlier joints took is only tested.
+- **No index or sum panics.** Four assumptions, such as that a name which was checked is still there, are tested at run time, and would end the process if a bug broke them. So would running out of memory.
+
+The claims share a few small definitions with the code, such as a block's faces, an extent's length and looking up a face. A slip in one of those would change both, and is left to the tests.
 
 ## What's only tested
-Besides those named above: that good designs and orders are accepted, the reasons given for the others, the lengths of strips, which grid lines a joint uses, and the C++ code. tests/ compares the sample design with a cut list worked out by hand, and made-up designs with a plain solver. test/hosts.sh runs the C++ tests under a memory checker, and the largest order.
+Besides those named above: that good designs compile and the reasons given for the others, the order of a kit's parts, which strip covers the other at a corner, which grid lines a joint uses, the wording of messages, and the C++ code.
+
+| Test | What it does |
+|-|-|
+| tests/workshop.tests | Compares 2,000 made-up cabinets with a plain model: every part, strip and hole, or the refusal |
+| tests/stacks.tests | Compares made-up relationships with a plain solver |
+| tests/storage_unit.tests | Compares the sample design with a cut list worked out by hand |
+| tests/slips.tests | Makes a designer's slips in the sample design |
+| test/hosts.sh | Runs the C++ tests under a memory checker, and the largest order |
 
 The sample design takes about 10 ms at 100 m wide, and 2 s at 100 m each way. The time grows with the square of the number of parts.

@@ -1,7 +1,6 @@
 // Builds made-up cabinets in a slow, plain way, from what README.md and NOTES.md say. The library
 // has to give the same kit, or refuse for the same reason. The model uses none of its code.
 
-import arrays
 import cabinet { Block, Drilling, Hole, LongSpan, Pair, Part, Plan, Refusal }
 import random
 import ./sketches { Board, Cut, Faces, Join, Sketch, draw_sketch }
@@ -88,7 +87,8 @@ fn after_cut(pieces: [(Int, Int)], cut: Cut, sketch: Sketch, name: Str) -> List<
 }
 
 fn piece_of(board: Board, name: Str, finished: Faces) -> Piece {
-  blank = arrays.map([0, 1, 2, 3, 4, 5], at => finished[at] + [1, -1][at % 2] * board.strips[at])
+  var blank = finished
+  for face in 0..6 { blank[face] += [1, -1][face % 2] * board.strips[face] }
   (x, y, z) = (blank[1] - blank[0], blank[3] - blank[2], blank[5] - blank[4])
   if x <= 0 or y <= 0 or z <= 0 { fail Refusal.too_small(name) }
 

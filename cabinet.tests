@@ -343,6 +343,34 @@ test "a shelf is held by dividers under its middle, and not by those on top of i
   expect cut(at_the_back, width: 30000, depth: 4000) fails :long_span(_)
 }
 
+// A short upright under the middle of the shelf, which reaches nothing else.
+const fin = """
+  upright fin 19
+  space fin between left_side.right and right_side.left
+  flush fin with shelf at front, back
+  size fin height 50
+  join fin.top to shelf.bottom
+  """
+
+test "an upright that hangs from a shelf doesn't hold it up" {
+  expect cut("{joined_shelf}\n{fin}", width: 8380) succeeds
+  expect cut("{joined_shelf}\n{fin}", width: 8381) fails :unsupported("fin")
+}
+
+test "a cap on a shelf's free end doesn't hold it up" {
+  capped = joined_shelf.replace(
+    "join shelf.right to right_side.left",
+    """
+      upright cap 19
+      join shelf.right to cap.left
+      flush cap with shelf at bottom, front, back
+      size cap height 60
+      """,
+  )
+  expect cut("{capped}\nsize shelf width 400") succeeds
+  expect cut("{capped}\nsize shelf width 400.1") fails :unsupported("cap")
+}
+
 test "dividers that leave no room for the bays are refused" {
   thick = dividers.replace("19", "900")
   expect cut(thick, width: 9000) fails :too_small("divider")

@@ -122,3 +122,14 @@ test "shelves that are kept away from the divider that they're joined to are ref
     second: "divider",
   })
 }
+
+test "dividers that stop short of the bottom don't hold up the top that they hang from" {
+  design = storage_unit.utf8_lossy()
+    .replace("join divider.bottom to bottom.top", "gap 200 between divider.bottom and bottom.top")
+  order = Order { width: 50_000, height: 11_000, depth: 4_200 }
+  expect Plan.compile(design).cut(order) fails :unsupported("divider 1")
+
+  // A top that needs no help can carry them, and so can the back.
+  expect Plan.compile(design).cut(Order { ..order, width: 9_380 }) succeeds
+  expect Plan.compile("{design}\njoin divider.back to back.front").cut(order) succeeds
+}

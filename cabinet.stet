@@ -8,6 +8,7 @@ must only panic explicitly
 
 import ./src/design
 import ./src/dowels { are_joined, are_sound, drill }
+import ./src/footing { shelves_stand }
 import ./src/geometry
 import ./src/hole
 import ./src/layout { Layout }
@@ -89,6 +90,7 @@ export fn Plan.cut(self, ordered: Order) -> Kit fails Refusal {
   claim if succeeds { are_sound(result.dowels, result.parts, @source.drilling) }
   claim if succeeds { are_joined(@source.joints, result.parts, result.dowels) }
   claim if succeeds { are_held_up(@source, result.parts, result.dowels) }
+  claim if succeeds { shelves_stand(@source, result.parts, result.dowels) }
   claim if succeeds {
     every each in result.parts { each.adds_up() }
   }

@@ -178,15 +178,38 @@ spec fn spans_at_most(span: Int, shelf: Int, parts: [Part], dowels: [Dowel]) -> 
 spec fn is_held_near(point: Int, span: Int, shelf: Int, parts: [Part], dowels: [Dowel]) -> Bool {
   require 0 <= shelf < parts.size
 
-  (any part in parts {
-    rests_on(parts[shelf], part) and is_near(point, part.finished.x, span)
-  })
-    or any dowel in dowels {
+  any at, part in parts {
+    holds_up(at, shelf, parts, dowels) and is_near(point, part.finished.x, span)
+  }
+}
+
+// Whether a shelf would keep to a span with only these parts to hold it up.
+pub spec fn is_spanned_by(
+  standing: [Size],
+  span: Int,
+  shelf: Int,
+  parts: [Part],
+  dowels: [Dowel],
+) -> Bool {
+  require 0 <= shelf < parts.size
+
+  every point in 2 * parts[shelf].finished.x.low..=2 * parts[shelf].finished.x.high {
+    any at in standing {
+      holds_up(at, shelf, parts, dowels) and is_near(point, parts[at].finished.x, span)
+    }
+  }
+}
+
+// Whether a shelf lies on an upright, or has an end doweled to it.
+pub spec fn holds_up(upright: Size, shelf: Int, parts: [Part], dowels: [Dowel]) -> Bool {
+  require 0 <= shelf < parts.size
+
+  upright < parts.size
+    and (rests_on(parts[shelf], parts[upright]) or any dowel in dowels {
       dowel.in_edge.part == shelf
         and dowel.in_edge.face.axis == :x
-        and dowel.in_face.part < parts.size
-        and is_near(point, parts[dowel.in_face.part].finished.x, span)
-    }
+        and dowel.in_face.part == upright
+    })
 }
 
 spec fn rests_on(shelf: Part, upright: Part) -> Bool {

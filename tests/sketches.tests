@@ -62,7 +62,7 @@ fn draw_drilling(edit rng: random.Rng) -> Drilling {
 }
 
 // Some of the joints that the boards could have, in any order.
-fn draw_joins(edit rng: random.Rng, is_through: Bool) -> List<Join> {
+fn draw_joins(edit rng: random.Rng, is_through: Bool, is_hanging: Bool) -> List<Join> {
   var joins = List<Join>()
   for board in ["bottom", "middle", "top", "back"] {
     joins.push(Join { board, face: 0, into: "left_side" })
@@ -73,7 +73,7 @@ fn draw_joins(edit rng: random.Rng, is_through: Bool) -> List<Join> {
     joins.push(Join { board, face: 5, into: "back" })
   }
 
-  joins.push(Join { board: "lower", face: 2, into: "bottom" })
+  if not is_hanging { joins.push(Join { board: "lower", face: 2, into: "bottom" }) }
   joins.push(Join { board: "upper", face: 2, into: "middle" })
   joins.push(Join { board: "upper", face: 3, into: "top" })
   if not is_through { joins.push(Join { board: "lower", face: 3, into: "middle" }) }
@@ -84,13 +84,14 @@ fn draw_joins(edit rng: random.Rng, is_through: Bool) -> List<Join> {
 }
 
 // A carcass with a door, a back and a middle shelf. The `upper` dividers stand on that shelf, and
-// the `lower` ones are under it, or else pass through it.
+// the `lower` ones are under it, or else pass through it. They may stop short of the bottom.
 pub fn draw_sketch(edit rng: random.Rng) -> Sketch {
   (width, depth) = (between(edit rng, 60, 400), between(edit rng, 70, 180))
   (height, thickness) = (between(edit rng, 120, 160), between(edit rng, 9, 13))
   (left, right, front, back) = (thickness, width - between(edit rng, 9, 13), 10, depth - thickness)
   (floor, under, over, ceiling) = (thickness, 50, between(edit rng, 59, 63), height - thickness)
-  is_through = one_in(edit rng, 2)
+  (is_through, is_hanging) = (one_in(edit rng, 2), one_in(edit rng, 3))
+  lower_bottom = if is_hanging { floor + between(edit rng, 1, 3) } else { floor }
   lower_top = if is_through { over } else { under }
   (door_left, door_right) = (between(edit rng, 0, 30), width - between(edit rng, 0, 29))
   (lower_front, middle_front) = (between(edit rng, front, 50), between(edit rng, front, 20))
@@ -99,7 +100,7 @@ pub fn draw_sketch(edit rng: random.Rng) -> Sketch {
     board("left_side", 0, [0, left, 0, height, front, depth]),
     board("right_side", 0, [right, width, 0, height, front, depth]),
     board("bottom", 1, [left, right, 0, floor, front, back]),
-    draw_divider(edit rng, "lower", [left, right, floor, lower_top, lower_front, back]),
+    draw_divider(edit rng, "lower", [left, right, lower_bottom, lower_top, lower_front, back]),
     board("middle", 1, [left, right, under, over, middle_front, back]),
     board("top", 1, [left, right, ceiling, height, front, back]),
     board("back", 2, [left, right, 0, height, back, depth]),
@@ -127,7 +128,7 @@ pub fn draw_sketch(edit rng: random.Rng) -> Sketch {
     }
   }
 
-  (drilling, joins) = (draw_drilling(edit rng), draw_joins(edit rng, is_through))
+  (drilling, joins) = (draw_drilling(edit rng), draw_joins(edit rng, is_through, is_hanging))
   Sketch { order: Order { width, height, depth }, drilling, boards, joins }
 }
 

@@ -245,29 +245,74 @@ fn dowels_for(sketch: Sketch, pieces: [Piece]) -> List<[Bore; 2]> {
   dowels
 }
 
-// Walks along each shelf in half tenths. Its span is twice the furthest that it gets from a
-// support.
+// The pieces that a shelf lies on, and then those that its ends are doweled to.
+fn supports_for(shelf: Int, pieces: [Piece], dowels: [[Bore; 2]]) -> List<Int> {
+  box = pieces[shelf].finished
+  var supports = List<Int>()
+  for at, other in pieces {
+    under = other.finished
+    is_under = other.across == 0 and under[3] == box[2] and shared(under, box, 0) > 0
+    if is_under and 2 * under[4] < box[4] + box[5] < 2 * under[5] { supports.push(at) }
+  }
+
+  ends = dowels.filter(dowel => dowel[0].piece == shelf and dowel[0].face < 2)
+  supports + ends.map(dowel => dowel[1].piece)
+}
+
+// Walks along a shelf in half tenths. Its span is twice the furthest that it gets from a support.
+fn span_of(shelf: Piece, supports: [Int], pieces: [Piece]) -> Int? {
+  boxes = supports.map(at => pieces[at].finished)
+  var span = 0
+  for point in 2 * shelf.finished[0]..=2 * shelf.finished[1] {
+    distances = boxes.map(box => max(2 * box[0] - point, point - 2 * box[1]))
+    span = max(span, try distances.min())
+  }
+
+  span
+}
+
+fn allowed_span(piece: Piece, sketch: Sketch) -> Int? {
+  sketch.boards.first_where(board => board.name == piece.panel)?.span
+}
+
 fn check_spans(sketch: Sketch, pieces: [Piece], dowels: [[Bore; 2]]) {
   for at, piece in pieces {
-    allowed = sketch.boards.first_where(board => board.name == piece.panel)?.span else continue
-    (box, middle) = (piece.finished, piece.finished[4] + piece.finished[5])
-    ends = dowels.filter(dowel => dowel[0].piece == at and dowel[0].face < 2)
-    var supports = ends.map(dowel => pieces[dowel[1].piece].finished)
-    for other in pieces {
-      under = other.finished
-      is_under = other.across == 0 and under[3] == box[2] and shared(under, box, 0) > 0
-      if is_under and 2 * under[4] < middle < 2 * under[5] { supports.push(under) }
-    }
-
-    var span = 0
-    for point in 2 * box[0]..=2 * box[1] {
-      distances = supports.map(support => max(2 * support[0] - point, point - 2 * support[1]))
-      span = max(span, distances.min() else fail Refusal.unsupported(piece.name))
-    }
-
+    allowed = allowed_span(piece, sketch) else continue
+    span = span_of(piece, supports_for(at, pieces, dowels), pieces)
+      else fail Refusal.unsupported(piece.name)
     if span > allowed {
       fail Refusal.long_span(LongSpan { shelf: piece.name, span, allowed })
     }
+  }
+}
+
+// Puts the cabinet up from the floor, which a sketch's sides stand on, adding whatever would stay.
+fn check_footing(sketch: Sketch, pieces: [Piece], dowels: [[Bore; 2]]) {
+  var is_up = List.filled(pieces.size, false), was_up = List<Bool>()
+  while is_up != was_up {
+    was_up = is_up
+    for at, piece in pieces {
+      if is_up[at] { continue }
+      if allowed_span(piece, sketch) is some(allowed) {
+        supports = supports_for(at, pieces, dowels).filter(other => was_up[other])
+        is_up[at] = span_of(piece, supports, pieces) is some(span) and span <= allowed
+        continue
+      }
+
+      box = piece.finished
+      own = dowels.filter(dowel => dowel.any(hole => hole.piece == at))
+      is_up[at] = box[2] == 0 or own.any(dowel => dowel.any(hole => was_up[hole.piece]))
+      for other, under in pieces {
+        is_over = [0, 2].all(axis => shared(under.finished, box, axis) > 0)
+        if was_up[other] and is_over and under.finished[3] == box[2] { is_up[at] = true }
+      }
+    }
+  }
+
+  for at, piece in pieces {
+    if is_up[at] or allowed_span(piece, sketch) is none { continue }
+    loose = supports_for(at, pieces, dowels).filter(other => not is_up[other])
+    fail Refusal.unsupported(pieces[loose[0]].name)
   }
 }
 
@@ -277,6 +322,7 @@ fn by_model(sketch: Sketch) -> Outcome {
     check_overlaps(pieces)
     dowels = dowels_for(sketch, pieces)
     check_spans(sketch, pieces, dowels)
+    check_footing(sketch, pieces, dowels)
     Outcome.built(pieces, dowels)
   } catch refusal {
     :refused(refusal)
@@ -334,11 +380,13 @@ test "the library agrees with the model on many cabinets of each outcome" {
       :refused(:too_small(_)) => "too small"
       :refused(:overlap(_)) => "overlap"
       :refused(:loose_joint(_)) => "loose joint"
+      :refused(:unsupported(name)) if name.starts_with("lower") or name.starts_with("upper") =>
+        "hanging"
       :refused(:unsupported(_)) => "unsupported"
       :refused(:long_span(_)) => "long span"
       else => "other"
     })
   }
 
-  expect counts.size == 6 and counts.values().all(count => count >= 10)
+  expect counts.size == 7 and counts.values().all(count => count >= 10)
 }

@@ -3,7 +3,8 @@
 ## Open questions about the spec
 - **What holds a joint together?** The spec only says that its holes line up. Here every joint is a row of dowels, from the edge of one panel into the face of another. Hinges, cams and pins for loose shelves aren't drilled.
 - **Does the grid place shelves too?** Here it doesn't. Holes lie on the grid along a joint, and in the middle of the board across it, so a shelf stays exactly where the designer put it.
-- **What holds a shelf up?** Here it's an upright that the shelf's end is joined to, or one that the shelf lies on. Only spans from left to right are checked, and whether the upright itself reaches the floor is left to the designer.
+- **What holds a shelf up?** Here it's an upright that the shelf's end is joined to, or one that the shelf lies on. Only spans from left to right are checked.
+- **What holds the cabinet up?** A design doesn't say. Here the floor, legs or a wall are taken to hold its leftmost and rightmost uprights, and any part but a shelf that's as low as its lowest upright. Any other upright that a shelf needs has to stand on a part that's held up, or be doweled to one. A shelf only holds others up if it keeps to its span without their help.
 - **Is the ordered size the outside of everything?** Here it is, doors and edge strips included, so a top can't overhang it.
 - **Can a divider be what reaches the ordered size?** Here it can't, since a narrow order has none. So a panel that's only tied to a side through a divider has to be tied to the cabinet too.
 - **Are 100 m enough?** The spec gives no largest size. Lengths stop there so that no sum can overflow.

@@ -83,12 +83,13 @@ These hold for every design and size. They're about a design as it was read, and
 - **Every joint gets its dowels.** Wherever a joined edge lies against the panel that it's joined to, the two parts have at least two dowels, and there are no others. A panel that ends at or runs past a part that it's joined to is never left without dowels there.
 - **No parts overlap.** This is checked on every order, and the check is proved to refuse exactly those that do.
 - **No shelf spans too far.** Every point along a shelf is within half of its allowed span of a part that its end is doweled to, or of an upright that it lies on. This is checked on every order too, and the check is proved to refuse exactly those where that's false.
-- **A refusal's reason is true.** The size is out of range, or no layout meets the relationships, or the panel or parts that it names have that fault. A span that it gives is exact. The proof stops short in two places:
+- **What holds a shelf up is held up too.** The parts can be put up one at a time, from those that the room holds (NOTES.md), so that each shelf keeps to its span on the uprights before it. This is checked on every order, and the check is proved to refuse exactly those where they can't.
+- **A refusal's reason is true.** The size is out of range, or no layout meets the relationships, or the panel or parts that it names have that fault. A span that it gives is exact, counting the shelf's uprights whether or not they're held up. The proof stops short in two places:
   - If no layout meets the relationships, it doesn't say which line or panel is blamed, or whether for a mismatch, for sticking out or for having no room.
   - A joint with no room for two dowels is proved to have none beside some sound dowels of the joints before it. `drill_row` proves that of the dowels that it's given, but which lines the earlier joints took is only tested.
 - **No index or sum panics.** Four assumptions, such as that a name which was checked is still there, are tested at run time, and would end the process if a bug broke them. So would running out of memory.
 
-The claims share a few small definitions with the code, such as a block's faces, an extent's length and looking up a face. A slip in one of those would change both, and is left to the tests.
+The claims share a few small definitions with the code, such as a block's faces, an extent's length, looking up a face, one part standing on another and which parts the room holds. A slip in one of those would change both, and is left to the tests.
 
 ## What's only tested
 Besides those named above: that good designs compile and the reasons given for the others, the order of a kit's parts, which strip covers the other at a corner, which grid lines a joint uses, the wording of messages, and the C++ code.

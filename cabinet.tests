@@ -357,6 +357,47 @@ test "an upright that hangs from a shelf doesn't hold it up" {
   expect cut("{joined_shelf}\n{fin}", width: 8381) fails :unsupported("fin")
 }
 
+test "an upright can hang from a panel that's held up, and carry a shelf" {
+  hanger = """
+    upright hanger 19
+    join shelf.right to hanger.left
+    size shelf width 600
+    flush hanger with shelf at bottom, front, back
+    join hanger.top to top.bottom
+    """
+
+  hung = joined_shelf.replace("join shelf.right to right_side.left", hanger)
+  expect cut("{hung}\n{top_joint}") succeeds
+  expect cut(hung) fails :unsupported("hanger")
+}
+
+// A bench whose top lies on three uprights, which start this far above the bottom of its apron.
+fn bench_on(left: Int, middle: Int, right: Int) -> Kit {
+  Plan.compile("""
+    shelf top 19 span 800
+    upright left, middle, right 19
+    facing apron 19
+    flush top with cabinet at left, right, top, back
+    flush apron with cabinet at left, right, bottom, top, front
+    gap 1 between apron.back and top.front
+    flush left, middle, right with top at front, back
+    meet left.top, middle.top, right.top with top.bottom
+    inset left 50 from cabinet at left
+    inset right 50 from cabinet at right
+    space middle between left.right and right.left
+    inset left {left} from cabinet at bottom
+    inset middle {middle} from cabinet at bottom
+    inset right {right} from cabinet at bottom
+    """)
+    .cut(Order { width: 15000, height: 7200, depth: 4000 })
+}
+
+test "the room holds up the outermost uprights and the lowest ones, even off the floor" {
+  expect bench_on(100, 100, 100) succeeds
+  expect bench_on(200, 100, 300) succeeds
+  expect bench_on(100, 101, 300) fails :unsupported("middle")
+}
+
 test "a cap on a shelf's free end doesn't hold it up" {
   capped = joined_shelf.replace(
     "join shelf.right to right_side.left",

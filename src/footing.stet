@@ -3,8 +3,91 @@
 
 import ./design { Design }
 import ./dowels { Dowel }
+import ./geometry { Block }
+import ./order { Refusal }
 import ./part { Part }
-import ./spans { is_spanned_by }
+import ./spans { are_held_up, holds_up, is_spanned_by, keeps_span_on, supports_of }
+
+pub fn refuse_hanging_supports(design: Design, parts: [Part], dowels: [Dowel]) fails Refusal {
+  proved require every dowel in dowels { dowel.is_sound(parts, design.drilling) }
+  proved require are_held_up(design, parts, dowels)
+  claim succeeds == shelves_stand(design, parts, dowels)
+  claim if fails refusal { names_hanging_support(refusal, design, parts, dowels) }
+  claim never panics
+
+  standing = put_up(design, parts, dowels)
+  for at, shelf in parts {
+    if design.panels.get(shelf.panel)?.allowed_span is none or standing.has(at) { continue }
+
+    supports = supports_of(at, parts, dowels)
+    prove not is_carried(at, standing, design, parts, dowels)
+    prove any upright: Size {
+      holds_up(upright, at, parts, dowels) and not standing.has(upright)
+    }
+
+    hanging = supports.first_where(upright => not standing.has(upright))
+      else panic("a shelf stands if all of its supports do")
+    fail :unsupported(parts[hanging].name)
+  }
+}
+
+// The indexes of all of the parts that can be put up, in a sequence that would work.
+fn put_up(design: Design, parts: [Part], dowels: [Dowel]) -> List<Size> {
+  proved require every dowel in dowels { dowel.is_sound(parts, design.drilling) }
+  claim can_be_put_up(result, design, parts, dowels)
+  claim is_stuck(result, parts.size, design, parts, dowels)
+  claim every other: List<Size> {
+    if can_be_put_up(other, design, parts, dowels) {
+      every at in other { result.has(at) }
+    }
+  } by {
+    none_are_missed(result, other, design, parts, dowels)
+  }
+
+  uprights = uprights_of(parts)
+  joined = Set.of(dowels.map(dowel => (dowel.in_edge.part, dowel.in_face.part)))
+  var standing = List<Size>()
+  loop {
+    count = standing.size
+    for at in 0..parts.size {
+      invariant if standing.size == count { is_stuck(standing, at, design, parts, dowels) }
+
+      if not standing.has(at)
+          and would_stay(at, standing, uprights, joined, design, parts, dowels) {
+        standing.push(at)
+      }
+    }
+
+    if standing.size == count { return standing }
+  }
+}
+
+fn would_stay(
+  at: Size,
+  standing: [Size],
+  uprights: [Block],
+  joined: Set<(Size, Size)>,
+  design: Design,
+  parts: [Part],
+  dowels: [Dowel],
+) -> Bool {
+  proved require at < parts.size and every other in standing { other < parts.size }
+  proved require uprights == uprights_of(parts)
+  proved require every board: Size, receiver: Size {
+    joined.has((board, receiver)) == is_doweled_into(board, receiver, dowels)
+  }
+
+  proved require every dowel in dowels { dowel.is_sound(parts, design.drilling) }
+  claim result == is_carried(at, standing, design, parts, dowels)
+
+  if design.panels.get(parts[at].panel)?.allowed_span is some(span) {
+    return keeps_span_on(standing, span, at, parts, dowels)
+  }
+
+  is_held_by_the_room(parts[at], uprights)
+    or standing.any(other => stands_on(parts[at], parts[other]))
+    or standing.any(other => joined.has((at, other)) or joined.has((other, at)))
+}
 
 // Whether every shelf is among some parts that can be put up one at a time.
 pub spec fn shelves_stand(design: Design, parts: [Part], dowels: [Dowel]) -> Bool {
@@ -34,25 +117,87 @@ spec fn is_carried(
     return is_spanned_by(standing, span, at, parts, dowels)
   }
 
-  is_held_by_the_room(parts[at], parts) or any other in standing {
+  is_held_by_the_room(parts[at], uprights_of(parts)) or any other in standing {
     other < parts.size
-      and (stands_on(parts[at], parts[other]) or any dowel in dowels {
-        (dowel.in_edge.part == at and dowel.in_face.part == other)
-          or (dowel.in_edge.part == other and dowel.in_face.part == at)
-      })
+      and (stands_on(parts[at], parts[other])
+        or is_doweled_into(at, other, dowels)
+        or is_doweled_into(other, at, dowels))
+  }
+}
+
+spec fn is_doweled_into(board: Size, receiver: Size, dowels: [Dowel]) -> Bool {
+  any dowel in dowels {
+    dowel.in_edge.part == board and dowel.in_face.part == receiver
   }
 }
 
 // A design doesn't say whether the floor, legs or a wall holds the cabinet. So that's taken on
 // trust for its outermost uprights, and for whatever reaches as low as its lowest one.
-fn is_held_by_the_room(part: Part, parts: [Part]) -> Bool {
+fn is_held_by_the_room(part: Part, uprights: [Block]) -> Bool {
   block = part.finished
-  uprights = parts.filter_map(other => if other.across == :x { other.finished } else { none })
   is_outermost = uprights.all(other => block.x.low <= other.x.low)
     or uprights.all(other => block.x.high >= other.x.high)
   (part.across == :x and is_outermost) or uprights.all(other => block.y.low <= other.y.low)
 }
 
+fn uprights_of(parts: [Part]) -> List<Block> {
+  parts.filter_map(part => if part.across == :x { part.finished } else { none })
+}
+
 fn stands_on(part: Part, other: Part) -> Bool {
   part.finished.y.low == other.finished.y.high and part.finished.is_in_line_with(other.finished, :y)
+}
+
+// Whether a refusal names an upright that can't be put up, under or beside a shelf that can't
+// either.
+pub spec fn names_hanging_support(
+  refusal: Refusal,
+  design: Design,
+  parts: [Part],
+  dowels: [Dowel],
+) -> Bool {
+  refusal is :unsupported(name) and any shelf, part in parts {
+    design.panels.get(part.panel)?.allowed_span is not none and any upright, support in parts {
+      name == support.name
+        and holds_up(upright, shelf, parts, dowels)
+        and every sequence: List<Size> {
+          if can_be_put_up(sequence, design, parts, dowels) {
+            not sequence.has(upright) and not sequence.has(shelf)
+          }
+        }
+    }
+  }
+}
+
+// Whether none of the first `count` parts could be added to those that are standing.
+spec fn is_stuck(
+  standing: [Size],
+  count: Size,
+  design: Design,
+  parts: [Part],
+  dowels: [Dowel],
+) -> Bool {
+  every at in 0..count {
+    standing.has(at) or not is_carried(at, standing, design, parts, dowels)
+  }
+}
+
+// Once no part can be added, no other sequence would get any further.
+proof fn none_are_missed(
+  standing: [Size],
+  other: [Size],
+  design: Design,
+  parts: [Part],
+  dowels: [Dowel],
+) {
+  require is_stuck(standing, parts.size, design, parts, dowels)
+  require can_be_put_up(other, design, parts, dowels)
+  claim every at in other { standing.has(at) }
+
+  if other.last() is some(last) {
+    before = other[..other.size - 1]
+    none_are_missed(standing, before, design, parts, dowels)
+    prove is_carried(last, before, design, parts, dowels)
+    prove is_carried(last, standing, design, parts, dowels)
+  }
 }

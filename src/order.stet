@@ -60,7 +60,7 @@ pub type Refusal =
   // The first part's edge should be joined to the second, but they don't touch, or have no room
   // for two dowels.
   | loose_joint(Pair)
-  // Nothing holds this shelf up.
+  // Nothing holds up this shelf, or this upright that a shelf needs in order to keep to its span.
   | unsupported(Text)
   | long_span(LongSpan)
 

@@ -15,7 +15,7 @@ pub fn refuse_long_spans(design: Design, parts: [Part], dowels: [Dowel]) fails R
   prove every dowel in dowels { is_seated(dowel, parts) }
   for at, shelf in parts {
     allowed = design.panels.get(shelf.panel)?.allowed_span else continue
-    supports = supports_of(at, parts, dowels)
+    supports = extents_of(supports_of(at, parts, dowels), parts)
     prove if supports.is_empty() {
       every span: Int {
         not is_held_near(2 * shelf.finished.x.low, span, at, parts, dowels)
@@ -32,19 +32,53 @@ pub fn refuse_long_spans(design: Design, parts: [Part], dowels: [Dowel]) fails R
   }
 }
 
-// Where the uprights are that a shelf lies on or has an end joined to. One that only touches its
-// end, or stands on top of it, doesn't hold it up.
-fn supports_of(shelf: Size, parts: [Part], dowels: [Dowel]) -> List<Extent> {
+// Whether those of a shelf's supports that are among `standing` keep it to its allowed span.
+pub fn keeps_span_on(
+  standing: [Size],
+  allowed: Length,
+  shelf: Size,
+  parts: [Part],
+  dowels: [Dowel],
+) -> Bool {
   proved require shelf < parts.size and every dowel in dowels { is_seated(dowel, parts) }
-  claim every support in result { support.touches(parts[shelf].finished.x) }
-  claim every point: Int, span: Int {
-    is_held_near(point, span, shelf, parts, dowels)
-      == any support in result { is_near(point, support, span) }
+  claim result == is_spanned_by(standing, allowed, shelf, parts, dowels)
+
+  supports = extents_of(supports_of(shelf, parts, dowels).filter(at => standing.has(at)), parts)
+  prove every support in supports { support.touches(parts[shelf].finished.x) }
+  prove every at in standing {
+    if holds_up(at, shelf, parts, dowels) { supports.has(parts[at].finished.x) }
   }
 
-  under = parts.filter_map(part => if lies_on(parts[shelf], part) { part.finished.x } else { none })
+  prove if supports.is_empty() {
+    not is_held_by(standing, 2 * parts[shelf].finished.x.low, allowed, shelf, parts, dowels)
+  }
+
+  longest_span(parts[shelf].finished.x, supports) is some(span) and span <= allowed
+}
+
+// The indexes of the uprights that a shelf lies on or has an end joined to. One that only touches
+// its end, or stands on top of it, doesn't hold it up.
+pub fn supports_of(shelf: Size, parts: [Part], dowels: [Dowel]) -> List<Size> {
+  proved require shelf < parts.size and every dowel in dowels { is_seated(dowel, parts) }
+  claim every at: Size { result.has(at) == holds_up(at, shelf, parts, dowels) }
+  claim every at in result {
+    at < parts.size and parts[at].finished.x.touches(parts[shelf].finished.x)
+  }
+
+  var under = List<Size>()
+  for at, part in parts {
+    if lies_on(parts[shelf], part) { under.push(at) }
+  }
+
   joined = dowels.filter(dowel => dowel.in_edge.part == shelf and dowel.in_edge.face.axis == :x)
-  under + joined.map(dowel => parts[dowel.in_face.part].finished.x)
+  under + joined.map(dowel => dowel.in_face.part)
+}
+
+// Where these uprights are along the cabinet's width.
+fn extents_of(uprights: [Size], parts: [Part]) -> List<Extent> {
+  proved require every at in uprights { at < parts.size }
+
+  uprights.map(at => parts[at].finished.x)
 }
 
 // Whether a dowel's edge lies in the same plane as the face that it goes into.
@@ -194,9 +228,22 @@ pub spec fn is_spanned_by(
   require 0 <= shelf < parts.size
 
   every point in 2 * parts[shelf].finished.x.low..=2 * parts[shelf].finished.x.high {
-    any at in standing {
-      holds_up(at, shelf, parts, dowels) and is_near(point, parts[at].finished.x, span)
-    }
+    is_held_by(standing, point, span, shelf, parts, dowels)
+  }
+}
+
+spec fn is_held_by(
+  standing: [Size],
+  point: Int,
+  span: Int,
+  shelf: Int,
+  parts: [Part],
+  dowels: [Dowel],
+) -> Bool {
+  require 0 <= shelf < parts.size
+
+  any at in standing {
+    holds_up(at, shelf, parts, dowels) and is_near(point, parts[at].finished.x, span)
   }
 }
 

@@ -424,6 +424,12 @@ test "a hole can't break into a strip beside it, or go through a short part from
   expect cut("join top.right to right_side.left", width: 580) fails :loose_joint(_)
 }
 
+test "a dowel has to reach the board behind the strip on a joined edge" {
+  edged = "{joined_shelf}\nedge shelf STRIP at {each("left", "right")}"
+  expect cut(edged.replace("STRIP", "19.9")) succeeds
+  expect cut(edged.replace("STRIP", "20")) fails :loose_joint(Pair { first: "shelf", .. })
+}
+
 const pair = Pair { first: "top", second: "side" }
 
 test describe_refusal {

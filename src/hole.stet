@@ -76,7 +76,7 @@ pub spec fn Hole.position(self, parts: [Part], axis: Axis) -> Int {
   parts[@part].finished.along(axis).low + @center.along(axis)
 }
 
-// Whether the hole opens on its face, just fits its block, and has board on its other five sides.
+// Whether the hole opens on its face, just fits its block, and ends with board all around it.
 pub spec fn Hole.is_sound(self, parts: [Part]) -> Bool {
   @part < parts.size and every axis: Axis {
     (center, bored, blank) =
@@ -85,7 +85,7 @@ pub spec fn Hole.is_sound(self, parts: [Part]) -> Bool {
       center == parts[@part].finished.position_of(@face)
         and center == @block.position_of(@face)
         and bored.length() == @depth
-        and if @face.is_high { blank.low < bored.low } else { bored.high < blank.high }
+        and blank.low < @block.position_of(@face.opposite()) < blank.high
     } else {
       center - bored.low == bored.high - center
         and @diameter <= bored.length() <= @diameter + 1

@@ -1,7 +1,7 @@
 # Notes
 
 ## Open questions about the spec
-- **What holds a joint together?** The spec only says that its holes line up. Here every joint is a row of dowels, from the edge of one panel into the face of another. Hinges, cams and pins for loose shelves aren't drilled.
+- **What holds a joint together?** The spec only says that its holes line up. Here every joint is a row of dowels, from the edge of one panel into the face of another. A hole's depth counts any strip that it goes through, and it has to reach the board, though by no set amount. Hinges, cams and pins for loose shelves aren't drilled.
 - **Does the grid place shelves too?** Here it doesn't. Holes lie on the grid along a joint, and in the middle of the board across it, so a shelf stays exactly where the designer put it.
 - **What holds a shelf up?** Here it's an upright that the shelf's end is joined to, or one that the shelf lies on. Only spans from left to right are checked.
 - **What holds the cabinet up?** A design doesn't say. Here the floor, legs or a wall are taken to hold its leftmost and rightmost uprights, and any part but a shelf that's as low as its lowest upright. Any other upright that a shelf needs has to stand on a part that's held up, or be doweled to one. A shelf only holds others up if it keeps to its span without their help.

@@ -57,10 +57,10 @@ fn bore(
   if axis != face.axis {
     (low, high) = (opening - radius(diameter), opening + radius(diameter))
     if blank.low < low and high < blank.high { Extent { low, high } } else { none }
-  } else if face.is_high {
-    if blank.low < opening - depth { Extent { low: opening - depth, high: opening } } else { none }
   } else {
-    if opening + depth < blank.high { Extent { low: opening, high: opening + depth } } else { none }
+    end = if face.is_high { opening - depth } else { opening + depth }
+    if not blank.low < end < blank.high { return none }
+    Extent { low: min(opening, end), high: max(opening, end) }
   }
 }
 

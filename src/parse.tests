@@ -1,3 +1,5 @@
+import ./design { DesignError }
+
 const panels = "upright side 19\nfacing door 16\n"
 
 // The equations that a statement adds, on line 3 of a design that has a side and a door.
@@ -104,6 +106,15 @@ test "a design can choose its own drilling, before it has any panels" {
     == Drilling { pitch: 250, first_line: 95, diameter: 60, edge_depth: 180, face_depth: 90 }
   expect equations_of(drill) == "line 3: drill has to come before the first panel"
   expect parse(drill.replace("grid 25", "grid 6")) fails _
+}
+
+test "a design has only one drilling" {
+  drill = "drill grid 25 from 9.5 dowel 6 edge 18 face 9"
+  expect parse("{drill}\n{drill.replace("dowel 6", "dowel 8")}") fails DesignError {
+    line: 2,
+    message: "the drilling is already given on line 1",
+    ..,
+  }
 }
 
 test "only pieces that touch their dividers can be joined to them" {

@@ -1,6 +1,7 @@
-// Makes the slips that a designer might in the sample design. None of them may cause a panic.
+// Makes the slips that a designer might in the sample design. None of them may cause a panic,
+// or make the library pass over a statement.
 
-import cabinet { Order, Plan }
+import cabinet { Kit, Order, Plan }
 
 const storage_unit: [u8] = embed "../designs/storage_unit.cabinet"
 
@@ -8,11 +9,15 @@ const storage_unit: [u8] = embed "../designs/storage_unit.cabinet"
 type Slip = wrong_word(u16, u16, u16) | missing_line(u16)
 type Slips = List<Slip> where it.size <= 3
 
-fn with_slips(slips: [Slip]) -> Text {
-  statements = storage_unit.utf8_lossy()
+fn statements() -> List<Text> {
+  storage_unit.utf8_lossy()
     .lines()
     .filter(line => not line.is_blank() and not line.starts_with("#"))
-  var lines: List<List<Text>> = statements.map(line => line.words().map(word => "{word}"))
+    .map(line => "{line}")
+}
+
+fn with_slips(slips: [Slip]) -> Text {
+  var lines: List<List<Text>> = statements().map(line => line.words().map(word => "{word}"))
   words = lines.flat_map(line => line)
   for slip in slips {
     match slip {
@@ -35,4 +40,22 @@ test "a design with slips in it is rejected, refused or built" (slips: Slips, wi
   }
 
   expect kit.parts.all(part => part.finished.x.high <= width)
+}
+
+fn kit_of(design: [u8]) -> Kit {
+  Plan.compile(design).cut(Order { width: 12_000, height: 11_000, depth: 4_200 })
+}
+
+test "a statement that's repeated with another length is never built" {
+  var lines = statements()
+  at = each(0..lines.size)
+
+  // Splits apply in turn, so two of them don't disagree.
+  if lines[at].starts_with("split") { return }
+
+  var words = lines[at].words().map(word => "{word}")
+  changed = each(0..words.size)
+  words[changed] = "{(words[changed].to_float() else return) + 0.5}"
+  lines.insert(at, words.join(" "))
+  expect kit_of(lines.join("\n")) fails _
 }

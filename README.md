@@ -71,7 +71,7 @@ Each line is one statement, lengths are in millimeters, and `#` starts a comment
 | `split door over middle gap 3` | Overlaid doors, with a gap over the middle of each divider |
 | `split door wider than 600 gap 3` | Each piece that's wider becomes equal leaves. Splits apply in the order written |
 | `edge door 2 at left, right` | Strips of this thickness, which come off the cut size |
-| `drill grid 32 from 37 dowel 8 edge 20 face 12` | The grid's pitch and its first line from the cabinet's left, bottom and front, and the holes' diameter and depths. These are the defaults. It goes before the first panel |
+| `drill grid 32 from 37 dowel 8 edge 20 face 12` | The grid's pitch and its first line from the cabinet's left, bottom and front, and the holes' diameter and depths. These are the defaults. A design has at most one, before its first panel |
 
 ## What's proved
 These hold for every design and size. They're about a design as it was read, and reading its text is only tested. The claims are on `Plan` and `Plan.cut` in cabinet.stet.

@@ -10,6 +10,8 @@ pub data Design {
   equations: List<Equation> = [],
   joints: List<Joint> = [],
   drilling: Drilling = standard_drilling,
+  // The line that gives the drilling, if one does.
+  drilling_line: Int? = none,
 }
 
 // Whether a panel is declared and isn't a divider, which a narrow order goes without.

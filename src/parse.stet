@@ -147,6 +147,9 @@ fn read_join(edit design: Design, edit line: Line) {
 // drill grid 32 from 37 dowel 8 edge 20 face 12
 fn read_drill(edit design: Design, edit line: Line) {
   if not design.panels.is_empty() { fail line.error("drill has to come before the first panel") }
+  if design.drilling_line is some(earlier) {
+    fail line.error("the drilling is already given on line {earlier}")
+  }
 
   line.keyword("grid")
   pitch = line.positive_length()
@@ -164,6 +167,7 @@ fn read_drill(edit design: Design, edit line: Line) {
   }
 
   design.drilling = Drilling { pitch, first_line, diameter, edge_depth, face_depth }
+  design.drilling_line = line.number
 }
 
 // gap 1.5 between door.back and left_side.front

@@ -30,6 +30,10 @@ test "comments, blank lines and a Windows editor's marks are passed over" {
   expect design.panels.keys() == ["top"] and design.equations[0].line == 3
 }
 
+test "a comment ends at a carriage return" {
+  expect parse("flat top 19  # A comment\rflat bottom 19\n").panels.keys() == ["top", "bottom"]
+}
+
 test equations_of {
   "edge door 2 at front"            => "line 3: door.front isn't an edge"
   "edge door 2 at top, top"         => "line 3: door.top already has a strip"

@@ -1,7 +1,8 @@
 // Makes the slips that a designer might in the sample design. None of them may cause a panic,
 // or make the library pass over a statement.
 
-import cabinet { Kit, Order, Plan }
+import cabinet { DesignError, Kit, Order, Plan }
+import random
 
 const storage_unit: [u8] = embed "../designs/storage_unit.cabinet"
 
@@ -58,4 +59,13 @@ test "a statement that's repeated with another length is never built" {
   words[changed] = "{(words[changed].to_float() else return) + 0.5}"
   lines.insert(at, words.join(" "))
   expect kit_of(lines.join("\n")) fails _
+}
+
+test "a design reads the same however its lines end" (seed: u64) {
+  endings = ["\n", "\r\n", "\r", " # A comment\n", " # A comment\r\n", " # A comment\r"]
+  var rng = random.new(seed), text = ""
+  for line in statements() { text.add("{line}{endings[rng.below(endings.size)]}") }
+
+  expect kit_of(text) == kit_of(storage_unit)
+  expect Plan.compile("{text}glue") fails DesignError { line, .. } and line == statements().size + 1
 }

@@ -19,6 +19,7 @@
 7. An order is only refused for a reason that it names.
 
 ## Other rules that a user would notice
+- A design's lines can end in LF, CR LF or CR, in any mix.
 - A design is rejected unless some panel other than a divider is flush with, or inset from, each of the cabinet's six sides.
 - Relationships that could only be solved together, such as two panels that are each spaced from the other, count as undetermined.
 - A relationship that holds at only some sizes, such as a fixed height, compiles. Orders of other sizes are refused.

@@ -7,8 +7,10 @@ import ./geometry { Axis, Face, Length, radius }
 import ./line { Line }
 
 pub fn parse(text: Str) -> Design {
+  // A lone carriage return ends a line too, or a comment could hide the statement after it.
+  plain = text.trim_prefix("\u{feff}").replace("\r\n", "\n").replace("\r", "\n")
   var design = Design {}
-  for index, content in text.trim_prefix("\u{feff}").lines() {
+  for index, content in plain.lines() {
     var line = Line(index + 1, content)
     if line.is_finished() { continue }
     read_statement(edit design, edit line)

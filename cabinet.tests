@@ -107,6 +107,18 @@ test "dividers are added only when a bay would be too wide" {
   expect cut(dividers, width: 16571).pieces("divider") == [(5461, 5651), (10921, 11111)]
 }
 
+test "a divider only has to fit an order that has one" {
+  (depth, refusal) = each(
+    ("flush divider with bottom at front\nsize divider depth 500", Refusal.outside("divider")),
+    ("flush divider with bottom at back\nsize divider depth 500", Refusal.outside("divider")),
+    ("inset divider 200 from bottom at front, back", Refusal.too_small("divider")),
+  )
+  unfit = dividers.replace("flush divider with bottom at front, back", depth)
+  split = "{boards}\n{unfit}\nsplit thin, thick at divider"
+  expect cut(split, width: 8381) fails Refusal(reason) and reason == refusal
+  expect cut(split, width: 8380) == cut(boards, width: 8380)
+}
+
 test "a panel's parts are numbered only if there are several" {
   expect cut(dividers, width: 9000).parts.last()?.name == "divider"
   expect cut(dividers, width: 20000).parts.last()?.name == "divider 2"

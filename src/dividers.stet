@@ -1,6 +1,6 @@
 // Places as many dividers in an opening as its width calls for.
 
-import ./design { Design }
+import ./design { Design, Panel }
 import ./geometry { Extent, Length, PositiveLength }
 import ./layout { Layout }
 import ./order { Refusal }
@@ -91,11 +91,18 @@ pub spec fn are_rising(extents: [Extent]) -> Bool {
   }
 }
 
-// Whether a refusal names a panel that the layout has no place for, or a divider that would leave
-// no room for its bays.
+// Whether a panel is a divider whose opening is narrow enough without it.
+pub spec fn is_left_out(name: Str, panel: Panel, layout: Layout) -> Bool {
+  panel.widest_bay is some(widest_bay)
+    and layout.between(name, :x) is some(opening)
+    and opening.length() <= widest_bay
+}
+
+// Whether a refusal names a panel that the order needs and the layout has no place for, or a
+// divider that would leave no room for its bays.
 pub spec fn names_misplaced_panel(refusal: Refusal, design: Design, layout: Layout) -> Bool {
   any name, panel in design.panels {
-    layout.misplaces(name, refusal)
+    (layout.misplaces(name, refusal) and not is_left_out(name, panel, layout))
       or (refusal == :too_small(name)
         and panel.widest_bay is some(widest_bay)
         and layout.place_of(name) is some(opening)

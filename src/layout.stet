@@ -70,24 +70,33 @@ pub fn Layout.block_of(self, panel: Str) -> Block fails Refusal {
   block
 }
 
-// The block between a panel's six faces, if they leave room for one.
+// The block between a panel's six faces, if they leave room for one inside the cabinet.
 pub spec fn Layout.place_of(self, panel: Str) -> Block? {
   Block { x: try @between(panel, :x), y: try @between(panel, :y), z: try @between(panel, :z) }
 }
 
-spec fn Layout.between(self, panel: Str, axis: Axis) -> Extent? {
+// Where a panel lies along one axis, if its faces leave it room inside the cabinet.
+pub spec fn Layout.between(self, panel: Str, axis: Axis) -> Extent? {
   low = try @lookup(PanelFace { panel, face: axis.low_face })
   high = try @lookup(PanelFace { panel, face: axis.high_face })
-  if low < high { Extent { low, high } } else { none }
+  if @outline.along(axis).low <= low < high <= @outline.along(axis).high {
+    Extent { low, high }
+  } else {
+    none
+  }
 }
 
 // Whether a refusal names this panel, and its faces leave it no room or put it outside.
 pub spec fn Layout.misplaces(self, panel: Str, refusal: Refusal) -> Bool {
-  match refusal {
-    :too_small(name) => name == panel and @place_of(panel) is none
-    :outside(name) =>
-      name == panel and @place_of(panel) is some(block) and not @outline.contains(block)
-    else => false
+  any axis: Axis {
+    inside = @outline.along(axis)
+    @lookup(PanelFace { panel, face: axis.low_face }) is some(low)
+      and @lookup(PanelFace { panel, face: axis.high_face }) is some(high)
+      and match refusal {
+        :too_small(name) => name == panel and low >= high
+        :outside(name) => name == panel and low < high and (low < inside.low or high > inside.high)
+        else => false
+      }
   }
 }
 

@@ -23,6 +23,7 @@
 - A design is rejected unless some panel other than a divider is flush with, or inset from, each of the cabinet's six sides.
 - Relationships that could only be solved together, such as two panels that are each spaced from the other, count as undetermined.
 - A relationship that holds at only some sizes, such as a fixed height, compiles. Orders of other sizes are refused.
+- A divider's height and depth only have to fit an order that has one. Its relationships always have to hold, since other panels may be placed by them.
 - When a length doesn't share out evenly, the leftmost bays and leaves, and the lowest gaps, get the odd tenths.
 - Half a tenth is rounded toward the left, bottom or front when a hole or a door's gap is centered.
 - Each piece of a split panel gets all of that panel's strips.

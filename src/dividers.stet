@@ -24,7 +24,7 @@ pub fn dividers_of(name: Str, design: Design, layout: Layout) -> List<Extent> fa
 
   panel = design.panels.get(name) else panic("parse checks that a divider is declared")
   widest_bay = panel.widest_bay else panic("parse only lets a panel be split by a divider")
-  dividers_in(layout.block_of(name).x, panel.thickness, widest_bay) else fail :too_small(name)
+  dividers_in(layout.extent_of(name, :x), panel.thickness, widest_bay) else fail :too_small(name)
 }
 
 // Where each divider lies. The list is empty if the opening is narrow enough as it is.
@@ -70,8 +70,8 @@ pub spec fn leave_equal_bays(
 pub spec fn is_divider(divider: Extent, name: Str, design: Design, layout: Layout) -> Bool {
   design.panels.get(name) is some(panel)
     and panel.widest_bay is some(widest_bay)
-    and layout.place_of(name) is some(opening)
-    and stands_in(divider, opening.x, panel.thickness, widest_bay)
+    and layout.between(name, :x) is some(opening)
+    and stands_in(divider, opening, panel.thickness, widest_bay)
 }
 
 pub spec fn stands_in(
@@ -105,7 +105,7 @@ pub spec fn names_misplaced_panel(refusal: Refusal, design: Design, layout: Layo
     (layout.misplaces(name, refusal) and not is_left_out(name, panel, layout))
       or (refusal == :too_small(name)
         and panel.widest_bay is some(widest_bay)
-        and layout.place_of(name) is some(opening)
-        and not can_divide(opening.x, panel.thickness, widest_bay))
+        and layout.between(name, :x) is some(opening)
+        and not can_divide(opening, panel.thickness, widest_bay))
   }
 }

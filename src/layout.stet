@@ -1,12 +1,14 @@
 // Runs a solving order for one ordered size, which gives the position of every face.
 
-import ./design { Design, Equation, PanelFace, cabinet }
+import ./design { Design, Equation, Offset, PanelFace, cabinet }
 import ./geometry { Axis, Block, Extent, Face, Length }
 import ./order { Order, Refusal }
 import ./solving_order { finds_every_face, is_drawn_from, is_found, is_in_order }
 import ./shares { exact_shares, first_shares }
 
-pub type Layout { pub readonly outline: Block, positions: Map<PanelFace, Length> }
+// A face may lie outside the cabinet, since that's no fault in a divider that the order doesn't
+// have.
+pub type Layout { pub readonly outline: Block, positions: Map<PanelFace, Offset> }
 
 // Follows `steps`, and then checks all of `equations`, since the steps only use some of them.
 pub fn Layout.solve(steps: [Equation], equations: [Equation], outline: Block) -> Layout
@@ -43,7 +45,7 @@ pub fn Layout.solve(steps: [Equation], equations: [Equation], outline: Block) ->
     }
 
     position = layout.evaluate(step)
-    layout.positions[step.face] = Length.of(position) else fail :outside(step.face.panel)
+    layout.positions[step.face] = Offset.of(position) else fail :outside(step.face.panel)
   }
 
   for equation in equations {
@@ -65,9 +67,7 @@ pub fn Layout.block_of(self, panel: Str) -> Block fails Refusal {
     }
   }
 
-  block = Block { x: @extent_of(panel, :x), y: @extent_of(panel, :y), z: @extent_of(panel, :z) }
-  if not @outline.contains(block) { fail :outside(panel) }
-  block
+  Block { x: @extent_of(panel, :x), y: @extent_of(panel, :y), z: @extent_of(panel, :z) }
 }
 
 // The block between a panel's six faces, if they leave room for one inside the cabinet.
@@ -108,10 +108,15 @@ pub spec fn Layout.covers(self, design: Design) -> Bool {
   every panel, _ in design.panels { @has_panel(panel) }
 }
 
-fn Layout.extent_of(self, panel: Str, axis: Axis) -> Extent fails Refusal {
+pub fn Layout.extent_of(self, panel: Str, axis: Axis) -> Extent fails Refusal {
+  require @has_panel(panel)
+  claim if succeeds { @between(panel, axis) == result }
+  claim if fails refusal { @between(panel, axis) is none and @misplaces(panel, refusal) }
+
   low = @position(PanelFace { panel, face: axis.low_face })
   high = @position(PanelFace { panel, face: axis.high_face })
   if low >= high { fail :too_small(panel) }
+  if low < @outline.along(axis).low or high > @outline.along(axis).high { fail :outside(panel) }
   Extent { low, high }
 }
 
@@ -122,17 +127,17 @@ fn Layout.evaluate(self, equation: Equation) -> Int fails Refusal {
     :spaced(row) => {
       start = @position(row.from)
       clear =
-        Length.of(@position(row.to) - start - row.boards) else fail :too_small(equation.face.panel)
+        Size.of(@position(row.to) - start - row.boards) else fail :too_small(equation.face.panel)
       start + row.boards_before + first_shares(clear, row.gaps, row.gaps_before)
     }
   }
 }
 
-fn Layout.position(self, face: PanelFace) -> Length {
+fn Layout.position(self, face: PanelFace) -> Offset {
   @lookup(face) else panic("a solving order finds each face before it's read")
 }
 
-pub fn Layout.lookup(self, face: PanelFace) -> Length? {
+pub fn Layout.lookup(self, face: PanelFace) -> Offset? {
   if face.panel == cabinet { @outline.position_of(face.face) } else { @positions.get(face) }
 }
 

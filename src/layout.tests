@@ -39,7 +39,11 @@ test "a panel needs room, and has to stay inside the cabinet" {
   expect block_in(door, Order { ..ordered, depth: 206 }, "side").z.length() == 1
   expect block_in(door, Order { ..ordered, depth: 205 }, "side") fails :too_small("side")
   expect block_in(door, Order { ..ordered, width: 189 }, "side") fails :outside("side")
-  expect block_in(door, Order { ..ordered, height: 19 }, "side") fails :outside("door")
+  expect block_in(door, Order { ..ordered, height: 19 }, "door") fails :too_small("door")
+
+  on_the_right = door.replace("at left, bottom, top, back", "at right, bottom, top, back")
+  expect block_in(on_the_right, Order { ..ordered, width: 190 }, "side").x.low == 0
+  expect block_in(on_the_right, Order { ..ordered, width: 189 }, "side") fails :outside("side")
 }
 
 test "a size out of range is refused" {

@@ -1,7 +1,7 @@
 // Turns each panel into as many parts as the ordered width calls for.
 
 import ./design { Design, Panel, PanelFace, cabinet }
-import ./dividers { dividers_in, leave_equal_bays, names_misplaced_panel, stands_in }
+import ./dividers { dividers_in, is_left_out, leave_equal_bays, names_misplaced_panel, stands_in }
 import ./geometry { Block, Extent, Face }
 import ./layout { Layout }
 import ./order { Order, Refusal }
@@ -52,6 +52,11 @@ fn parts_of(panel_name: Str, panel: Panel, design: Design, layout: Layout) -> Li
     }
   }
 
+  // A divider's height and depth only have to fit an order that has one.
+  if panel.widest_bay is some(widest) and layout.extent_of(panel_name, :x).length() <= widest {
+    return []
+  }
+
   whole = layout.block_of(panel_name)
   pieces = pieces_of(panel_name, panel, whole.x, design, layout)
   var parts = List<Part>()
@@ -98,6 +103,8 @@ spec fn are_parts_of(
   layout: Layout,
 ) -> Bool {
   opaque
+
+  if is_left_out(name, panel, layout) { return parts.is_empty() }
 
   whole = layout.place_of(name) else return false
   are_pieces_of(panel, parts.map(part => part.finished.x), whole.x, design, layout)

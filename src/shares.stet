@@ -3,7 +3,7 @@
 import ./geometry { Extent, Length, PositiveLength }
 
 // The total of the first `taken` of `count` shares. The first ones get the tenths left over.
-pub fn first_shares(total: Length, count: Int, taken: Int) -> Length {
+pub fn first_shares(total: Size, count: Int, taken: Int) -> Size {
   require 0 <= taken <= count and count > 0
   claim result == exact_shares(total, count, taken) and result <= total
 

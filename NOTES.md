@@ -5,6 +5,12 @@
 - **Does the grid place shelves too?** Here it doesn't. Holes lie on the grid along a joint, and in the middle of the board across it, so a shelf stays exactly where the designer put it.
 - **What holds a shelf up?** Here it's an upright that the shelf's end is joined to, or one that the shelf lies on. Only spans from left to right are checked.
 - **What holds the cabinet up?** A design doesn't say. Here the floor, legs or a wall are taken to hold its leftmost and rightmost uprights, and any part but a shelf that's as low as its lowest upright. Any other upright that a shelf needs has to stand on a part that's held up, or be doweled to one. A shelf only holds others up if it keeps to its span without their help.
+- **Should a shelf that would tip be refused?** Here only its span is checked. A 400 mm shelf with `span 800` is built even if it just lies loose on one upright at its end.
+- **Should dowels move to make room?** Here joints are drilled in the order that they're written, and a later one takes the lines that are still free. So with a deep and a shallow shelf on the two sides of an upright, an order can be refused unless the shallow one's joint is written first.
+- **Can a joint lie on a seam?** Here every two parts that touch in a joint need two dowels of their own. So an order is refused if a top's pieces meet over a divider that's joined to it.
+- **Should a design that no size can meet be rejected?** Here only some are. Heights of 720 and 730 for two sides that both run the cabinet's height compile, and then every order is refused.
+- **Should a mismatch name every line involved?** Here it names one of the lines that disagree, which may not be the one that fixed the size.
+- **Should a kit have a limit on its parts?** Here it has none, since the spec gives none. A slip such as `split door wider than 0.1` makes 100,000 parts at 10 m wide, which takes about 20 s.
 - **Is the ordered size the outside of everything?** Here it is, doors and edge strips included, so a top can't overhang it.
 - **Can a divider be what reaches the ordered size?** Here it can't, since a narrow order has none. So a panel that's only tied to a side through a divider has to be tied to the cabinet too.
 - **Are 100 m enough?** The spec gives no largest size. Lengths stop there so that no sum can overflow.
@@ -31,6 +37,5 @@
 - A joint uses the first and last free grid lines, and at least every eighth free one between. With fewer than two, the order is refused.
 - A panel that's split `joined` has to touch both sides of each divider that it runs past, or the order is refused. It needs no dowels in a divider that it doesn't come to.
 - A hole's middle is at least one diameter from each end of its joint, not counting strips.
-- Joints are drilled in the order that they're written, and a later one takes the lines that are still free. An earlier one isn't moved to make room.
 - An upright under a shelf only holds it up if it crosses the middle of the shelf's depth.
 - A panel that's declared `flat` and not `shelf` has no limit on its span.

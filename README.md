@@ -50,7 +50,7 @@ int main() {
 A kit has `parts` and `dowels`. A part has its cut size, its strips and, for the drawings, where it lies in the cabinet. A dowel has two holes, each measured from the left, bottom, front corner of its own finished part. x runs to the right, y up and z toward the back. dist/c/cabinet.h describes every field. Several threads may share a plan.
 
 ## Writing a design
-Each line is one statement, lengths are in millimeters, and `#` starts a comment. Declare a panel before you name it. Relationships can come in any order. A panel's faces are `left`, `right`, `bottom`, `top`, `front` and `back`, and `cabinet` is the outside of the ordered size. Faces and gaps are those of the finished panel, with its strips on. designs/storage_unit.cabinet is a whole design.
+Each line is one statement, lengths are in millimeters, and `#` starts a comment. Declare a panel before you name it. Relationships can come in any order, though joints get their pick of the grid in the order written. A panel's faces are `left`, `right`, `bottom`, `top`, `front` and `back`, and `cabinet` is the outside of the ordered size. Faces and gaps are those of the finished panel, with its strips on. designs/storage_unit.cabinet is a whole design.
 
 | Statement | What it says |
 |-|-|
@@ -62,7 +62,7 @@ Each line is one statement, lengths are in millimeters, and `#` starts a comment
 | `size plinth height 80` | A fixed `width`, `height` or `depth` |
 | `flush bottom with cabinet at front, back` | These faces are level with the same ones there |
 | `inset door 2 from cabinet at left, right` | They're set in from them |
-| `meet lower.back, upper.back with back.front` | Faces touch |
+| `meet lower.back, upper.back with back.front` | Faces lie in one plane, so they touch wherever they're opposite each other |
 | `gap 1 between door.back and left_side.front` | Faces are this far apart |
 | `join bottom.left to left_side.right` | An edge meets a broad face, and is doweled to it |
 | `space lower, upper between bottom.top and top.bottom` | Panels leave equal gaps, listed from the bottom, left or front |
@@ -87,7 +87,7 @@ These hold for every design and size. They're about a design as it was read, and
 - **A refusal's reason is true.** The size is out of range, or no layout meets the relationships, or the panel or parts that it names have that fault. A span that it gives is exact, counting the shelf's uprights whether or not they're held up. The proof stops short in two places:
   - If no layout meets the relationships, it doesn't say which line or panel is blamed, or whether for a mismatch, for sticking out or for having no room.
   - A joint with no room for two dowels is proved to have none beside some sound dowels of the joints before it. `drill_row` proves that of the dowels that it's given, but which lines the earlier joints took is only tested.
-- **No index or sum panics.** Four assumptions, such as that a name which was checked is still there, are tested at run time, and would end the process if a bug broke them. So would running out of memory.
+- **No index or sum in this library's own code panics.** Four assumptions, such as that a name which was checked is still there, are tested at run time, and would end the process if a bug broke them. So would running out of memory.
 
 The claims share a few small definitions with the code, such as a block's faces, an extent's length, looking up a face, one part standing on another and which parts the room holds. A slip in one of those would change both, and is left to the tests.
 
@@ -99,7 +99,7 @@ Besides those named above: that good designs compile and the reasons given for t
 | tests/workshop.tests | Compares 2,000 made-up cabinets with a plain model: every part, strip and hole, or the refusal |
 | tests/stacks.tests | Compares made-up relationships with a plain solver |
 | tests/storage_unit.tests | Compares the sample design with a cut list worked out by hand |
-| tests/slips.tests | Makes a designer's slips in the sample design |
+| tests/slips.tests | Makes a designer's slips in the sample design, and mixes its line endings |
 | test/hosts.sh | Runs the C++ tests under a memory checker, and the largest order |
 
-The sample design takes about 10 ms at 100 m wide, and 2 s at 100 m each way. The time grows with the square of the number of parts.
+The sample design takes about 10 ms at 100 m wide, and 2 to 4 s at 100 m each way. The time grows with the square of the number of parts.

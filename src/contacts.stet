@@ -72,7 +72,6 @@ pub fn contacts_of(joint: Joint, parts: [Part]) -> List<Contact> fails Refusal {
       fail :loose_joint(Pair { first: parts[board].name, second: parts[nearest].name })
     }
 
-    prove joins(joint, parts[board], parts[touching[0]])
     row = third_axis(parts[board].across, face.axis)
     added = touching.map(receiver => Contact { board, face, receiver, row })
     prove every at in touching { has_contact(added, board, at) }

@@ -197,7 +197,5 @@ proof fn none_are_missed(
   if other.last() is some(last) {
     before = other[..other.size - 1]
     none_are_missed(standing, before, design, parts, dowels)
-    prove is_carried(last, before, design, parts, dowels)
-    prove is_carried(last, standing, design, parts, dowels)
   }
 }

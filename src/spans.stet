@@ -133,6 +133,7 @@ fn longest_span(shelf: Extent, supports: [Extent]) -> Int? {
     invariant longest >= 0 and supports.has(furthest)
     invariant is_covered(2 * shelf.low, 2 * furthest.high, supports, longest)
 
+    // No support lies between these two, so the middle of that stretch is the furthest from any.
     prove every other in rising { other.high <= furthest.high or other.low >= support.low }
     prove every other in supports { other.high <= furthest.high or other.low >= support.low }
     spec weakest = if support.low - furthest.high > longest {
@@ -145,6 +146,7 @@ fn longest_span(shelf: Extent, supports: [Extent]) -> Int? {
     if support.high > furthest.high { furthest = support }
   }
 
+  // The shelf overhangs from its last support.
   prove every other in supports { other.high <= furthest.high }
   prove if shelf.high > furthest.high {
     is_bare(2 * shelf.high, shelf, supports, 2 * (shelf.high - furthest.high) - 1)

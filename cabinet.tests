@@ -384,7 +384,7 @@ test "an upright can hang from a panel that's held up, and carry a shelf" {
 }
 
 // A bench whose top lies on three uprights, which start this far above the bottom of its apron.
-fn bench_on(left: Int, middle: Int, right: Int) -> Kit {
+fn bench_on(left: Int, middle: Int, right: Int, more: Str = "") -> Kit {
   Plan.compile("""
     shelf top 19 span 800
     upright left, middle, right 19
@@ -400,6 +400,7 @@ fn bench_on(left: Int, middle: Int, right: Int) -> Kit {
     inset left {left} from cabinet at bottom
     inset middle {middle} from cabinet at bottom
     inset right {right} from cabinet at bottom
+    {more}
     """)
     .cut(Order { width: 15000, height: 7200, depth: 4000 })
 }
@@ -408,6 +409,18 @@ test "the room holds up the outermost uprights and the lowest ones, even off the
   expect bench_on(100, 100, 100) succeeds
   expect bench_on(200, 100, 300) succeeds
   expect bench_on(100, 101, 300) fails :unsupported("middle")
+}
+
+test "the room doesn't hold up a flat panel just because it reaches a side" {
+  tray = """
+    flat tray 19
+    flush tray with top at right, front, back
+    flush tray with middle at left
+    join middle.bottom to tray.top
+    """
+
+  expect bench_on(100, 119, 300, tray) succeeds
+  expect bench_on(100, 120, 300, tray) fails :unsupported("middle")
 }
 
 test "a cap on a shelf's free end doesn't hold it up" {

@@ -8,7 +8,7 @@ must only panic explicitly
 
 import ./src/design
 import ./src/dowels { are_joined, are_sound, drill }
-import ./src/footing { refuse_hanging_supports, shelves_stand }
+import ./src/footing { refuse_hanging_supports, shelves_balance, shelves_stand }
 import ./src/geometry
 import ./src/hole
 import ./src/layout { Layout }
@@ -91,6 +91,7 @@ export fn Plan.cut(self, ordered: Order) -> Kit fails Refusal {
   claim if succeeds { are_joined(@source.joints, result.parts, result.dowels) }
   claim if succeeds { are_held_up(@source, result.parts, result.dowels) }
   claim if succeeds { shelves_stand(@source, result.parts, result.dowels) }
+  claim if succeeds { shelves_balance(@source, result.parts, result.dowels) }
   claim if succeeds {
     every each in result.parts { each.adds_up() }
   }

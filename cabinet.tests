@@ -464,5 +464,6 @@ test describe_refusal {
   :overlap(pair)      => "top and side would overlap"
   :loose_joint(pair)  => "there's no room for two dowels from top into side"
   :unsupported("top") => "nothing holds top up"
+  :tips("top")        => "top would tip"
   :long_span(LongSpan { shelf: "top", span: 8001, allowed: 8000 }) => "top would span 800.1 mm, and may only span 800 mm"
 }

@@ -1,6 +1,7 @@
 // Checks that the uprights which a shelf relies on are held up themselves. One that only hangs from
 // the shelf adds to its load.
 
+import ./balance { is_balanced_on, is_loose }
 import ./design { Design }
 import ./dowels { Dowel }
 import ./geometry { Block }
@@ -95,6 +96,22 @@ pub spec fn shelves_stand(design: Design, parts: [Part], dowels: [Dowel]) -> Boo
     can_be_put_up(sequence, design, parts, dowels) and every at, part in parts {
       design.panels.get(part.panel)?.allowed_span is none or sequence.has(at)
     }
+  }
+}
+
+// Whether every loose shelf is among some parts that can be put up without any of them tipping.
+pub spec fn shelves_balance(design: Design, parts: [Part], dowels: [Dowel]) -> Bool {
+  any sequence: List<Size> {
+    is_steady(sequence, design, parts, dowels) and every at in 0..parts.size {
+      if is_loose(at, design, parts, dowels) { sequence.has(at) }
+    }
+  }
+}
+
+// Whether these parts can be put up in turn, with each loose shelf balanced on the ones before it.
+spec fn is_steady(sequence: [Size], design: Design, parts: [Part], dowels: [Dowel]) -> Bool {
+  can_be_put_up(sequence, design, parts, dowels) and every step, at in sequence {
+    if is_loose(at, design, parts, dowels) { is_balanced_on(sequence[..step], parts[at], parts) }
   }
 }
 

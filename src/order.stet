@@ -47,6 +47,7 @@ pub data Pair { first: Text, second: Text }
 // An overhang counts as a span of twice its length.
 pub data LongSpan { shelf: Text, span: Int, allowed: Length }
 
+// C callers know these by number, so a new one goes last.
 pub type Refusal =
   // The width, height or depth isn't from 0.1 mm to 100 m.
   | bad_size
@@ -63,6 +64,8 @@ pub type Refusal =
   // Nothing holds up this shelf, or this upright that a shelf needs in order to keep to its span.
   | unsupported(Text)
   | long_span(LongSpan)
+  // This part of a shelf has no dowel, and its middle isn't over or between its uprights.
+  | tips(Text)
 
 pub Refusal is Shown {
   fn text(self) -> Text {
@@ -75,6 +78,7 @@ pub Refusal is Shown {
       :loose_joint(pair) => "there's no room for two dowels from {pair.first} into {pair.second}"
       :unsupported(shelf) => "nothing holds {shelf} up"
       :long_span(long) => "{long.shelf} would span {millimeters(long.span)}, and may only span {millimeters(long.allowed)}"
+      :tips(shelf) => "{shelf} would tip"
     }
   }
 }

@@ -261,7 +261,7 @@ pub spec fn holds_up(upright: Size, shelf: Int, parts: [Part], dowels: [Dowel]) 
     })
 }
 
-spec fn rests_on(shelf: Part, upright: Part) -> Bool {
+pub spec fn rests_on(shelf: Part, upright: Part) -> Bool {
   (above, below) = (shelf.finished, upright.finished)
   upright.across == :x and any x in above.x.low..above.x.high { stands_under(x, above, below) }
 }

@@ -129,7 +129,17 @@ pub fn draw_sketch(edit rng: random.Rng) -> Sketch {
   }
 
   (drilling, joins) = (draw_drilling(edit rng), draw_joins(edit rng, is_through, is_hanging))
-  Sketch { order: Order { width, height, depth }, drilling, boards, joins }
+  var sketch = Sketch { order: Order { width, height, depth }, drilling, boards, joins }
+  if not is_through and one_in(edit rng, 4) { sketch.loosen_middle(edit rng) }
+  sketch
+}
+
+// Makes the middle a shelf with no joints, whose pieces just lie on the `lower` dividers.
+fn Sketch.loosen_middle(edit self, edit rng: random.Rng) {
+  edit middle = @boards.first_where(board => board.name == "middle") else panic("it's drawn")
+  middle.span = between(edit rng, 100, 400)
+  middle.cuts = [:wider_than(between(edit rng, 60, 200), between(edit rng, 0, 3))]
+  @joins.retain(join => join.board != "middle" and join.into != "middle")
 }
 
 fn mm(tenths: Int) -> Text { "{tenths / 10}.{tenths % 10}" }

@@ -289,12 +289,17 @@ fn check_spans(sketch: Sketch, pieces: [Piece], dowels: [[Bore; 2]]) {
 }
 
 // Puts the cabinet up from the floor, which a sketch's sides stand on, adding whatever would stay.
-fn check_footing(sketch: Sketch, pieces: [Piece], dowels: [[Bore; 2]]) {
+fn put_up(
+  sketch: Sketch,
+  pieces: [Piece],
+  dowels: [[Bore; 2]],
+  without: Int? = none,
+) -> List<Bool> {
   var is_up = List.filled(pieces.size, false), was_up = List<Bool>()
   while is_up != was_up {
     was_up = is_up
     for at, piece in pieces {
-      if is_up[at] { continue }
+      if is_up[at] or at == without { continue }
       if allowed_span(piece, sketch) is some(allowed) {
         supports = supports_for(at, pieces, dowels).filter(other => was_up[other])
         is_up[at] = span_of(piece, supports, pieces) is some(span) and span <= allowed
@@ -311,10 +316,27 @@ fn check_footing(sketch: Sketch, pieces: [Piece], dowels: [[Bore; 2]]) {
     }
   }
 
+  is_up
+}
+
+fn check_footing(sketch: Sketch, pieces: [Piece], dowels: [[Bore; 2]]) {
+  is_up = put_up(sketch, pieces, dowels)
   for at, piece in pieces {
     if is_up[at] or allowed_span(piece, sketch) is none { continue }
     loose = supports_for(at, pieces, dowels).filter(other => not is_up[other])
     fail Refusal.unsupported(pieces[loose[0]].name)
+  }
+
+  for at, piece in pieces {
+    has_hole = dowels.any(dowel => dowel.any(hole => hole.piece == at))
+    if has_hole or allowed_span(piece, sketch) is none { continue }
+
+    is_up_without = put_up(sketch, pieces, dowels, without: at)
+    under = supports_for(at, pieces, dowels).filter(other => is_up_without[other])
+    faces = under.flat_map(other => pieces[other].finished[..2]).sorted()
+    if not 2 * faces[0] < piece.finished[0] + piece.finished[1] < 2 * faces[faces.size - 1] {
+      fail Refusal.tips(piece.name)
+    }
   }
 }
 
@@ -386,9 +408,10 @@ test "the library agrees with the model on many cabinets of each outcome" {
         "hanging"
       :refused(:unsupported(_)) => "unsupported"
       :refused(:long_span(_)) => "long span"
+      :refused(:tips(_)) => "tips"
       else => "other"
     })
   }
 
-  expect counts.size == 7 and counts.values().all(count => count >= 10)
+  expect counts.size == 8 and counts.values().all(count => count >= 10)
 }

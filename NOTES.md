@@ -5,7 +5,6 @@
 - **Does the grid place shelves too?** Here it doesn't. Holes lie on the grid along a joint, and in the middle of the board across it, so a shelf stays exactly where the designer put it.
 - **What holds a shelf up?** Here it's an upright that the shelf's end is joined to, or one that the shelf lies on. Only spans from left to right are checked.
 - **What holds the cabinet up?** A design doesn't say. Here the floor, legs or a wall are taken to hold its leftmost and rightmost uprights, and any part but a shelf that's as low as its lowest upright. Any other upright that a shelf needs has to stand on a part that's held up, or be doweled to one. A shelf only holds others up if it keeps to its span without their help.
-- **Should a shelf that would tip be refused?** Here only its span is checked. A 400 mm shelf with `span 800` is built even if it just lies loose on one upright at its end.
 - **Should dowels move to make room?** Here joints are drilled in the order that they're written, and a later one takes the lines that are still free. So with a deep and a shallow shelf on the two sides of an upright, an order can be refused unless the shallow one's joint is written first.
 - **Can a joint lie on a seam?** Here every two parts that touch in a joint need two dowels of their own. So an order is refused if a top's pieces meet over a divider that's joined to it.
 - **Should a design that no size can meet be rejected?** Here only some are. Heights of 720 and 730 for two sides that both run the cabinet's height compile, and then every order is refused.
@@ -23,6 +22,7 @@
 5. I never get parts that would overlap.
 6. I never get a shelf that spans more than it's allowed to.
 7. An order is only refused for a reason that it names.
+8. I never get a loose shelf that would tip off its uprights.
 
 ## Other rules that a user would notice
 - A design's lines can end in LF, CR LF or CR, in any mix.
@@ -39,3 +39,5 @@
 - A hole's middle is at least one diameter from each end of its joint, not counting strips.
 - An upright under a shelf only holds it up if it crosses the middle of the shelf's depth.
 - A panel that's declared `flat` and not `shelf` has no limit on its span.
+- A loose shelf only holds others up if it balances without their help. So an upright that hangs from it doesn't balance it, even by way of other parts.
+- A loose shelf isn't named for tipping if it would only fall with another one. If several only balance each other, the first that would fall is named.

@@ -8,7 +8,7 @@ must only panic explicitly
 
 import ./src/design
 import ./src/dowels { are_joined, are_sound, drill }
-import ./src/footing { refuse_hanging_supports, shelves_balance, shelves_stand }
+import ./src/footing { refuse_hanging_supports, refuse_tipping, shelves_balance, shelves_stand }
 import ./src/geometry
 import ./src/hole
 import ./src/layout { Layout }
@@ -105,6 +105,7 @@ export fn Plan.cut(self, ordered: Order) -> Kit fails Refusal {
   drilled = drill(@source.joints, parts, @source.drilling)
   refuse_long_spans(@source, parts, drilled)
   refuse_hanging_supports(@source, parts, drilled)
+  refuse_tipping(@source, parts, drilled)
   Kit { parts, dowels: drilled }
 }
 

@@ -3,7 +3,33 @@
 import ./design { Design }
 import ./dowels { Dowel }
 import ./part { Part }
-import ./spans { rests_on }
+import ./spans { lies_on, rests_on }
+
+// The indexes of the shelves' parts that have no dowel hole, in the kit's order.
+pub fn loose_shelves(design: Design, parts: [Part], dowels: [Dowel]) -> List<Size> {
+  claim every at: Size { result.has(at) == is_loose(at, design, parts, dowels) }
+
+  boards = Set.of(dowels.map(dowel => dowel.in_edge.part))
+  receivers = Set.of(dowels.map(dowel => dowel.in_face.part))
+  var loose = List<Size>()
+  for at, part in parts {
+    if design.panels.get(part.panel)?.allowed_span is none { continue }
+    if not boards.has(at) and not receivers.has(at) { loose.push(at) }
+  }
+
+  loose
+}
+
+// Whether a shelf's middle is strictly between the outer faces of the standing uprights under it.
+pub fn balances_on(standing: [Size], shelf: Part, parts: [Part]) -> Bool {
+  proved require every at in standing { at < parts.size }
+  claim result == is_balanced_on(standing, shelf, parts)
+
+  under = standing.filter(at => lies_on(shelf, parts[at]))
+  twice_middle = shelf.finished.x.low + shelf.finished.x.high
+  under.any(at => 2 * parts[at].finished.x.low < twice_middle)
+    and under.any(at => twice_middle < 2 * parts[at].finished.x.high)
+}
 
 // Whether this is a shelf's part that has no dowel hole.
 pub spec fn is_loose(at: Size, design: Design, parts: [Part], dowels: [Dowel]) -> Bool {

@@ -1,7 +1,7 @@
-// Checks that the uprights which a shelf relies on are held up themselves. One that only hangs from
-// the shelf adds to its load.
+// Checks that the uprights which a shelf relies on, for its span or its balance, are held up
+// themselves. One that only hangs from the shelf adds to its load.
 
-import ./balance { is_balanced_on, is_loose }
+import ./balance { balances_on, is_balanced_on, is_loose, loose_shelves }
 import ./design { Design }
 import ./dowels { Dowel }
 import ./geometry { Block }
@@ -16,7 +16,7 @@ pub fn refuse_hanging_supports(design: Design, parts: [Part], dowels: [Dowel]) f
   claim if fails refusal { names_hanging_support(refusal, design, parts, dowels) }
   claim never panics
 
-  standing = put_up(design, parts, dowels)
+  standing = put_up([], design, parts, dowels)
   for at, shelf in parts {
     if design.panels.get(shelf.panel)?.allowed_span is none or standing.has(at) { continue }
 
@@ -32,17 +32,35 @@ pub fn refuse_hanging_supports(design: Design, parts: [Part], dowels: [Dowel]) f
   }
 }
 
-// The indexes of all of the parts that can be put up, in a sequence that would work.
-fn put_up(design: Design, parts: [Part], dowels: [Dowel]) -> List<Size> {
+pub fn refuse_tipping(design: Design, parts: [Part], dowels: [Dowel]) fails Refusal {
   proved require every dowel in dowels { dowel.is_sound(parts, design.drilling) }
-  claim can_be_put_up(result, design, parts, dowels)
-  claim is_stuck(result, parts.size, design, parts, dowels)
+  claim succeeds == shelves_balance(design, parts, dowels)
+  claim if fails refusal { names_tipping_shelf(refusal, design, parts, dowels) }
+
+  loose = loose_shelves(design, parts, dowels)
+  if loose.is_empty() { return }
+
+  steady = put_up(loose, design, parts, dowels)
+  fallen = loose.filter(at => not steady.has(at))
+  first = fallen.first() else return
+
+  // A balanced shelf falls with the one under it, so blame one that would tip even if no other did.
+  blamed = fallen.first_where(at => not put_up([at], design, parts, dowels).has(at)) else first
+  fail :tips(parts[blamed].name)
+}
+
+// The indexes of all of the parts that can be put up, in a sequence that would work. Only the
+// shelves in `can_tip` have to balance.
+fn put_up(can_tip: [Size], design: Design, parts: [Part], dowels: [Dowel]) -> List<Size> {
+  proved require every dowel in dowels { dowel.is_sound(parts, design.drilling) }
+  claim can_be_put_up(result, design, parts, dowels) and keeps_balanced(result, can_tip, parts)
+  claim is_stuck(result, parts.size, can_tip, design, parts, dowels)
   claim every other: List<Size> {
-    if can_be_put_up(other, design, parts, dowels) {
+    if can_be_put_up(other, design, parts, dowels) and keeps_balanced(other, can_tip, parts) {
       every at in other { result.has(at) }
     }
   } by {
-    none_are_missed(result, other, design, parts, dowels)
+    none_are_missed(result, other, can_tip, design, parts, dowels)
   }
 
   uprights = uprights_of(parts)
@@ -51,10 +69,11 @@ fn put_up(design: Design, parts: [Part], dowels: [Dowel]) -> List<Size> {
   loop {
     count = standing.size
     for at in 0..parts.size {
-      invariant if standing.size == count { is_stuck(standing, at, design, parts, dowels) }
+      invariant if standing.size == count { is_stuck(standing, at, can_tip, design, parts, dowels) }
 
       if not standing.has(at)
-          and would_stay(at, standing, uprights, joined, design, parts, dowels) {
+          and would_stay(at, standing, uprights, joined, design, parts, dowels)
+          and (not can_tip.has(at) or balances_on(standing, parts[at], parts)) {
         standing.push(at)
       }
     }
@@ -186,16 +205,40 @@ pub spec fn names_hanging_support(
   }
 }
 
+// Whether a refusal names a loose shelf that can't be put up without it or another one tipping.
+pub spec fn names_tipping_shelf(
+  refusal: Refusal,
+  design: Design,
+  parts: [Part],
+  dowels: [Dowel],
+) -> Bool {
+  refusal is :tips(name) and any at, shelf in parts {
+    name == shelf.name and is_loose(at, design, parts, dowels) and every sequence: List<Size> {
+      if is_steady(sequence, design, parts, dowels) { not sequence.has(at) }
+    }
+  }
+}
+
+// Whether each shelf in `can_tip` that a sequence has is balanced on the parts before it.
+spec fn keeps_balanced(sequence: [Size], can_tip: [Size], parts: [Part]) -> Bool {
+  every step, at in sequence {
+    if at < parts.size and can_tip.has(at) { is_balanced_on(sequence[..step], parts[at], parts) }
+  }
+}
+
 // Whether none of the first `count` parts could be added to those that are standing.
 spec fn is_stuck(
   standing: [Size],
   count: Size,
+  can_tip: [Size],
   design: Design,
   parts: [Part],
   dowels: [Dowel],
 ) -> Bool {
   every at in 0..count {
-    standing.has(at) or not is_carried(at, standing, design, parts, dowels)
+    standing.has(at)
+      or not is_carried(at, standing, design, parts, dowels)
+      or (can_tip.has(at) and not is_balanced_on(standing, parts[at], parts))
   }
 }
 
@@ -203,16 +246,17 @@ spec fn is_stuck(
 proof fn none_are_missed(
   standing: [Size],
   other: [Size],
+  can_tip: [Size],
   design: Design,
   parts: [Part],
   dowels: [Dowel],
 ) {
-  require is_stuck(standing, parts.size, design, parts, dowels)
-  require can_be_put_up(other, design, parts, dowels)
+  require is_stuck(standing, parts.size, can_tip, design, parts, dowels)
+  require can_be_put_up(other, design, parts, dowels) and keeps_balanced(other, can_tip, parts)
   claim every at in other { standing.has(at) }
 
   if other.last() is some(last) {
     before = other[..other.size - 1]
-    none_are_missed(standing, before, design, parts, dowels)
+    none_are_missed(standing, before, can_tip, design, parts, dowels)
   }
 }

@@ -2,7 +2,7 @@
 
 import ./design { Design }
 import ./dowels { Dowel, are_joined, are_sound, names_loose_joint }
-import ./footing { names_hanging_support }
+import ./footing { names_hanging_support, names_tipping_shelf, shelves_stand }
 import ./layout { Layout }
 import ./order { Order, Refusal }
 import ./part { Part, names_overlap }
@@ -32,6 +32,8 @@ spec fn is_true_of_parts(refusal: Refusal, design: Design, parts: [Part]) -> Boo
       are_sound(dowels, parts, design.drilling)
         and are_joined(design.joints, parts, dowels)
         and (names_weak_shelf(refusal, design, parts, dowels)
-          or names_hanging_support(refusal, design, parts, dowels))
+          or names_hanging_support(refusal, design, parts, dowels)
+          or (shelves_stand(design, parts, dowels)
+            and names_tipping_shelf(refusal, design, parts, dowels)))
     }
 }

@@ -91,7 +91,7 @@ spec fn is_seated(dowel: Dowel, parts: [Part]) -> Bool {
 
 // An upright under just the front or the back would let the shelf tip, so it has to cross the
 // middle.
-fn lies_on(shelf: Part, upright: Part) -> Bool {
+pub fn lies_on(shelf: Part, upright: Part) -> Bool {
   claim result == rests_on(shelf, upright)
 
   (above, below) = (shelf.finished, upright.finished)

@@ -61,6 +61,23 @@ void a_bad_order_is_refused(const cabinet::Plan &plan) {
   EXPECT(std::string(refused.what()) == "there's no room for bottom");
 }
 
+// A caller may have stored these numbers.
+static_assert(cabinet_Refusal_bad_size == 0 && cabinet_Refusal_mismatch == 1 && cabinet_Refusal_outside == 2 &&
+              cabinet_Refusal_too_small == 3 && cabinet_Refusal_overlap == 4 && cabinet_Refusal_loose_joint == 5 &&
+              cabinet_Refusal_unsupported == 6 && cabinet_Refusal_long_span == 7 && cabinet_Refusal_tips == 8);
+
+void a_shelf_that_would_tip_is_named() {
+  cabinet::Plan post(R"(
+    upright post 19
+    shelf board 19 span 800
+    flush board with cabinet at left, right, top, front, back
+    flush post with cabinet at left, bottom, front, back
+    meet post.top with board.bottom
+  )");
+  auto refused = thrown_by<cabinet::Refused>([&] { post.cut({4000, 7200, 4000}); });
+  EXPECT(refused.refusal->kind == cabinet_Refusal_tips && view(refused.refusal->tips) == "board");
+}
+
 void holes_line_up(const cabinet::Plan &plan) {
   cabinet::Kit kit = plan.cut({24007, 11000, 4200});
   auto in_cabinet = [&](const cabinet_Hole &hole) {
@@ -98,6 +115,7 @@ int main(int count, char **arguments) {
   a_kit_outlives_its_plan(design.str());
   a_bad_design_is_rejected();
   a_bad_order_is_refused(plan);
+  a_shelf_that_would_tip_is_named();
   holes_line_up(plan);
   threads_share_a_plan(plan);
 }

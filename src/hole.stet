@@ -76,7 +76,8 @@ pub spec fn Hole.position(self, parts: [Part], axis: Axis) -> Int {
   parts[@part].finished.along(axis).low + @center.along(axis)
 }
 
-// Whether the hole opens on its face, just fits its block, and ends with board all around it.
+// Whether the hole opens on its face, just fits its block, has at least half of its depth in the
+// board, and ends with board all around it.
 pub spec fn Hole.is_sound(self, parts: [Part]) -> Bool {
   @part < parts.size and every axis: Axis {
     (center, bored, blank) =
@@ -86,6 +87,7 @@ pub spec fn Hole.is_sound(self, parts: [Part]) -> Bool {
         and center == @block.position_of(@face)
         and bored.length() == @depth
         and blank.low < @block.position_of(@face.opposite()) < blank.high
+        and 2 * (min(bored.high, blank.high) - max(bored.low, blank.low)) >= @depth
     } else {
       center - bored.low == bored.high - center
         and @diameter <= bored.length() <= @diameter + 1

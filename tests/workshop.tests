@@ -171,7 +171,7 @@ fn pairs_for(join: Join, pieces: [Piece]) -> List<(Int, Int)> {
   pairs
 }
 
-// The hole that opens at a point of the cabinet, if it gets into the board and doesn't break out.
+// The hole that opens at a point of the cabinet, if it's half in the board and doesn't break out.
 fn bore(pieces: [Piece], piece: Int, face: Int, at: [Int; 3], diameter: Int, depth: Int) -> Bore? {
   (finished, blank) = (pieces[piece].finished, pieces[piece].blank)
   var box = [0; 6]
@@ -182,7 +182,7 @@ fn bore(pieces: [Piece], piece: Int, face: Int, at: [Int; 3], diameter: Int, dep
     if side != face and wood <= 0 { return none }
   }
 
-  if shared(box, blank, face / 2) <= 0 { return none }
+  if 2 * shared(box, blank, face / 2) < depth { return none }
 
   center = [at[0] - finished[0], at[1] - finished[2], at[2] - finished[4]]
   Bore { piece, face, center, diameter, depth, box }

@@ -1,7 +1,6 @@
 # Notes
 
 ## Open questions about the spec
-- **What holds a joint together?** The spec only says that its holes line up. Here every joint is a row of dowels, from the edge of one panel into the face of another. A hole's depth counts any strip that it goes through, and it has to reach the board, though by no set amount. Hinges, cams and pins for loose shelves aren't drilled.
 - **Does the grid place shelves too?** Here it doesn't. Holes lie on the grid along a joint, and in the middle of the board across it, so a shelf stays exactly where the designer put it.
 - **What holds a shelf up?** Here it's an upright that the shelf's end is joined to, or one that the shelf lies on. Only spans from left to right are checked.
 - **What holds the cabinet up?** A design doesn't say. Here the floor, legs or a wall are taken to hold its leftmost and rightmost uprights, and any part but a shelf that's as low as its lowest upright. Any other upright that a shelf needs has to stand on a part that's held up, or be doweled to one. A shelf only holds others up if it keeps to its span without their help.
@@ -23,6 +22,7 @@
 6. I never get a shelf that spans more than it's allowed to.
 7. An order is only refused for a reason that it names.
 8. I never get a loose shelf that would tip off its uprights.
+9. At least half of every hole's depth is in the board.
 
 ## Other rules that a user would notice
 - A design's lines can end in LF, CR LF or CR, in any mix.
@@ -34,6 +34,8 @@
 - Half a tenth is rounded toward the left, bottom or front when a hole or a door's gap is centered.
 - Each piece of a split panel gets all of that panel's strips.
 - Front and back strips cover the ends of left and right ones, and both cover the ends of bottom and top ones.
+- Every joint is a row of dowels, from the edge of one panel into the face of another. Hinges, cams and pins for loose shelves aren't drilled.
+- A hole's depth counts any strip that it goes through. If the strip would take up more than half of it, the order is refused as having no room for two dowels.
 - A joint uses the first and last free grid lines, and at least every eighth free one between. With fewer than two, the order is refused.
 - A panel that's split `joined` has to touch both sides of each divider that it runs past, or the order is refused. It needs no dowels in a divider that it doesn't come to.
 - A hole's middle is at least one diameter from each end of its joint, not counting strips.

@@ -82,7 +82,7 @@ These hold for every design and size. They're about a design as it was read, and
 - **Sizes add up.** A kit has all of the design's parts and no others. They come from a layout of the ordered size in which every thickness, gap and meeting of faces is exact, which is checked on every order. Every part lies inside the ordered size, and at each of the six sides some part is flush, or inset by what the design says.
 - **Dividers and splits add up.** Dividers and their bays fill their opening. A split panel's pieces, and the gaps that its splits ask for, run from one of its ends to the other. It's cut at or over every divider that it passes, if it's split by that divider. Bays and leaves are narrow enough, as few as possible and within 0.1 mm of each other.
 - **Strips add up.** Each part has the strips that its panel asks for. Its cut board and strips fill it exactly, and the sizes given for them are those of the space that they fill.
-- **Holes line up.** A dowel's two holes face each other at one point. That's on a grid line, in the middle of the board's edge, and at least a diameter from the joint's ends. Every hole ends inside its board, past any strip, and none breaks out of it. The block around one never touches the block around another in the same part.
+- **Holes line up.** A dowel's two holes face each other at one point. That's on a grid line, in the middle of the board's edge, and at least a diameter from the joint's ends. At least half of every hole's depth is in its board, past any strip, and none breaks out of it. The block around one never touches the block around another in the same part.
 - **Every joint gets its dowels.** Wherever a joined edge lies against the panel that it's joined to, the two parts have at least two dowels, and there are no others. A panel that ends at or runs past a part that it's joined to is never left without dowels there.
 - **No parts overlap.** This is checked on every order, and the check is proved to refuse exactly those that do.
 - **No shelf spans too far.** Every point along a shelf is within half of its allowed span of a part that its end is doweled to, or of an upright that it lies on. This is checked on every order too, and the check is proved to refuse exactly those where that's false.

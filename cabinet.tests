@@ -451,7 +451,7 @@ test "a hole can't break into a strip beside it, or go through a short part from
 
 test "a dowel has to reach the board behind the strip on a joined edge" {
   edged = "{joined_shelf}\nedge shelf STRIP at {each("left", "right")}"
-  expect cut(edged.replace("STRIP", "19.9")) succeeds
+  expect cut(edged.replace("STRIP", "10")) succeeds
   expect cut(edged.replace("STRIP", "20")) fails :loose_joint(Pair { first: "shelf", .. })
 }
 

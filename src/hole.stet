@@ -17,7 +17,8 @@ pub data Hole {
 }
 
 // The hole that opens at a point of the cabinet, which has to lie in the plane of the part's face.
-// It's none if there wouldn't be board all around it and beyond its end.
+// It's none if there wouldn't be board all around it and beyond its end, or if a strip would take
+// up more than half of its depth.
 pub fn Hole.at(
   opening: Point,
   parts: [Part],
@@ -59,7 +60,8 @@ fn bore(
     if blank.low < low and high < blank.high { Extent { low, high } } else { none }
   } else {
     end = if face.is_high { opening - depth } else { opening + depth }
-    if not blank.low < end < blank.high { return none }
+    strip = if face.is_high { opening - blank.high } else { blank.low - opening }
+    if not blank.low < end < blank.high or 2 * strip > depth { return none }
     Extent { low: min(opening, end), high: max(opening, end) }
   }
 }

@@ -7,6 +7,7 @@ pub module
 must only panic explicitly
 
 import ./src/design
+import ./src/distances { distances_agree }
 import ./src/dowels { are_joined, are_sound, drill }
 import ./src/footing { refuse_hanging_supports, refuse_tipping, shelves_balance, shelves_stand }
 import ./src/geometry
@@ -49,6 +50,7 @@ pub type Dowel = dowels.Dowel
 pub type Plan { source: design.Design, steps: List<design.Equation> }
   claim is_in_order(@steps) and is_drawn_from(@steps, @source.equations)
   claim finds_every_face(@steps, @source) and reaches_every_side(@source)
+  claim distances_agree(@source.equations)
 
 // All that the factory needs to make one cabinet.
 pub data Kit { parts: List<Part>, dowels: List<Dowel> }

@@ -1,6 +1,7 @@
 // Puts a design's equations in an order in which each finds one face from those before it.
 
 import ./design { Design, DesignError, Equation, Offset, Panel, PanelFace, cabinet }
+import ./distances { distances_agree }
 import ./geometry { Face, millimeters }
 
 // Returns one step for each face of each panel. The equations that aren't needed for that still
@@ -12,6 +13,11 @@ pub fn solving_order(design: Design) -> List<Equation> fails DesignError {
 
   claim if succeeds {
     finds_every_face(result, design) and reaches_every_side(design)
+  }
+
+  claim if succeeds { distances_agree(design.equations) }
+  claim if fails error {
+    if error.mistake == :contradictory { not distances_agree(design.equations) }
   }
 
   steps = propagate(design.equations)

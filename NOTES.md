@@ -6,7 +6,6 @@
 - **What holds the cabinet up?** A design doesn't say. Here the floor, legs or a wall are taken to hold its leftmost and rightmost uprights, and any part but a shelf that's as low as its lowest upright. Any other upright that a shelf needs has to stand on a part that's held up, or be doweled to one. A shelf only holds others up if it keeps to its span without their help.
 - **Should dowels move to make room?** Here joints are drilled in the order that they're written, and a later one takes the lines that are still free. So with a deep and a shallow shelf on the two sides of an upright, an order can be refused unless the shallow one's joint is written first.
 - **Can a joint lie on a seam?** Here every two parts that touch in a joint need two dowels of their own. So an order is refused if a top's pieces meet over a divider that's joined to it.
-- **Should a design that no size can meet be rejected?** Here only some are. Heights of 720 and 730 for two sides that both run the cabinet's height compile, and then every order is refused.
 - **Should a mismatch name every line involved?** Here it names one of the lines that disagree, which may not be the one that fixed the size.
 - **Should a kit have a limit on its parts?** Here it has none, since the spec gives none. A slip such as `split door wider than 0.1` makes 100,000 parts at 10 m wide, which takes about 20 s.
 - **Is the ordered size the outside of everything?** Here it is, doors and edge strips included, so a top can't overhang it.
@@ -23,12 +22,15 @@
 7. An order is only refused for a reason that it names.
 8. I never get a loose shelf that would tip off its uprights.
 9. At least half of every hole's depth is in the board.
+10. A design compiles only if its fixed distances can all hold together, and is never called contradictory if they can.
 
 ## Other rules that a user would notice
 - A design's lines can end in LF, CR LF or CR, in any mix.
 - A design is rejected unless some panel other than a divider is flush with, or inset from, each of the cabinet's six sides.
 - Relationships that could only be solved together, such as two panels that are each spaced from the other, count as undetermined.
 - A relationship that holds at only some sizes, such as a fixed height, compiles. Orders of other sizes are refused.
+- Distances that only agree at a size that can't be ordered, which is under 0.1 mm or over 100 m, are contradictory.
+- A design that's undetermined is rejected as that, even if its distances also disagree about the cabinet's size or between spaced panels.
 - A divider's height and depth only have to fit an order that has one. Its relationships always have to hold, since other panels may be placed by them.
 - When a length doesn't share out evenly, the leftmost bays and leaves, and the lowest gaps, get the odd tenths.
 - Half a tenth is rounded toward the left, bottom or front when a hole or a door's gap is centered.

@@ -1,5 +1,5 @@
 # cabinet
-A library for a C++ design program. It compiles a cabinet's panel relationships into a solving order, and rejects a design that leaves a dimension open. It then turns any ordered size into cut sizes, edge strips and dowel holes, or says why that size can't be built.
+A library for a C++ design program. It compiles a cabinet's panel relationships into a solving order, and rejects a design that leaves a dimension open or whose fixed distances disagree. It then turns any ordered size into cut sizes, edge strips and dowel holes, or says why that size can't be built.
 
 ## Try it
 ```sh
@@ -75,10 +75,12 @@ Each line is one statement, lengths are in millimeters, and `#` starts a comment
 
 ## Limits of the checks
 - **Tipping.** A shelf's part is loose if it has no dowel hole. Its middle, from left to right, has to lie strictly between the left face of the leftmost upright that it lies on and the right face of the rightmost. Only uprights that are held up themselves count. Otherwise the order is refused with "board would tip", naming the first such part in the kit, unless there's any other reason to refuse it. Weight isn't considered, and a shelf with any dowel isn't checked for tipping.
+- **Contradictions.** A design is rejected as contradictory if its fixed distances disagree at every size from 0.1 mm to 100 m. Those are its thicknesses, its dividers' openings, and its `size`, `flush`, `inset`, `meet`, `join` and `gap` lines. The error gives one of the lines that disagree. Disagreements that involve `space`, and panels that never have room, are left to each order, so such a design can compile and have every order refused.
 
 ## What's proved
 These hold for every design and size. They're about a design as it was read, and reading its text is only tested. The claims are on `Plan` and `Plan.cut` in cabinet.stet.
 - **Nothing is guessed.** A design that compiles has a step for every face, and its relationships allow at most one layout at each size.
+- **Fixed distances agree.** A design only compiles if there's a size at which they all hold, and it's never called contradictory if there is one.
 - **Sizes add up.** A kit has all of the design's parts and no others. They come from a layout of the ordered size in which every thickness, gap and meeting of faces is exact, which is checked on every order. Every part lies inside the ordered size, and at each of the six sides some part is flush, or inset by what the design says.
 - **Dividers and splits add up.** Dividers and their bays fill their opening. A split panel's pieces, and the gaps that its splits ask for, run from one of its ends to the other. It's cut at or over every divider that it passes, if it's split by that divider. Bays and leaves are narrow enough, as few as possible and within 0.1 mm of each other.
 - **Strips add up.** Each part has the strips that its panel asks for. Its cut board and strips fill it exactly, and the sizes given for them are those of the space that they fill.
@@ -92,17 +94,18 @@ These hold for every design and size. They're about a design as it was read, and
   - If no layout meets the relationships, it doesn't say which line or panel is blamed, or whether for a mismatch, for sticking out or for having no room.
   - A joint with no room for two dowels is proved to have none beside some sound dowels of the joints before it. `drill_row` proves that of the dowels that it's given, but which lines the earlier joints took is only tested.
   - A shelf that's said to tip is proved to be loose, and to fall by itself or with another. Which of several is named is only tested.
-- **No index or sum in this library's own code panics.** Four assumptions, such as that a name which was checked is still there, are tested at run time, and would end the process if a bug broke them. So would running out of memory.
+- **No index or sum in this library's own code panics.** Five assumptions, such as that a name which was checked is still there, are tested at run time, and would end the process if a bug broke them. So would running out of memory.
 
 The claims share a few small definitions with the code, such as a block's faces, an extent's length, looking up a face, one part standing on another and which parts the room holds. A slip in one of those would change both, and is left to the tests.
 
 ## What's only tested
-Besides those named above: that good designs compile and the reasons given for the others, the order of a kit's parts, which strip covers the other at a corner, which grid lines a joint uses, the wording of messages, and the C++ code.
+Besides those named above: that good designs compile, the line that an error names, that a design is rightly called invalid or undetermined, the order of a kit's parts, which strip covers the other at a corner, which grid lines a joint uses, the wording of messages, and the C++ code.
 
 | Test | What it does |
 |-|-|
 | tests/workshop.tests | Compares 2,000 made-up cabinets with a plain model: every part, strip and hole, or the refusal |
 | tests/stacks.tests | Compares made-up relationships with a plain solver |
+| tests/tangles.tests | Compares 2,000 made-up sets of fixed distances with a plain solver, and checks the line that's named |
 | tests/storage_unit.tests | Compares the sample design with a cut list worked out by hand |
 | tests/slips.tests | Makes a designer's slips in the sample design, and mixes its line endings |
 | test/hosts.sh | Runs the C++ tests under a memory checker, and the largest order |

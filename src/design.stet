@@ -99,6 +99,7 @@ pub PanelFace is Shown {
 
 // A relationship from the design's `line`, which says that `face` lies where `formula` puts it.
 pub data Equation { line: Int, face: PanelFace, formula: Formula }
+  where if formula is :offset(from, _) { from.face.axis == face.face.axis }
 
 pub type Offset = Int where -max_length <= it <= max_length
 

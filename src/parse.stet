@@ -341,6 +341,8 @@ fn check_facing(design: Design, line: Line, first: PanelFace, second: PanelFace)
 }
 
 fn relate(edit design: Design, line: Line, face: PanelFace, from: PanelFace, offset: Offset) {
+  proved require face.face.axis == from.face.axis
+
   check_face(design, line, face)
   check_face(design, line, from)
   design.equations.push(Equation { line: line.number, face, formula: :offset(from, offset) })

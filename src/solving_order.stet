@@ -1,8 +1,10 @@
 // Puts a design's equations in an order in which each finds one face from those before it.
 
 import ./design { Design, DesignError, Equation, Offset, Panel, PanelFace, cabinet }
-import ./distances { distances_agree }
-import ./geometry { Face, millimeters }
+import ./distances {
+  Anchor, Placement, anchor_of, contradiction, distances_agree, reject_disagreements,
+}
+import ./geometry { Face }
 
 // Returns one step for each face of each panel. The equations that aren't needed for that still
 // have to hold, so they're checked here if they can be, and otherwise for each order.
@@ -24,6 +26,10 @@ pub fn solving_order(design: Design) -> List<Equation> fails DesignError {
   reject_undetermined(design, steps)
   reject_contradictions(design.equations, steps)
   reject_unreached_sides(design)
+
+  // This finds every contradiction, but a design that also misses a side counts as undetermined
+  // unless the steps alone show one.
+  reject_disagreements(design.equations)
   steps
 }
 
@@ -113,14 +119,20 @@ fn reject_undetermined(design: Design, steps: [Equation]) {
   }
 }
 
-// A face that's at a fixed distance from `face`, whatever size is ordered.
-data Anchor { face: PanelFace, distance: Offset }
-
 // Two faces with the same anchor are always the same distance apart, so an equation between them
 // holds at every size or at none.
 fn reject_contradictions(equations: [Equation], steps: [Equation]) {
+  proved require is_drawn_from(steps, equations)
+  claim if fails error {
+    if error.mistake == :contradictory { not distances_agree(equations) }
+  }
+
   var anchors = Map<PanelFace, Anchor>()
   for step in steps {
+    invariant every placement: Placement {
+      if placement.keeps_all(equations) { placement.keeps_anchors(anchors) }
+    }
+
     :offset(from, distance) = step.formula else continue
     anchor = anchor_of(from, anchors)
     total = Offset.of(anchor.distance + distance) else {
@@ -135,15 +147,8 @@ fn reject_contradictions(equations: [Equation], steps: [Equation]) {
     :offset(from, distance) = equation.formula else continue
     (first, second) = (anchor_of(equation.face, anchors), anchor_of(from, anchors))
     miss = first.distance - second.distance - distance
-    if first.face == second.face and miss != 0 {
-      message = "{equation} is {millimeters(miss.abs())} off what the other relationships give"
-      fail DesignError { mistake: :contradictory, line: equation.line, message }
-    }
+    if first.face == second.face and miss != 0 { fail contradiction(equation, miss) }
   }
-}
-
-fn anchor_of(face: PanelFace, anchors: Map<PanelFace, Anchor>) -> Anchor {
-  anchors.get(face) else Anchor { face, distance: 0 }
 }
 
 // If no panel follows one of the cabinet's sides, the parts wouldn't add up to the ordered size. A

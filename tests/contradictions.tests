@@ -57,7 +57,7 @@ test "fixed distances between spaced panels have to agree with each other, but n
 
   expect answer("{design}\ngap 100 between l.right and a.left", width: 3760) == "5 parts, 6 dowels"
   expect answer("{design}\ngap 110 between l.right and a.left", width: 3760)
-    == "line 11 of the design doesn't hold at this size"
+    == "line 14 of the design doesn't hold at this size"
 }
 
 test "a panel that never has room is left to each order" {

@@ -80,7 +80,7 @@ Each line is one statement, lengths are in millimeters, and `#` starts a comment
 ## What's proved
 These hold for every design and size. They're about a design as it was read, and reading its text is only tested. The claims are on `Plan` and `Plan.cut` in cabinet.stet.
 - **Nothing is guessed.** A design that compiles has a step for every face, and its relationships allow at most one layout at each size.
-- **Fixed distances agree.** A design only compiles if there's a size at which they all hold, and it's never called contradictory if there is one.
+- **Fixed distances agree.** A design only compiles if there's a size at which they all hold, and it's never called contradictory if there is one. So no design is called contradictory that any order could be laid out from.
 - **Sizes add up.** A kit has all of the design's parts and no others. They come from a layout of the ordered size in which every thickness, gap and meeting of faces is exact, which is checked on every order. Every part lies inside the ordered size, and at each of the six sides some part is flush, or inset by what the design says.
 - **Dividers and splits add up.** Dividers and their bays fill their opening. A split panel's pieces, and the gaps that its splits ask for, run from one of its ends to the other. It's cut at or over every divider that it passes, if it's split by that divider. Bays and leaves are narrow enough, as few as possible and within 0.1 mm of each other.
 - **Strips add up.** Each part has the strips that its panel asks for. Its cut board and strips fill it exactly, and the sizes given for them are those of the space that they fill.

@@ -1,6 +1,7 @@
 // Runs a solving order for one ordered size, which gives the position of every face.
 
 import ./design { Design, Equation, Offset, PanelFace, cabinet }
+import ./distances { Placement, distances_agree, faces_in }
 import ./geometry { Axis, Block, Extent, Face, Length }
 import ./order { Order, Refusal }
 import ./solving_order { finds_every_face, is_drawn_from, is_found, is_in_order }
@@ -193,4 +194,25 @@ pub proof fn nothing_is_guessed(design: Design, steps: [Equation], a: Layout, b:
       if is_found(face, steps[..count]) { a.lookup(face) == b.lookup(face) }
     }
   }
+}
+
+// If any order of a design has a layout, its distances agree, so it's never called contradictory.
+pub proof fn a_layout_shows_agreement(design: Design, ordered: Order, layout: Layout) {
+  require ordered.is_in_range() and layout.solves(design, ordered)
+  claim distances_agree(design.equations)
+
+  placement = layout.placement(faces_in(design.equations))
+  prove placement.can_be_ordered()
+  prove placement.keeps_all(design.equations)
+}
+
+spec fn Layout.placement(self, faces: [PanelFace]) -> Placement {
+  claim every face in faces {
+    if @lookup(face) is some(position) { result.position(face) == position }
+  }
+
+  face = faces.last() else return Placement { positions: SpecMap() }
+  before = @placement(faces[..faces.size - 1])
+  position = @lookup(face) else return before
+  Placement { positions: before.positions.with_entry(face, position) }
 }

@@ -88,7 +88,7 @@ These hold for every design and size. They're about a design as it was read, and
 - **Every joint gets its dowels.** Wherever a joined edge lies against the panel that it's joined to, the two parts have at least two dowels, and there are no others. A panel that ends at or runs past a part that it's joined to is never left without dowels there.
 - **No parts overlap.** This is checked on every order, and the check is proved to refuse exactly those that do.
 - **No shelf spans too far.** Every point along a shelf is within half of its allowed span of a part that its end is doweled to, or of an upright that it lies on. This is checked on every order too, and the check is proved to refuse exactly those where that's false.
-- **What holds a shelf up is held up too.** The parts can be put up one at a time, from those that the room holds (NOTES.md), so that each shelf keeps to its span on the uprights before it. This is checked on every order, and the check is proved to refuse exactly those where they can't.
+- **What holds a shelf up is held up too.** The parts can be put up one at a time, from those that the room holds (NOTES.md), so that each shelf keeps to its span on the uprights before it. One part only stands on another if that's right beneath some of it. This is checked on every order, and the check is proved to refuse exactly those where they can't.
 - **No loose shelf tips to the left or right.** The parts can also be put up so that each loose shelf has its middle strictly between the outer faces of the uprights that are already under it. This is checked on every order, and the check is proved to refuse exactly those where they can't.
 - **A refusal's reason is true.** The size is out of range, or no layout meets the relationships, or the panel or parts that it names have that fault. A span that it gives is exact, counting the shelf's uprights whether or not they're held up. The proof stops short in three places:
   - If no layout meets the relationships, it doesn't say which line or panel is blamed, or whether for a mismatch, for sticking out or for having no room.
@@ -96,7 +96,7 @@ These hold for every design and size. They're about a design as it was read, and
   - A shelf that's said to tip is proved to be loose, and to fall by itself or with another. Which of several is named is only tested.
 - **No index or sum in this library's own code panics.** Five assumptions, such as that a name which was checked is still there, are tested at run time, and would end the process if a bug broke them. So would running out of memory.
 
-The claims share a few small definitions with the code, such as a block's faces, an extent's length, looking up a face, one part standing on another and which parts the room holds. A slip in one of those would change both, and is left to the tests.
+The claims share a few small definitions with the code, such as a block's faces, an extent's length, looking up a face and which parts the room holds. A slip in one of those would change both, and is left to the tests.
 
 ## What's only tested
 Besides those named above: that good designs compile, the line that an error names, that a design is rightly called invalid or undetermined, the order of a kit's parts, which strip covers the other at a corner, which grid lines a joint uses, the wording of messages, and the C++ code.

@@ -181,7 +181,23 @@ fn uprights_of(parts: [Part]) -> List<Block> {
 }
 
 fn stands_on(part: Part, other: Part) -> Bool {
+  // Somewhere, the other's material ends right beneath the part's bottom face.
+  claim result == any x: Int, z: Int { is_footed_at(x, z, part.finished, other.finished) }
+
+  // If there's any such place, the left front corner of what they share is one.
+  spec left = max(part.finished.x.low, other.finished.x.low)
+  spec front = max(part.finished.z.low, other.finished.z.low)
+  prove if part.finished.y.low == other.finished.y.high {
+    is_footed_at(left, front, part.finished, other.finished)
+      == (part.finished.x.overlaps(other.finished.x) and part.finished.z.overlaps(other.finished.z))
+  }
+
   part.finished.y.low == other.finished.y.high and part.finished.is_in_line_with(other.finished, :y)
+}
+
+spec fn is_footed_at(x: Int, z: Int, above: Block, below: Block) -> Bool {
+  y = above.y.low
+  above.fills(x, y, z) and below.fills(x, y - 1, z) and not below.fills(x, y, z)
 }
 
 // Whether a refusal names an upright that can't be put up, under or beside a shelf that can't

@@ -1,17 +1,5 @@
 # Notes
 
-## Open questions about the spec
-- **Does the grid place shelves too?** Here it doesn't. Holes lie on the grid along a joint, and in the middle of the board across it, so a shelf stays exactly where the designer put it.
-- **What holds a shelf up?** Here it's an upright that the shelf's end is joined to, or one that the shelf lies on. Only spans from left to right are checked.
-- **What holds the cabinet up?** A design doesn't say. Here the floor, legs or a wall are taken to hold its leftmost and rightmost uprights, and any part but a shelf that's as low as its lowest upright. Any other upright that a shelf needs has to stand on a part that's held up, or be doweled to one. A shelf only holds others up if it keeps to its span without their help.
-- **Should dowels move to make room?** Here joints are drilled in the order that they're written, and a later one takes the lines that are still free. So with a deep and a shallow shelf on the two sides of an upright, an order can be refused unless the shallow one's joint is written first.
-- **Can a joint lie on a seam?** Here every two parts that touch in a joint need two dowels of their own. So an order is refused if a top's pieces meet over a divider that's joined to it.
-- **Should a mismatch name every line involved?** Here it names one of the lines that disagree, which may not be the one that fixed the size.
-- **Should a kit have a limit on its parts?** Here it has none, since the spec gives none. A slip such as `split door wider than 0.1` makes 100,000 parts at 10 m wide, which takes about 20 s.
-- **Is the ordered size the outside of everything?** Here it is, doors and edge strips included, so a top can't overhang it.
-- **Can a divider be what reaches the ordered size?** Here it can't, since a narrow order has none. So a panel that's only tied to a side through a divider has to be tied to the cabinet too.
-- **Are 100 m enough?** The spec gives no largest size. Lengths stop there so that no sum can overflow.
-
 ## Rules that must always hold
 1. Panels, edge strips and gaps add up exactly to the size that I ordered, to the tenth of a millimeter.
 2. A design that leaves a dimension open is rejected. The library never guesses one.
@@ -27,21 +15,29 @@
 ## Other rules that a user would notice
 - A design's lines can end in LF, CR LF or CR, in any mix.
 - A design is rejected unless some panel other than a divider is flush with, or inset from, each of the cabinet's six sides.
+- The ordered size is the outside of everything, doors and edge strips included, so a top can't overhang it.
 - Relationships that could only be solved together, such as two panels that are each spaced from the other, count as undetermined.
 - A relationship that holds at only some sizes, such as a fixed height, compiles. Orders of other sizes are refused.
+- A mismatch names one of the lines that disagree, which may not be the one that fixed the size.
 - Distances that only agree at a size that can't be ordered, which is under 0.1 mm or over 100 m, are contradictory.
 - A design that's undetermined is rejected as that, even if its distances also disagree about the cabinet's size or between spaced panels.
 - A divider's height and depth only have to fit an order that has one. Its relationships always have to hold, since other panels may be placed by them.
 - When a length doesn't share out evenly, the leftmost bays and leaves, and the lowest gaps, get the odd tenths.
 - Half a tenth is rounded toward the left, bottom or front when a hole or a door's gap is centered.
+- A kit has no limit on its parts. A slip such as `split door wider than 0.1` makes 100,000 at 10 m wide, which takes about 20 s.
 - Each piece of a split panel gets all of that panel's strips.
 - Front and back strips cover the ends of left and right ones, and both cover the ends of bottom and top ones.
 - Every joint is a row of dowels, from the edge of one panel into the face of another. Hinges, cams and pins for loose shelves aren't drilled.
 - A hole's depth counts any strip that it goes through. If the strip would take up more than half of it, the order is refused as having no room for two dowels.
+- The grid places holes along a joint, and never moves a shelf.
+- Earlier dowels don't move for a later joint. So with a deep and a shallow shelf on the two sides of an upright, an order can be refused unless the shallow one's joint is written first.
+- Every two parts that touch in a joint need two dowels of their own. So an order is refused if a top's pieces meet over a divider that's joined to it.
 - A joint uses the first and last free grid lines, and at least every eighth free one between. With fewer than two, the order is refused.
 - A panel that's split `joined` has to touch both sides of each divider that it runs past, or the order is refused. It needs no dowels in a divider that it doesn't come to.
 - A hole's middle is at least one diameter from each end of its joint, not counting strips.
+- A shelf is held up by an upright that its end is joined to, or one that it lies on. Only spans from left to right are checked.
 - An upright under a shelf only holds it up if it crosses the middle of the shelf's depth.
 - A panel that's declared `flat` and not `shelf` has no limit on its span.
-- A loose shelf only holds others up if it balances without their help. So an upright that hangs from it doesn't balance it, even by way of other parts.
+- The room holds up the leftmost and rightmost uprights, and any part but a shelf that's as low as the lowest upright. Any other upright that a shelf needs has to stand on a part that's held up, or be doweled to one.
+- A shelf only holds others up if it keeps to its span without their help, and a loose one has to balance without it too. So an upright that hangs from a shelf doesn't balance it, even by way of other parts.
 - A loose shelf isn't named for tipping if it would only fall with another one. If several only balance each other, the first that would fall is named.

@@ -156,9 +156,15 @@ fn reject_contradictions(equations: [Equation], steps: [Equation]) {
 fn reject_unreached_sides(design: Design) {
   claim succeeds == reaches_every_side(design)
 
-  for face in Face.all {
+  for at, face in Face.all {
+    // The search is slow without this and the step below, and can fail.
+    invariant every done in Face.all[..at] { is_reached(done, design) }
+
     side = PanelFace { panel: cabinet, face }
     tied = design.equations.filter_map(equation => panel_tied_to(side, equation, design))
+
+    // Those are the panels that `is_reached` asks about.
+    prove tied.any(panel => panel.widest_bay is none) == is_reached(face, design)
     if tied.any(panel => panel.widest_bay is none) { continue }
 
     message = if tied.is_empty() {
@@ -179,12 +185,14 @@ fn panel_tied_to(side: PanelFace, equation: Equation, design: Design) -> Panel? 
 
 // Whether each of the cabinet's sides is at a fixed distance from a panel that every order has.
 pub spec fn reaches_every_side(design: Design) -> Bool {
-  every face: Face {
-    side = PanelFace { panel: cabinet, face }
-    any equation in design.equations {
-      equation.formula is :offset(from, _)
-        and ((from == side and design.always_has(equation.face.panel))
-          or (equation.face == side and design.always_has(from.panel)))
-    }
+  every face: Face { is_reached(face, design) }
+}
+
+spec fn is_reached(face: Face, design: Design) -> Bool {
+  side = PanelFace { panel: cabinet, face }
+  any equation in design.equations {
+    equation.formula is :offset(from, _)
+      and ((from == side and design.always_has(equation.face.panel))
+        or (equation.face == side and design.always_has(from.panel)))
   }
 }

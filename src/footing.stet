@@ -44,9 +44,29 @@ pub fn refuse_tipping(design: Design, parts: [Part], dowels: [Dowel]) fails Refu
   fallen = loose.filter(at => not steady.has(at))
   first = fallen.first() else return
 
-  // A balanced shelf falls with the one under it, so blame one that would tip even if no other did.
-  blamed = fallen.first_where(at => not put_up([at], design, parts, dowels).has(at)) else first
+  // A balanced shelf falls with the one under it, but isn't to blame.
+  standing = put_up([], design, parts, dowels)
+  blamed = fallen.first_where(at => tips_by_itself(at, standing, design, parts, dowels)) else first
   fail :tips(parts[blamed].name)
+}
+
+// Whether a shelf would tip even if no other could. One that balances on the parts before it in
+// `standing` wouldn't, which saves putting the cabinet up again for most of them.
+fn tips_by_itself(
+  shelf: Size,
+  standing: [Size],
+  design: Design,
+  parts: [Part],
+  dowels: [Dowel],
+) -> Bool {
+  proved require every at in standing { at < parts.size }
+  proved require every dowel in dowels { dowel.is_sound(parts, design.drilling) }
+
+  if standing.find(shelf) is some(step) and balances_on(standing[..step], parts[shelf], parts) {
+    return false
+  }
+
+  not put_up([shelf], design, parts, dowels).has(shelf)
 }
 
 // The indexes of all of the parts that can be put up, in a sequence that would work. Only the

@@ -121,3 +121,25 @@ test "a balanced shelf isn't blamed for the one under it" {
   expect answer("{stacked}\nsize tray width 37.9") == "board would tip"
   expect answer("{stacked}\nsize tray width 38") == "tray would tip"
 }
+
+test "a shelf isn't blamed if just one of its uprights stands on one that tips" {
+  bridged = """
+    {box}
+    upright leg 19
+    shelf tray 19 span 800
+    {perch}
+    upright stem 19
+    flush leg, stem, tray with board at front, back
+    flush stem with board at right
+    meet stem.bottom with board.top
+    size stem height 100
+    flush leg with cabinet at bottom
+    gap 100 between stem.right and leg.left
+    meet leg.top, stem.top with tray.bottom
+    flush tray with stem at left
+    flush tray with leg at right
+    """
+
+  expect answer(bridged) == "board would tip"
+  expect answer(bridged.replace("fin height 50", "fin height 300")) == "9 parts, 6 dowels"
+}

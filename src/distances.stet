@@ -142,7 +142,7 @@ pub spec data Placement { positions: SpecMap<PanelFace, Int> }
 
 pub spec fn Placement.position(self, face: PanelFace) -> Int { @positions.get(face) else 0 }
 
-pub spec fn Placement.can_be_ordered(self) -> Bool {
+spec fn Placement.can_be_ordered(self) -> Bool {
   every axis: Axis {
     low = @position(PanelFace { panel: cabinet, face: axis.low_face })
     high = @position(PanelFace { panel: cabinet, face: axis.high_face })

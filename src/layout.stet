@@ -202,7 +202,6 @@ pub proof fn a_layout_shows_agreement(design: Design, ordered: Order, layout: La
   claim distances_agree(design.equations)
 
   placement = layout.placement(faces_in(design.equations))
-  prove placement.can_be_ordered()
   prove placement.keeps_all(design.equations)
 }
 

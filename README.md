@@ -78,9 +78,9 @@ Each line is one statement, lengths are in millimeters, and `#` starts a comment
 - **Contradictions.** A design is rejected as contradictory if its fixed distances disagree at every size from 0.1 mm to 100 m. Those are its thicknesses, its dividers' openings, and its `size`, `flush`, `inset`, `meet`, `join` and `gap` lines. The error gives one of the lines that disagree. Disagreements that involve `space`, and panels that never have room, are left to each order, so such a design can compile and have every order refused.
 
 ## What's proved
-These hold for every design and size. They're about a design as it was read, and reading its text is only tested. The claims are on `Plan` and `Plan.cut` in cabinet.stet.
+These hold for every design and size. They're about a design as it was read, and reading its text is only tested. The claims are on `Plan` and `Plan.cut` in cabinet.stet, and those on rejecting a design are on `solving_order`.
 - **Nothing is guessed.** A design that compiles has a step for every face, and its relationships allow at most one layout at each size.
-- **Fixed distances agree.** A design only compiles if there's a size at which they all hold, and it's never called contradictory if there is one. So no design is called contradictory that any order could be laid out from.
+- **Fixed distances agree.** A design only compiles if there's a size at which they all hold, and it's never called contradictory if there is one. So if any order of a design could be built, it isn't called contradictory.
 - **Sizes add up.** A kit has all of the design's parts and no others. They come from a layout of the ordered size in which every thickness, gap and meeting of faces is exact, which is checked on every order. Every part lies inside the ordered size, and at each of the six sides some part is flush, or inset by what the design says.
 - **Dividers and splits add up.** Dividers and their bays fill their opening. A split panel's pieces, and the gaps that its splits ask for, run from one of its ends to the other. It's cut at or over every divider that it passes, if it's split by that divider. Bays and leaves are narrow enough, as few as possible and within 0.1 mm of each other.
 - **Strips add up.** Each part has the strips that its panel asks for. Its cut board and strips fill it exactly, and the sizes given for them are those of the space that they fill.
@@ -88,7 +88,7 @@ These hold for every design and size. They're about a design as it was read, and
 - **Every joint gets its dowels.** Wherever a joined edge lies against the panel that it's joined to, the two parts have at least two dowels, and there are no others. A panel that ends at or runs past a part that it's joined to is never left without dowels there.
 - **No parts overlap.** This is checked on every order, and the check is proved to refuse exactly those that do.
 - **No shelf spans too far.** Every point along a shelf is within half of its allowed span of a part that its end is doweled to, or of an upright that it lies on. This is checked on every order too, and the check is proved to refuse exactly those where that's false.
-- **What holds a shelf up is held up too.** The parts can be put up one at a time, from those that the room holds (NOTES.md), so that each shelf keeps to its span on the uprights before it. One part only stands on another if that's right beneath some of it. This is checked on every order, and the check is proved to refuse exactly those where they can't.
+- **What holds a shelf up is held up too.** The parts can be put up one at a time, from those that the room holds (NOTES.md), so that each shelf keeps to its span on the uprights before it. This is checked on every order, and the check is proved to refuse exactly those where they can't. One part only stands on another if that's right beneath some of it.
 - **No loose shelf tips to the left or right.** The parts can also be put up so that each loose shelf has its middle strictly between the outer faces of the uprights that are already under it. This is checked on every order, and the check is proved to refuse exactly those where they can't.
 - **A refusal's reason is true.** The size is out of range, or no layout meets the relationships, or the panel or parts that it names have that fault. A span that it gives is exact, counting the shelf's uprights whether or not they're held up. The proof stops short in three places:
   - If no layout meets the relationships, it doesn't say which line or panel is blamed, or whether for a mismatch, for sticking out or for having no room.
@@ -110,4 +110,4 @@ Besides those named above: that good designs compile, the line that an error nam
 | tests/slips.tests | Makes a designer's slips in the sample design, and mixes its line endings |
 | test/hosts.sh | Runs the C++ tests under a memory checker, and the largest order |
 
-The sample design takes about 10 ms at 100 m wide, and 2 to 4 s at 100 m each way. The time grows with the square of the number of parts.
+The sample design takes about 10 ms at 100 m wide, and 2 to 7 s at 100 m each way. The time grows with the square of the number of parts.

@@ -43,6 +43,7 @@ fn reject_impossible_size(groups: Groups, line: Int) fails DesignError {
   }
 }
 
+// The error for an equation whose distance is `miss` off what the others give.
 pub fn contradiction(equation: Equation, miss: Int) -> DesignError {
   require miss > Int.min_value()
 

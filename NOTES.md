@@ -1,5 +1,9 @@
 # Notes
 
+## Open questions
+- Should two hinges' arms be kept apart? An arm only has to be clear of parts, so two can overlap, as when they face each other in a bay under 60 mm wide. Those of one leaf never do.
+- Should an arm have to stay inside the ordered size? It doesn't have to, so it can reach out of a cabinet that has no back, bottom or top there.
+
 ## Rules that must always hold
 1. Panels, edge strips and gaps add up exactly to the size that I ordered, to the tenth of a millimeter.
 2. A design that leaves a dimension open is rejected. The library never guesses one.
@@ -11,6 +15,9 @@
 8. I never get a loose shelf that would tip off its uprights.
 9. At least half of every hole's depth is in the board.
 10. A design compiles only if its fixed distances can all hold together, and is never called contradictory if they can.
+11. Every leaf gets all its hinges, each cup lined up with its plate.
+12. No hinge runs into a part or another hole.
+13. Hinges never change a part or a dowel.
 
 ## Other rules that a user would notice
 - A design's lines can end in LF, CR LF or CR, in any mix.
@@ -27,7 +34,7 @@
 - A kit has no limit on its parts. A slip such as `split door wider than 0.1` makes 100,000 at 10 m wide, which takes about 20 s.
 - Each piece of a split panel gets all of that panel's strips.
 - Front and back strips cover the ends of left and right ones, and both cover the ends of bottom and top ones.
-- Every joint is a row of dowels, from the edge of one panel into the face of another. Hinges, cams and pins for loose shelves aren't drilled.
+- Every joint is a row of dowels, from the edge of one panel into the face of another. Cams, and pins for loose shelves, aren't drilled.
 - A hole's depth counts any strip that it goes through. If the strip would take up more than half of it, the order is refused as having no room for two dowels.
 - The grid places holes along a joint, and never moves a shelf.
 - Earlier dowels don't move for a later joint. So with a deep and a shallow shelf on the two sides of an upright, an order can be refused unless the shallow one's joint is written first.
@@ -41,3 +48,9 @@
 - The room holds up the leftmost and rightmost uprights, and any part but a shelf that's as low as the lowest upright. Any other upright that a shelf needs has to stand on a part that's held up, or be doweled to one.
 - A shelf only holds others up if it keeps to its span without their help, and a loose one has to balance without it too. So an upright that hangs from a shelf doesn't balance it, even by way of other parts.
 - A loose shelf isn't named for tipping if it would only fall with another one. If several only balance each other, the first that would fall is named.
+- A hinged panel can't be on either side of a joint, and `split … joined` is a joint even if an order has no divider.
+- A hinge line may name an upright twice, or one that no leaf comes to. Their order in the line doesn't matter.
+- A hinge is measured from finished faces, strips included. So are a leaf's height, and the parts that an arm has to clear.
+- A place's distance from its aim is that of the cup's middle.
+- Aims are spread over the whole leaf, even if its upright is shorter. Such an order is refused unless each hinge finds a place on that upright.
+- Nothing checks that a leaf has room to swing open.

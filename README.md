@@ -71,6 +71,7 @@ Each line is one statement, lengths are in millimeters, and `#` starts a comment
 | `split door over middle gap 3` | Overlaid doors, with a gap over the middle of each divider |
 | `split door wider than 600 gap 3` | Each piece that's wider becomes equal leaves. Splits apply in the order written |
 | `edge door 2 at left, right` | Strips of this thickness, which come off the cut size |
+| `hinge door at left on left_side, middle` | Each part of these facing panels is a leaf on concealed hinges. It tries this edge first, `left` or `right`, and these uprights or dividers may carry it |
 | `drill grid 32 from 37 dowel 8 edge 20 face 12` | The grid's pitch and its first line from the cabinet's left, bottom and front, and the holes' diameter and depths. These are the defaults. A design has at most one, before its first panel |
 
 ## Limits of the checks

@@ -32,7 +32,18 @@ pub data Panel {
   widest_bay: PositiveLength? = none,
   // These apply in turn, each to the pieces that the one before it left.
   splits: List<Split> = [],
+  // Only a hinged panel has this. Each of its parts is a leaf.
+  hinging: Hinging? = none,
 }
+
+// The edge that a panel's leaves try first, and the uprights and dividers that may carry them.
+pub data Hinging { line: Int, edge: Face, uprights: List<Text> } where edge.axis == :x
+
+// A hinge's two plate holes are this far apart, so the grid's lines have to be too.
+pub const plate_pitch = 320
+
+pub const plate_depth = 80
+pub const cup_depth = 130
 
 // A way to split a panel into pieces that lie side by side.
 pub type Split =

@@ -1,9 +1,10 @@
 // Reads a design's text, which has one statement on each line. README.md describes them.
 
 import ./design {
-  Design, Drilling, Equation, Joint, Offset, Panel, PanelFace, Spacing, Split, cabinet,
+  Design, Drilling, Equation, Hinging, Joint, Offset, Panel, PanelFace, Spacing, Split, cabinet,
+  cup_depth, plate_depth, plate_pitch,
 }
-import ./geometry { Axis, Face, Length, radius }
+import ./geometry { Axis, Face, Length, millimeters, radius }
 import ./line { Line }
 
 pub fn parse(text: Str) -> Design {
@@ -37,6 +38,7 @@ fn read_statement(edit design: Design, edit line: Line) {
     "space" => read_space(edit design, edit line)
     "split" => read_split(edit design, edit line)
     "edge" => read_edge(edit design, edit line)
+    "hinge" => read_hinge(edit design, edit line)
     other => fail line.error("\"{other}\" isn't a statement")
   }
 }
@@ -287,6 +289,53 @@ fn read_edge(edit design: Design, edit line: Line) {
   }
 }
 
+// hinge door at left on left_side, divider, right_side
+fn read_hinge(edit design: Design, edit line: Line) {
+  names = line.names()
+  line.keyword("at")
+  edge = read_hinged_edge(edit line)
+  line.keyword("on")
+  uprights = line.names()
+  for name in uprights {
+    upright = find_panel(design, line, name)
+    if upright.across != :x { fail line.error("{name} isn't an upright or a divider") }
+    if upright.thickness <= plate_depth {
+      fail line.error("a hinge's hole would go through {name}")
+    }
+  }
+
+  for name in names {
+    add_hinging(edit design, line, name, Hinging { line: line.number, edge, uprights })
+  }
+
+  // The drilling comes before the first panel, so it can't change after this.
+  if design.drilling.pitch != plate_pitch {
+    fail line.error("hinges need a grid of {millimeters(plate_pitch)}")
+  }
+}
+
+fn read_hinged_edge(edit line: Line) -> Face {
+  if line.accept("left") { return :left }
+  if line.accept("right") { return :right }
+  fail line.error("expected left or right")
+}
+
+fn add_hinging(edit design: Design, line: Line, name: Str, take hinging: Hinging) {
+  var panel = find_panel(design, line, name)
+  if panel.across != :z { fail line.error("{name} isn't a facing panel") }
+  if panel.thickness <= cup_depth { fail line.error("a hinge's hole would go through {name}") }
+  if panel.hinging is some(earlier) {
+    fail line.error("{name} is already hinged on line {earlier.line}")
+  }
+
+  if design.joints.any(joint => joint.edge.panel == name or joint.into == name) {
+    fail line.error("{name} can't be both hinged and in a joint")
+  }
+
+  panel.hinging = hinging
+  design.panels[name] = panel
+}
+
 fn declare(edit design: Design, line: Line, name: Str, take panel: Panel) {
   if name == cabinet { fail line.error("a panel can't be named {cabinet}") }
   if design.panels.get(name) is some(earlier) {
@@ -322,6 +371,11 @@ fn add_joint(edit design: Design, line: Line, edge: PanelFace, into: Str) {
 
   if design.joints.any(joint => joint.edge == edge and joint.into == into) {
     fail line.error("{edge} is already joined to {into}")
+  }
+
+  if board.hinging is not none or receiver.hinging is not none {
+    hinged = if board.hinging is none { into } else { edge.panel }
+    fail line.error("{hinged} can't be both hinged and in a joint")
   }
 
   design.joints.push(Joint { line: line.number, edge, into })

@@ -129,3 +129,52 @@ test "only pieces that touch their dividers can be joined to them" {
   expect equations_of("{divided}\nsplit door at middle gap 2 joined")
     == `line 5: expected the line to end before "joined"`
 }
+
+const hinge = "hinge door at left on side"
+
+test "a hinge line gives each of its panels an edge and uprights, and moves no face" {
+  design =
+    parse("{panels}upright end 8.1\nfacing flap 13.1\nhinge door, flap at right on end, side")
+  expect design.panels[each("door", "flap")].hinging
+    == Hinging { line: 5, edge: :right, uprights: ["end", "side"] }
+  expect equations_of(hinge) == ""
+}
+
+test "a hinge line has to name panels that can take its holes" {
+  (lines, error) = each(
+    ("hinge door at top on side", "line 3: expected left or right"),
+    ("hinge door at left, right on side", `line 3: expected "on"`),
+    ("hinge door at left on cabinet", "line 3: no panel named cabinet is declared above"),
+    ("hinge side at left on side", "line 3: side isn't a facing panel"),
+    ("hinge door at left on door", "line 3: door isn't an upright or a divider"),
+    ("facing a 13\nhinge a at left on side", "line 4: a hinge's hole would go through a"),
+    ("upright a 8\nhinge door at left on side, a", "line 4: a hinge's hole would go through a"),
+  )
+  expect equations_of(lines) == error
+}
+
+test "a panel is only hinged once" {
+  expect equations_of("{hinge}\n{hinge}") == "line 4: door is already hinged on line 3"
+  expect equations_of("hinge door, door at left on side")
+    == "line 3: door is already hinged on line 3"
+}
+
+test "a hinged panel can't be in a joint, whichever comes first" {
+  divided = "upright end 19\ndivider middle 19 between side.right and end.left when over 800"
+  joint = each(
+    "join door.left to side.right",
+    "join side.front to door.back",
+    "split door at middle joined",
+  )
+  expect equations_of(each("{divided}\n{hinge}\n{joint}", "{divided}\n{joint}\n{hinge}"))
+    == "line 6: door can't be both hinged and in a joint"
+}
+
+test "hinges need the 32 mm grid" {
+  drill = "drill grid {each("16", "31.9", "32.1")} from 37 dowel 8 edge 20 face 12"
+  expect parse("{drill}\n{panels}{hinge}") fails DesignError {
+    mistake: :invalid,
+    line: 4,
+    message: "hinges need a grid of 32 mm",
+  }
+}

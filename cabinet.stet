@@ -11,6 +11,7 @@ import ./src/distances { distances_agree }
 import ./src/dowels { are_joined, are_sound, drill }
 import ./src/footing { refuse_hanging_supports, refuse_tipping, shelves_balance, shelves_stand }
 import ./src/geometry
+import ./src/hanging { hang }
 import ./src/hole
 import ./src/layout { Layout }
 import ./src/order
@@ -108,6 +109,7 @@ export fn Plan.cut(self, ordered: Order) -> Kit fails Refusal {
   refuse_long_spans(@source, parts, drilled)
   refuse_hanging_supports(@source, parts, drilled)
   refuse_tipping(@source, parts, drilled)
+  hang(@source, parts)
   Kit { parts, dowels: drilled }
 }
 

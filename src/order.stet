@@ -66,6 +66,8 @@ pub type Refusal =
   | long_span(LongSpan)
   // This part of a shelf has no dowel, and its middle isn't over or between its uprights.
   | tips(Text)
+  // Neither edge of this leaf is at an upright that may carry it.
+  | nothing_to_hang_on(Text)
 
 pub Refusal is Shown {
   fn text(self) -> Text {
@@ -79,6 +81,7 @@ pub Refusal is Shown {
       :unsupported(shelf) => "nothing holds {shelf} up"
       :long_span(long) => "{long.shelf} would span {millimeters(long.span)}, and may only span {millimeters(long.allowed)}"
       :tips(shelf) => "{shelf} would tip"
+      :nothing_to_hang_on(leaf) => "{leaf} has nothing to hang on"
     }
   }
 }

@@ -1,4 +1,4 @@
-// Two small designs that several tests add lines to.
+// Small designs that several tests add lines to.
 
 import cabinet { Order, Plan }
 
@@ -22,6 +22,19 @@ pub const box = """
   join top.left to l.right
   join top.right to r.left
   """
+
+// The box, with a hinged door between its sides.
+pub fn cupboard() -> Text {
+  """
+    {box}
+    facing door 19
+    flush door with cabinet at bottom, front
+    gap 3 between l.right and door.left
+    gap 3 between door.right and r.left
+    gap 3 between door.top and top.bottom
+    hinge door at left on l, r
+    """
+}
 
 // What comes of an order, whose size is in tenths of a millimeter.
 pub fn answer(design: Str, width: Int = 8000, height: Int = 7200) -> Text {

@@ -12,6 +12,7 @@ import ./src/dowels { are_joined, are_sound, drill }
 import ./src/footing { refuse_hanging_supports, refuse_tipping, shelves_balance, shelves_stand }
 import ./src/geometry
 import ./src/hanging { hang }
+import ./src/hinge
 import ./src/hole
 import ./src/layout { Layout }
 import ./src/order
@@ -46,6 +47,7 @@ pub type CutSize = part.CutSize
 pub type Strip = part.Strip
 pub type Hole = hole.Hole
 pub type Dowel = dowels.Dowel
+pub type Hinge = hinge.Hinge
 
 // A compiled design. Cutting only reads it, so several threads can share one.
 pub type Plan { source: design.Design, steps: List<design.Equation> }

@@ -41,6 +41,7 @@ pub type Order = order.Order
 pub type Refusal = order.Refusal
 pub type Pair = order.Pair
 pub type LongSpan = order.LongSpan
+pub type CrampedLeaf = order.CrampedLeaf
 
 pub type Part = part.Part
 pub type CutSize = part.CutSize
@@ -55,8 +56,8 @@ pub type Plan { source: design.Design, steps: List<design.Equation> }
   claim finds_every_face(@steps, @source) and reaches_every_side(@source)
   claim distances_agree(@source.equations)
 
-// All that the factory needs to make one cabinet.
-pub data Kit { parts: List<Part>, dowels: List<Dowel> }
+// All that the factory needs to make one cabinet. The hinges go leaf by leaf, from the lowest up.
+pub data Kit { parts: List<Part>, dowels: List<Dowel>, hinges: List<Hinge> }
 
 // Compiles the text of a design. It takes bytes, so that a file that isn't UTF-8 can't stop the
 // caller's process. Only a comment can have anything but ASCII in it.
@@ -111,8 +112,8 @@ export fn Plan.cut(self, ordered: Order) -> Kit fails Refusal {
   refuse_long_spans(@source, parts, drilled)
   refuse_hanging_supports(@source, parts, drilled)
   refuse_tipping(@source, parts, drilled)
-  hang(@source, parts)
-  Kit { parts, dowels: drilled }
+  hinges = hang(@source, parts, drilled)
+  Kit { parts, dowels: drilled, hinges }
 }
 
 // A sentence to show the designer.

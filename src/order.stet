@@ -47,6 +47,9 @@ pub data Pair { first: Text, second: Text }
 // An overhang counts as a span of twice its length.
 pub data LongSpan { shelf: Text, span: Int, allowed: Length }
 
+// A leaf that needs this many hinges, and has no place on its upright for one of them.
+pub data CrampedLeaf { leaf: Text, upright: Text, hinges: Size }
+
 // C callers know these by number, so a new one goes last.
 pub type Refusal =
   // The width, height or depth isn't from 0.1 mm to 100 m.
@@ -68,6 +71,7 @@ pub type Refusal =
   | tips(Text)
   // Neither edge of this leaf is at an upright that may carry it.
   | nothing_to_hang_on(Text)
+  | no_room_for_hinges(CrampedLeaf)
 
 pub Refusal is Shown {
   fn text(self) -> Text {
@@ -82,6 +86,8 @@ pub Refusal is Shown {
       :long_span(long) => "{long.shelf} would span {millimeters(long.span)}, and may only span {millimeters(long.allowed)}"
       :tips(shelf) => "{shelf} would tip"
       :nothing_to_hang_on(leaf) => "{leaf} has nothing to hang on"
+      :no_room_for_hinges(cramped) =>
+        "there's no room for {cramped.hinges} hinges from {cramped.leaf} onto {cramped.upright}"
     }
   }
 }

@@ -43,3 +43,4 @@ gap 1 between door.back and left_side.front
 split door over divider gap 3
 split door wider than 600 gap 3
 edge door 2 at left, right, bottom, top
+hinge door at left on left_side, divider, right_side

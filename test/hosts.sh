@@ -22,9 +22,26 @@ compile cut_list -O2
 "$work/cut_list" "$design" 1200.5 1100 420 | diff test/expected/storage_unit.txt -
 "$work/cut_list" "$design" | grep -qx 'left_side.front = door.back + 1 mm'
 
+# A part's hinge holes come after its dowel holes, and a leaf ends by saying where it hangs.
+"$work/cut_list" "$design" 500 720 420 > "$work/small.txt"
+{ sed '/^right_side/,$d' "$work/small.txt" | tail -n 4; tail -n 3 "$work/small.txt"; } > "$work/ends.txt"
+diff - "$work/ends.txt" <<END
+  hole in right: 5.0 x 8.0 at 19.0, 89.0, 37.0
+  hole in right: 5.0 x 8.0 at 19.0, 121.0, 37.0
+  hole in right: 5.0 x 8.0 at 19.0, 601.0, 37.0
+  hole in right: 5.0 x 8.0 at 19.0, 633.0, 37.0
+  hole in back: 35.0 x 13.0 at 22.5, 103.5, 19.0
+  hole in back: 35.0 x 13.0 at 22.5, 615.5, 19.0
+  hinged at left on left_side: 2 hinges, overlay 17.5
+END
+
+# An overlay of less than a millimeter keeps its sign.
+"$work/cut_list" test/cupboard.cabinet 500 720 400 | grep -qxF '  hinged at left on l: 2 hinges, overlay -0.5'
+
 # The largest order has 123 bays, with a pair of doors on each.
 timeout 60 "$work/cut_list" "$design" 100000 100000 100000 > "$work/largest.txt"
 [ "$(grep -c '^door ' "$work/largest.txt")" = 246 ]
+[ "$(grep -c ': 5 hinges' "$work/largest.txt")" = 246 ]
 
 # Usage: fails_with CODE MESSAGE ARGUMENTS...
 fails_with() {

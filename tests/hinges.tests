@@ -5,9 +5,7 @@ import ./samples { answer, cupboard }
 
 const storage_unit: [u8] = embed "../designs/storage_unit.cabinet"
 
-fn sample() -> Text {
-  "{storage_unit.utf8_lossy()}hinge door at left on left_side, divider, right_side"
-}
+fn sample() -> Text { storage_unit.utf8_lossy() }
 
 fn cut(design: Str, width: Int = 5000, height: Int = 7200, depth: Int = 4000) -> Kit {
   Plan.compile(design).cut(Order { width, height, depth })

@@ -1,6 +1,6 @@
 // Checks the sample design against a cut list that's worked out the way a joiner would, by hand.
 
-import cabinet { Kit, Order, Pair, Plan }
+import cabinet { Kit, Order, Pair, Plan, Refusal }
 
 const storage_unit: [u8] = embed "../designs/storage_unit.cabinet"
 
@@ -83,17 +83,30 @@ fn dowels_by_joint(kit: Kit) -> Map<(Text, Text), Int> {
   counts
 }
 
+fn without_hinges(design: Str) -> Text { design.replace("\nhinge ", "\n# hinge ") }
+
 fn check_order(width: Int, height: Int, depth: Int) {
-  kit = Plan.compile(storage_unit).cut(Order { width, height, depth })
+  order = Order { width, height, depth }
+  kit = Plan.compile(without_hinges(storage_unit.utf8_lossy())).cut(order)
   expect kit.parts.map(part => (part.panel, Int(part.cut.length), Int(part.cut.width)))
     == cut_list_for(width, height, depth)
 
   counts = dowels_by_joint(kit)
   expect Set.of(counts.keys()) == joints_for(bays_for(width).size)
   expect counts.values().all(count => count >= 2)
+
+  hinged = Plan.compile(storage_unit).cut(order) catch Refusal(refusal) {
+    // From 352 mm up, the shelves are far enough apart for an arm wherever the grid's lines fall.
+    expect refusal is :no_room_for_hinges(_) and height < 3_520
+    return
+  }
+
+  per_door = 2 + [9_030, 16_030, 20_030].count(limit => height > limit)
+  expect hinged.hinges.size == per_door * doors_for(bays_for(width)).size
+  expect Kit { ..hinged, hinges: [] } == kit
 }
 
-test "any ordinary size is built, with the right parts and every joint" (
+test "any ordinary size has the right parts and every joint, which hinges leave alone" (
   width: Width,
   height: Height,
   depth: Depth,
@@ -106,7 +119,8 @@ test "the widths on both sides of another divider or another door are built" {
 }
 
 test "any size at all is either built or refused" (width: u16, height: u16, depth: u16) {
-  plan = Plan.compile(storage_unit)
+  design = storage_unit.utf8_lossy()
+  plan = Plan.compile(each(design, without_hinges(design)))
   kit = plan.cut(Order { width, height, depth }) catch _ { return }
   expect kit.parts.size == cut_list_for(width, height, depth).size
 }
@@ -130,6 +144,9 @@ test "dividers that stop short of the bottom don't hold up the top that they han
   expect Plan.compile(design).cut(order) fails :unsupported("divider 1")
 
   // A top that needs no help can carry them, and so can the back.
-  expect Plan.compile(design).cut(Order { ..order, width: 9_380 }) succeeds
-  expect Plan.compile("{design}\njoin divider.back to back.front").cut(order) succeeds
+  (carried, width) = each((design, 9_380), ("{design}\njoin divider.back to back.front", 50_000))
+  expect Plan.compile(without_hinges(carried)).cut(Order { ..order, width }) succeeds
+
+  // They don't reach down to a door's lowest hinge, though.
+  expect Plan.compile(carried).cut(Order { ..order, width }) fails :no_room_for_hinges(_)
 }

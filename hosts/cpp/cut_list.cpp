@@ -12,7 +12,10 @@ using cabinet::view;
 
 namespace {
 
-std::string mm(int64_t tenths) { return std::to_string(tenths / 10) + "." + std::to_string(tenths % 10); }
+std::string mm(int64_t tenths) {
+  if (tenths < 0) return "-" + mm(-tenths);
+  return std::to_string(tenths / 10) + "." + std::to_string(tenths % 10);
+}
 
 // Reads millimeters with at most one decimal place, as tenths.
 std::optional<int64_t> read_mm(const std::string &text) {
@@ -37,6 +40,14 @@ void print_kit(const cabinet_Kit &kit) {
     for (const cabinet_Hole &hole : {dowel.in_edge, dowel.in_face}) holes_by_part[hole.part].push_back(hole);
   }
 
+  std::vector<std::vector<cabinet_Hinge>> hinges_by_leaf(kit.parts.size);
+  for (const cabinet_Hinge &hinge : items(kit.hinges)) {
+    hinges_by_leaf[hinge.cup.part].push_back(hinge);
+    for (const cabinet_Hole &hole : {hinge.cup, hinge.lower_plate, hinge.upper_plate}) {
+      holes_by_part[hole.part].push_back(hole);
+    }
+  }
+
   for (size_t index = 0; index < kit.parts.size; index++) {
     const cabinet_Part &part = kit.parts.data[index];
     std::cout << view(part.name) << ": cut " << mm(part.cut.length) << " x " << mm(part.cut.width) << " x "
@@ -48,6 +59,11 @@ void print_kit(const cabinet_Kit &kit) {
     for (const cabinet_Hole &hole : holes_by_part[index]) {
       std::cout << "  hole in " << face_names[hole.face] << ": " << mm(hole.diameter) << " x " << mm(hole.depth)
                 << " at " << mm(hole.center.x) << ", " << mm(hole.center.y) << ", " << mm(hole.center.z) << "\n";
+    }
+    if (const auto &hinges = hinges_by_leaf[index]; !hinges.empty()) {
+      const cabinet_Part &upright = kit.parts.data[hinges[0].lower_plate.part];
+      std::cout << "  hinged at " << face_names[hinges[0].edge] << " on " << view(upright.name) << ": "
+                << hinges.size() << " hinges, overlay " << mm(hinges[0].overlay) << "\n";
     }
   }
 }

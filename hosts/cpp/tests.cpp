@@ -64,7 +64,8 @@ void a_bad_order_is_refused(const cabinet::Plan &plan) {
 // A caller may have stored these numbers.
 static_assert(cabinet_Refusal_bad_size == 0 && cabinet_Refusal_mismatch == 1 && cabinet_Refusal_outside == 2 &&
               cabinet_Refusal_too_small == 3 && cabinet_Refusal_overlap == 4 && cabinet_Refusal_loose_joint == 5 &&
-              cabinet_Refusal_unsupported == 6 && cabinet_Refusal_long_span == 7 && cabinet_Refusal_tips == 8);
+              cabinet_Refusal_unsupported == 6 && cabinet_Refusal_long_span == 7 && cabinet_Refusal_tips == 8 &&
+              cabinet_Refusal_nothing_to_hang_on == 9 && cabinet_Refusal_no_room_for_hinges == 10);
 
 void a_shelf_that_would_tip_is_named() {
   cabinet::Plan post(R"(
@@ -78,6 +79,18 @@ void a_shelf_that_would_tip_is_named() {
   EXPECT(refused.refusal->kind == cabinet_Refusal_tips && view(refused.refusal->tips) == "board");
 }
 
+void a_leaf_that_cannot_be_hung_is_named(std::string design) {
+  auto refused = thrown_by<cabinet::Refused>([&] { cabinet::Plan(design).cut({5000, 3000, 4200}); });
+  EXPECT(refused.refusal->kind == cabinet_Refusal_no_room_for_hinges);
+  const cabinet_CrampedLeaf &cramped = refused.refusal->no_room_for_hinges;
+  EXPECT(view(cramped.leaf) == "door" && view(cramped.upright) == "left_side" && cramped.hinges == 2);
+
+  design.erase(design.rfind(", divider, right_side"));
+  auto loose = thrown_by<cabinet::Refused>([&] { cabinet::Plan(design).cut({16000, 7200, 4200}); });
+  EXPECT(loose.refusal->kind == cabinet_Refusal_nothing_to_hang_on);
+  EXPECT(view(loose.refusal->nothing_to_hang_on) == "door 2");
+}
+
 void holes_line_up(const cabinet::Plan &plan) {
   cabinet::Kit kit = plan.cut({24007, 11000, 4200});
   auto in_cabinet = [&](const cabinet_Hole &hole) {
@@ -88,6 +101,13 @@ void holes_line_up(const cabinet::Plan &plan) {
   EXPECT(kit->dowels.size > 0);
   for (const cabinet_Dowel &dowel : items(kit->dowels)) {
     EXPECT(dowel.in_edge.part != dowel.in_face.part && in_cabinet(dowel.in_edge) == in_cabinet(dowel.in_face));
+  }
+
+  EXPECT(kit->hinges.size == 18);
+  for (const cabinet_Hinge &hinge : items(kit->hinges)) {
+    int64_t cup = std::get<1>(in_cabinet(hinge.cup));
+    EXPECT(std::get<1>(in_cabinet(hinge.lower_plate)) == cup - 160);
+    EXPECT(std::get<1>(in_cabinet(hinge.upper_plate)) == cup + 160);
   }
 }
 
@@ -116,6 +136,7 @@ int main(int count, char **arguments) {
   a_bad_design_is_rejected();
   a_bad_order_is_refused(plan);
   a_shelf_that_would_tip_is_named();
+  a_leaf_that_cannot_be_hung_is_named(design.str());
   holes_line_up(plan);
   threads_share_a_plan(plan);
 }

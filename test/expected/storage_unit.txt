@@ -19,6 +19,12 @@ left_side: cut 1099.2 x 398.0 x 19.0
   hole in right: 8.0 x 12.0 at 19.0, 730.2, 37.0
   hole in right: 8.0 x 12.0 at 19.0, 730.2, 197.0
   hole in right: 8.0 x 12.0 at 19.0, 730.2, 357.0
+  hole in right: 5.0 x 8.0 at 19.0, 89.0, 37.0
+  hole in right: 5.0 x 8.0 at 19.0, 121.0, 37.0
+  hole in right: 5.0 x 8.0 at 19.0, 537.0, 37.0
+  hole in right: 5.0 x 8.0 at 19.0, 569.0, 37.0
+  hole in right: 5.0 x 8.0 at 19.0, 985.0, 37.0
+  hole in right: 5.0 x 8.0 at 19.0, 1017.0, 37.0
 right_side: cut 1099.2 x 398.0 x 19.0
   strip on front: 1100.0 x 2.0
   strip on bottom: 398.0 x 0.4
@@ -91,6 +97,12 @@ divider: cut 1062.0 x 382.0 x 19.0
   hole in right: 8.0 x 12.0 at 19.0, 711.2, 357.0
   hole in left: 8.0 x 12.0 at 0.0, 711.2, 69.0
   hole in left: 8.0 x 12.0 at 0.0, 711.2, 325.0
+  hole in right: 5.0 x 8.0 at 19.0, 70.0, 37.0
+  hole in right: 5.0 x 8.0 at 19.0, 102.0, 37.0
+  hole in right: 5.0 x 8.0 at 19.0, 518.0, 37.0
+  hole in right: 5.0 x 8.0 at 19.0, 550.0, 37.0
+  hole in right: 5.0 x 8.0 at 19.0, 966.0, 37.0
+  hole in right: 5.0 x 8.0 at 19.0, 998.0, 37.0
 lower_shelf 1: cut 571.8 x 372.0 x 19.0
   strip on front: 571.8 x 2.0
   hole in left: 8.0 x 20.0 at 0.0, 9.5, 27.0
@@ -126,8 +138,16 @@ door 1: cut 1093.0 x 593.3 x 19.0
   strip on right: 1097.0 x 2.0
   strip on bottom: 593.3 x 2.0
   strip on top: 593.3 x 2.0
+  hole in back: 35.0 x 13.0 at 22.5, 103.5, 19.0
+  hole in back: 35.0 x 13.0 at 22.5, 551.5, 19.0
+  hole in back: 35.0 x 13.0 at 22.5, 999.5, 19.0
+  hinged at left on left_side: 3 hinges, overlay 17.5
 door 2: cut 1093.0 x 593.2 x 19.0
   strip on left: 1097.0 x 2.0
   strip on right: 1097.0 x 2.0
   strip on bottom: 593.2 x 2.0
   strip on top: 593.2 x 2.0
+  hole in back: 35.0 x 13.0 at 22.5, 103.5, 19.0
+  hole in back: 35.0 x 13.0 at 22.5, 551.5, 19.0
+  hole in back: 35.0 x 13.0 at 22.5, 999.5, 19.0
+  hinged at left on divider: 3 hinges, overlay 8.0

@@ -1,5 +1,6 @@
 // Makes up cabinets with dividers, splits, strips, joints and shelves. They're only a few
 // centimeters wide, so that faces, gaps and holes often fall on the same tenth of a millimeter.
+// Those with hinges have to be larger, so their lengths are drawn from close to each rule's limit.
 
 import cabinet { Drilling, Face, Order }
 import random
@@ -19,6 +20,8 @@ pub data Board {
   widest_bay: Int? = none,
   span: Int? = none,
   cuts: List<Cut> = [],
+  // The edge to try first, and the boards that may carry it.
+  hinging: (Int, List<Text>)? = none,
 }
 
 pub data Join { board: Text, face: Int, into: Text }
@@ -142,6 +145,87 @@ fn Sketch.loosen_middle(edit self, edit rng: random.Rng) {
   @joins.retain(join => join.board != "middle" and join.into != "middle")
 }
 
+fn one_of(edit rng: random.Rng, choices: [Int]) -> Int { choices[rng.below(choices.size)] }
+
+// One of some lengths, or now and then a tenth more or less.
+fn around(edit rng: random.Rng, choices: [Int]) -> Int {
+  one_of(edit rng, choices) + one_of(edit rng, [-1, 0, 0, 0, 1])
+}
+
+// A carcass with two hinged panels, one above the other, which are either inset or overlaid.
+pub fn draw_hinged_sketch(edit rng: random.Rng) -> Sketch {
+  (width, depth) = (between(edit rng, 1000, 4000), between(edit rng, 1600, 2500))
+  seam = if one_in(edit rng, 4) {
+    around(edit rng, [9000, 16000, 20000])
+  } else {
+    10 * between(edit rng, 120, 500)
+  }
+
+  height = seam + between(edit rng, 1500, 4500)
+  (left, right) = (around(edit rng, [160, 190]), width - around(edit rng, [160, 190]))
+  (is_inset, door_back) = (one_in(edit rng, 2), one_of(edit rng, [131, 190]))
+  front = if is_inset { 0 } else { door_back + around(edit rng, [1, 10, 50]) }
+  under = if one_in(edit rng, 2) {
+    seam - around(edit rng, [0, 100, 190])
+  } else {
+    between(edit rng, 300, height - 500)
+  }
+
+  shelf_front = door_back + around(edit rng, [1, 100, 800])
+
+  divider = Board {
+    ..board("lower", 0, [left, right, 0, under, front, depth]),
+    thickness: around(edit rng, [160, 190]),
+    widest_bay: between(edit rng, 900, 4000),
+  }
+
+  var boards: List<Board> = [
+    board("left_side", 0, [0, left, 0, height, front, depth]),
+    board("right_side", 0, [right, width, 0, height, front, depth]),
+    board("middle", 1, [left, right, under, under + 190, shelf_front, depth]),
+    divider,
+    Board { ..divider, name: "upper", faces: [left, right, under + 190, height, front, depth] },
+  ]
+
+  if one_in(edit rng, 8) { boards[2].span = 2000 }
+  if one_in(edit rng, 8) { boards[rng.below(2)].strips[4] = around(edit rng, [20, 345]) }
+  for (name, bottom, top) in [("door", 0, seam), ("flap", seam, height)] {
+    gaps: List<Int> = if is_inset { [1, 30, 50] } else { [-160, -100, 0, 50] }
+    (from, to) = (left + around(edit rng, gaps), right - around(edit rng, gaps))
+    faces = [max(from, 0), min(to, width), bottom, top, 0, door_back]
+    boards.push(draw_hinged_panel(edit rng, name, faces, is_inset))
+  }
+
+  rng.shuffle(edit boards[2..])
+  first_line = around(edit rng, [10, 200, 250, 360, 1200])
+  edge_depth = one_of(edit rng, [200, 200, 1000])
+  drilling = Drilling { pitch: 320, first_line, diameter: 80, edge_depth, face_depth: 120 }
+  var joins: List<Join> = [
+    Join { board: "middle", face: 0, into: "left_side" },
+    Join { board: "middle", face: 1, into: "right_side" },
+  ]
+
+  if one_in(edit rng, 2) { joins.push(Join { board: "upper", face: 2, into: "middle" }) }
+  Sketch { order: Order { width, height, depth }, drilling, boards, joins }
+}
+
+fn draw_hinged_panel(edit rng: random.Rng, name: Str, faces: Faces, is_inset: Bool) -> Board {
+  var panel = board(name, 2, faces)
+  gap = around(edit rng, [30, 30, 50, 100])
+  panel.cuts.push(if is_inset { :at("lower", gap) } else { :over("lower", gap) })
+  if one_in(edit rng, 3) {
+    panel.cuts.push(:wider_than(between(edit rng, 700, 2500), 30))
+  }
+
+  if one_in(edit rng, 3) { panel.strips[rng.below(4)] = around(edit rng, [20, 49]) }
+
+  var uprights: List<Text> = ["left_side", "right_side", "lower", "upper"]
+  rng.shuffle(edit uprights)
+  uprights.truncate(between(edit rng, 3, 4))
+  panel.hinging = (between(edit rng, 0, 1), uprights)
+  panel
+}
+
 fn mm(tenths: Int) -> Text { "{tenths / 10}.{tenths % 10}" }
 
 fn declaration(board: Board) -> Text {
@@ -176,6 +260,10 @@ pub fn Sketch.design(self) -> Text {
       if board.widest_bay is not none and at < 2 { continue }
       inset = if at % 2 == 0 { board.faces[at] } else { size[at / 2] - board.faces[at] }
       lines.push("inset {board.name} {mm(inset)} from cabinet at {face}")
+    }
+
+    if board.hinging is some((edge, uprights)) {
+      lines.push("hinge {board.name} at {Face.all[edge]} on {uprights.join(", ")}")
     }
 
     for cut in board.cuts {

@@ -1,9 +1,9 @@
 // Builds made-up cabinets in a slow, plain way, from what README.md and NOTES.md say. The library
 // has to give the same kit, or refuse for the same reason. The model uses none of its code.
 
-import cabinet { Block, Drilling, Hole, LongSpan, Pair, Part, Plan, Refusal }
+import cabinet { Block, CrampedLeaf, Drilling, Hinge, Hole, LongSpan, Pair, Part, Plan, Refusal }
 import random
-import ./sketches { Board, Cut, Faces, Join, Sketch, draw_sketch }
+import ./sketches { Board, Cut, Faces, Join, Sketch, draw_hinged_sketch, draw_sketch }
 
 // A part. `cut` is its length, width and thickness, and a strip is its face, length and thickness.
 data Piece {
@@ -19,8 +19,11 @@ data Piece {
 // A hole, whose center is measured from its piece's corner.
 data Bore { piece: Int, face: Int, center: [Int; 3], diameter: Int, depth: Int, box: Faces }
 
+// A hinge. Its holes are the cup, and then the plate's from the lower up.
+data Fitting { holes: [Bore; 3], edge: Int, overlay: Int }
+
 // Each dowel is the hole in an edge, and then the one in a broad face.
-type Outcome = built(List<Piece>, List<[Bore; 2]>) | refused(Refusal)
+type Outcome = built(List<Piece>, List<[Bore; 2]>, List<Fitting>) | refused(Refusal)
 
 // Adds pieces until they're narrow enough, and deals the length out a tenth at a time.
 fn equal_pieces(low: Int, high: Int, gap: Int, widest: Int, name: Str) -> List<(Int, Int)> {
@@ -340,6 +343,99 @@ fn check_footing(sketch: Sketch, pieces: [Piece], dowels: [[Bore; 2]]) {
   }
 }
 
+// How far a leaf's edge is past the face of an upright that it might hang on.
+fn overlay_of(leaf: Faces, edge: Int, upright: Faces) -> Int {
+  if edge == 0 { upright[1] - leaf[0] } else { leaf[1] - upright[0] }
+}
+
+// The edge that a leaf hangs at, and the piece that it hangs on.
+fn carrier_for(leaf: Piece, first_edge: Int, named: [Text], pieces: [Piece]) -> (Int, Int) {
+  for edge in [first_edge, 1 - first_edge] {
+    for at, piece in pieces {
+      if named.has(piece.panel)
+          and -50 <= overlay_of(leaf.finished, edge, piece.finished) <= piece.cut[2]
+          and piece.finished[4] <= leaf.finished[5] + 50
+          and shared(leaf.finished, piece.finished, 1) > 0 {
+        return (edge, at)
+      }
+    }
+  }
+
+  fail Refusal.nothing_to_hang_on(leaf.name)
+}
+
+fn aims_for(leaf: Faces) -> List<Int> {
+  height = leaf[3] - leaf[2]
+  gaps = 1 + [9000, 16000, 20000].count(limit => height > limit)
+  margin = if height < 4000 { height / 4 } else { 1000 }
+  List.filled_by(
+    gaps + 1,
+    at => ((leaf[2] + margin) * (gaps - at) + (leaf[3] - margin) * at) / gaps,
+  )
+}
+
+// The hinge whose lower plate hole is on this line, if that place is free.
+fn fitting_on(
+  line: Int,
+  leaf: Int,
+  edge: Int,
+  upright: Int,
+  pieces: [Piece],
+  drilled: [Bore],
+) -> Fitting? {
+  (door, side) = (pieces[leaf].finished, pieces[upright].finished)
+  (wall, inward, middle) = (side[1 - edge], [1, -1][edge], line + 160)
+  setback = max(side[4], door[5]) + 370
+  holes = [
+    try bore(pieces, leaf, 5, [door[edge] + 225 * inward, middle, door[5]], 350, 130),
+    try bore(pieces, upright, 1 - edge, [wall, line, setback], 50, 80),
+    try bore(pieces, upright, 1 - edge, [wall, line + 320, setback], 50, 80),
+  ]
+
+  tip = wall + 300 * inward
+  arm = [min(wall, tip), max(wall, tip), middle - 300, middle + 300, door[5], door[5] + 800]
+  if pieces.any(piece => [0, 1, 2].all(axis => shared(arm, piece.finished, axis) > 0)) {
+    return none
+  }
+
+  if holes.any(hole => drilled.any(other => meet(hole, other))) { return none }
+  Fitting { holes, edge, overlay: overlay_of(door, edge, side) }
+}
+
+// The grid lines that a walk out from an aim comes to, as it looks down and then up at each tenth.
+fn lines_around(aim: Int, drilling: Drilling) -> List<Int> {
+  var lines = List<Int>()
+  for distance in 0..=1000 {
+    for line in [aim - 160 - distance, aim - 160 + distance] {
+      if line >= drilling.first_line and (line - drilling.first_line) % 320 == 0 {
+        lines.push(line)
+      }
+    }
+  }
+
+  lines
+}
+
+fn fittings_for(sketch: Sketch, pieces: [Piece], dowels: [[Bore; 2]]) -> List<Fitting> {
+  var fittings = List<Fitting>(), drilled = dowels.flat_map(dowel => dowel)
+  for leaf, piece in pieces {
+    (first_edge, named) =
+      sketch.boards.first_where(board => board.name == piece.panel)?.hinging else continue
+    (edge, upright) = carrier_for(piece, first_edge, named, pieces)
+    aims = aims_for(piece.finished)
+    cramped = CrampedLeaf { leaf: piece.name, upright: pieces[upright].name, hinges: aims.size }
+    for aim in aims {
+      free = lines_around(aim, sketch.drilling)
+        .filter_map(line => fitting_on(line, leaf, edge, upright, pieces, drilled))
+      fitting = free.first() else fail Refusal.no_room_for_hinges(cramped)
+      drilled.extend(fitting.holes)
+      fittings.push(fitting)
+    }
+  }
+
+  fittings
+}
+
 fn by_model(sketch: Sketch) -> Outcome {
   {
     pieces = pieces_for(sketch)
@@ -347,7 +443,7 @@ fn by_model(sketch: Sketch) -> Outcome {
     dowels = dowels_for(sketch, pieces)
     check_spans(sketch, pieces, dowels)
     check_footing(sketch, pieces, dowels)
-    Outcome.built(pieces, dowels)
+    Outcome.built(pieces, dowels, fittings_for(sketch, pieces, dowels))
   } catch refusal {
     :refused(refusal)
   }
@@ -380,11 +476,16 @@ fn as_bore(hole: Hole) -> Bore {
   }
 }
 
+fn as_fitting(hinge: Hinge) -> Fitting {
+  holes = [as_bore(hinge.cup), as_bore(hinge.lower_plate), as_bore(hinge.upper_plate)]
+  Fitting { holes, edge: Int(hinge.edge), overlay: hinge.overlay }
+}
+
 fn by_library(sketch: Sketch) -> Outcome {
   plan = Plan.compile(sketch.design())
   kit = plan.cut(sketch.order) catch refusal { return :refused(refusal) }
   dowels = kit.dowels.map(dowel => [as_bore(dowel.in_edge), as_bore(dowel.in_face)])
-  :built(kit.parts.map(part => as_piece(part)), dowels)
+  :built(kit.parts.map(part => as_piece(part)), dowels, kit.hinges.map(hinge => as_fitting(hinge)))
 }
 
 test "a made-up cabinet gets the kit or the refusal that the model gives" (seed: u64) {
@@ -400,7 +501,7 @@ test "the library agrees with the model on many cabinets of each outcome" {
     outcome = by_library(sketch)
     expect outcome == by_model(sketch)
     counts.increment(match outcome {
-      :built(_, _) => "built"
+      :built(_, _, _) => "built"
       :refused(:too_small(_)) => "too small"
       :refused(:overlap(_)) => "overlap"
       :refused(:loose_joint(_)) => "loose joint"
@@ -414,4 +515,27 @@ test "the library agrees with the model on many cabinets of each outcome" {
   }
 
   expect counts.size == 8 and counts.values().all(count => count >= 10)
+}
+
+test "a made-up cabinet's leaves get the hinges that the model gives" (seed: u64) {
+  var rng = random.new(seed)
+  sketch = draw_hinged_sketch(edit rng)
+  expect by_library(sketch) == by_model(sketch)
+}
+
+test "the library agrees with the model on many hinged cabinets of each outcome" {
+  var rng = random.new(1), counts = Map<Text, Int>()
+  for _ in 0..2_000 {
+    sketch = draw_hinged_sketch(edit rng)
+    outcome = by_library(sketch)
+    expect outcome == by_model(sketch)
+    counts.increment(match outcome {
+      :built(_, _, _) => "built"
+      :refused(:nothing_to_hang_on(_)) => "nothing to hang on"
+      :refused(:no_room_for_hinges(_)) => "no room"
+      else => "other"
+    })
+  }
+
+  expect counts.size == 4 and counts.values().all(count => count >= 100)
 }

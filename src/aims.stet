@@ -13,10 +13,25 @@ table hinge_count(height: Length) -> Size {
 
 // The aims of a leaf that covers these heights, from the lowest up.
 pub fn aims_of(leaf: Extent) -> List<Length> {
+  claim result.size == hinges_needed(leaf)
+  claim every step, aim in result { aim == aim_at(step, leaf) }
+
   count = hinge_count(leaf.length())
   from_end = min(furthest_from_end, leaf.length() / 4)
   spread = leaf.length() - 2 * from_end
   List.filled_by(count, step => Length(leaf.low + from_end + spread * step / (count - 1)))
+}
+
+pub spec fn hinges_needed(leaf: Extent) -> Int {
+  height = leaf.high - leaf.low
+  if height > 20000 { 5 } else if height > 16000 { 4 } else if height > 9000 { 3 } else { 2 }
+}
+
+// The aim that has `step` others below it.
+pub spec fn aim_at(step: Int, leaf: Extent) -> Int {
+  margin = min((leaf.high - leaf.low) / 4, 1000)
+  (lowest, highest) = (leaf.low + margin, leaf.high - margin)
+  lowest + (highest - lowest) * step / (hinges_needed(leaf) - 1)
 }
 
 expect aims_of(Extent { low: 15, high: 9015 }) == [1015, 8015]

@@ -12,6 +12,8 @@ const widest_gap = 50
 
 pub fn mount_of(leaf: Size, hinging: Hinging, parts: [Part]) -> Mount? {
   require leaf < parts.size
+  claim (result is none) == has_nothing_to_hang_on(parts[leaf], hinging, parts)
+  claim if result is some(mount) { mount.leaf == leaf and mount.is_first_choice(hinging, parts) }
 
   mount_at(leaf, hinging.edge, hinging.uprights, parts)
     else mount_at(leaf, hinging.edge.opposite(), hinging.uprights, parts)
@@ -31,4 +33,33 @@ fn is_within_reach(upright: Part, leaf: Part, edge: Face) -> Bool {
   -side.x.length() <= door.gap_to(side, edge) <= widest_gap
     and door.gap_to(side, :back) <= widest_gap
     and door.y.overlaps(side.y)
+}
+
+// Whether this is the first upright that the edge can hang on, and the edge is the one to try first
+// unless that has none.
+pub spec fn Mount.is_first_choice(self, hinging: Hinging, parts: [Part]) -> Bool {
+  @leaf < parts.size
+    and @upright < parts.size
+    and can_hang(parts[@leaf], @edge, parts[@upright], hinging)
+    and (every at in 0..@upright { not can_hang(parts[@leaf], @edge, parts[at], hinging) })
+    and (@edge == hinging.edge
+      or every part in parts { not can_hang(parts[@leaf], hinging.edge, part, hinging) })
+}
+
+pub spec fn has_nothing_to_hang_on(leaf: Part, hinging: Hinging, parts: [Part]) -> Bool {
+  every part in parts {
+    not can_hang(leaf, :left, part, hinging) and not can_hang(leaf, :right, part, hinging)
+  }
+}
+
+spec fn can_hang(leaf: Part, edge: Face, upright: Part, hinging: Hinging) -> Bool {
+  (side, door) = (upright.finished, leaf.finished)
+  hinging.uprights.has(upright.panel)
+    and side.z.low <= door.z.high + 50
+    and max(side.y.low, door.y.low) < min(side.y.high, door.y.high)
+    and if edge == :left {
+      side.x.low <= door.x.low <= side.x.high + 50
+    } else {
+      side.x.low - 50 <= door.x.high <= side.x.high
+    }
 }

@@ -3,13 +3,18 @@
 
 import ./dowels { Dowel }
 import ./geometry { Block }
+import ./hinge { Hinge }
 import ./hole { Hole }
 
 pub type Drilled { blocks_by_part: Map<Size, List<Block>> }
 
 pub fn Drilled.new(dowels: [Dowel]) -> Drilled {
+  claim result.has_holes_of(dowels, [])
+
   var drilled = Drilled { blocks_by_part: Map() }
-  for dowel in dowels {
+  for done, dowel in dowels {
+    invariant drilled.has_holes_of(dowels[..done], [])
+
     drilled.add(dowel.in_edge)
     drilled.add(dowel.in_face)
   }
@@ -18,9 +23,29 @@ pub fn Drilled.new(dowels: [Dowel]) -> Drilled {
 }
 
 pub fn Drilled.add(edit self, hole: Hole) {
+  claim every other: Hole {
+    @is_in_way_of(other) == ((old self).is_in_way_of(other) or other.runs_into(hole))
+  }
+
   @blocks_by_part.get_or_insert(hole.part, []).push(hole.block)
 }
 
 pub fn Drilled.is_in_way_of(self, hole: Hole) -> Bool {
   @blocks_by_part.get(hole.part) is some(blocks) and blocks.any(block => hole.block.touches(block))
+}
+
+pub spec fn Drilled.has_holes_of(self, dowels: [Dowel], hinges: [Hinge]) -> Bool {
+  every hole: Hole { @is_in_way_of(hole) == not is_clear(hole, dowels, hinges) }
+}
+
+// Whether a hole runs into none of those of some dowels and hinges.
+pub spec fn is_clear(hole: Hole, dowels: [Dowel], hinges: [Hinge]) -> Bool {
+  (every dowel in dowels {
+    not hole.runs_into(dowel.in_edge) and not hole.runs_into(dowel.in_face)
+  })
+    and every hinge in hinges {
+      not hole.runs_into(hinge.cup)
+        and not hole.runs_into(hinge.lower_plate)
+        and not hole.runs_into(hinge.upper_plate)
+    }
 }

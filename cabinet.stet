@@ -11,7 +11,7 @@ import ./src/distances { distances_agree }
 import ./src/dowels { are_joined, are_sound, drill }
 import ./src/footing { refuse_hanging_supports, refuse_tipping, shelves_balance, shelves_stand }
 import ./src/geometry
-import ./src/hanging { hang }
+import ./src/hanging { are_all_there, are_placed_in_turn, hang, run_into_nothing }
 import ./src/hinge
 import ./src/hole
 import ./src/layout { Layout }
@@ -101,6 +101,16 @@ export fn Plan.cut(self, ordered: Order) -> Kit fails Refusal {
   claim if succeeds {
     every each in result.parts { each.adds_up() }
   }
+
+  claim if succeeds {
+    are_all_there(result.hinges, result.parts.size, @source, result.parts)
+  }
+
+  claim if succeeds {
+    are_placed_in_turn(result.hinges, @source, result.parts, result.dowels)
+  }
+
+  claim if succeeds { run_into_nothing(result.hinges, result.parts, result.dowels) }
 
   claim if fails refusal { is_true_of(refusal, @source, ordered) }
 

@@ -87,8 +87,6 @@ fn has_room_for_arm(height: Length, mount: Mount, parts: [Part]) -> Bool {
   })
 }
 
-pub fn Hinge.holes(self) -> [Hole; 3] { [@cup, @lower_plate, @upper_plate] }
-
 pub spec fn is_on(hinge: Hinge, mount: Mount) -> Bool {
   hinge.cup.part == mount.leaf
     and hinge.edge == mount.edge

@@ -30,7 +30,7 @@ test "a cup is midway between its plate holes, at either edge" {
   (edge, cup_x, plate_x) = each((Face.left, 225, 190), (Face.right, 3855, 0))
   hinge = hinge_for(1000, edge) else panic("it has room")
   expect hinge.edge == edge and hinge.overlay == 80
-  expect hinge.holes().map(hole => hole.center) == [
+  expect [hinge.cup.center, hinge.lower_plate.center, hinge.upper_plate.center] == [
     Point { x: cup_x, y: 1000, z: 190 },
     Point { x: plate_x, y: 840, z: 370 },
     Point { x: plate_x, y: 1160, z: 370 },

@@ -2,12 +2,13 @@
 
 import ./design { Design }
 import ./dowels { Dowel, are_joined, are_sound, names_loose_joint }
-import ./footing { names_hanging_support, names_tipping_shelf, shelves_stand }
+import ./footing { names_hanging_support, names_tipping_shelf, shelves_balance, shelves_stand }
+import ./hanging { names_unhung_leaf }
 import ./layout { Layout }
 import ./order { Order, Refusal }
-import ./part { Part, names_overlap }
+import ./part { Part, are_apart, names_overlap }
 import ./pieces { follow_design, names_unfit_panel }
-import ./spans { names_weak_shelf }
+import ./spans { are_held_up, names_weak_shelf }
 
 pub spec fn is_true_of(refusal: Refusal, design: Design, ordered: Order) -> Bool {
   if not ordered.is_in_range() { return refusal == :bad_size }
@@ -34,6 +35,16 @@ spec fn is_true_of_parts(refusal: Refusal, design: Design, parts: [Part]) -> Boo
         and (names_weak_shelf(refusal, design, parts, dowels)
           or names_hanging_support(refusal, design, parts, dowels)
           or (shelves_stand(design, parts, dowels)
-            and names_tipping_shelf(refusal, design, parts, dowels)))
+            and names_tipping_shelf(refusal, design, parts, dowels))
+          or (is_ready_for_hinges(design, parts, dowels)
+            and names_unhung_leaf(refusal, design, parts, dowels)))
     }
+}
+
+// Any other reason comes before a leaf that can't be hung.
+spec fn is_ready_for_hinges(design: Design, parts: [Part], dowels: [Dowel]) -> Bool {
+  are_apart(parts)
+    and are_held_up(design, parts, dowels)
+    and shelves_stand(design, parts, dowels)
+    and shelves_balance(design, parts, dowels)
 }

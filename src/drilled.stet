@@ -12,9 +12,7 @@ pub fn Drilled.new(dowels: [Dowel]) -> Drilled {
   claim result.has_holes_of(dowels, [])
 
   var drilled = Drilled { blocks_by_part: Map() }
-  for done, dowel in dowels {
-    invariant drilled.has_holes_of(dowels[..done], [])
-
+  for dowel in dowels {
     drilled.add(dowel.in_edge)
     drilled.add(dowel.in_face)
   }

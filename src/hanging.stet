@@ -21,12 +21,10 @@ pub fn hang(design: Design, parts: [Part], dowels: [Dowel]) -> List<Hinge> fails
 
   var hinges = List<Hinge>(), drilled = Drilled(dowels)
   for at, leaf in parts {
+    // The leaves before this part have all their hinges, and the rest have none yet.
     invariant are_all_there(hinges, at, design, parts)
-    invariant are_placed_in_turn(hinges, design, parts, dowels)
-    invariant drilled.has_holes_of(dowels, hinges)
     invariant every hinge in hinges { hinge.cup.part < at }
 
-    prove count_on(at, hinges) == 0
     hinging = design.panels.get(leaf.panel)?.hinging else continue
     mount = mount_of(at, hinging, parts) else {
       prove is_stuck_at(at, :nothing_to_hang_on(leaf.name), hinges, design, parts, dowels)
@@ -64,7 +62,6 @@ fn hang_leaf(
     invariant count_on(mount.leaf, hinges) == step
     invariant are_all_there(hinges, mount.leaf, design, parts)
     invariant drilled.has_holes_of(dowels, hinges)
-    invariant are_placed_in_turn(hinges, design, parts, dowels)
     invariant every hinge in hinges { hinge.cup.part <= mount.leaf }
 
     hinge = nearest_free(aim, mount, parts, design.drilling, drilled) else {

@@ -1,5 +1,5 @@
 # cabinet
-A library for a C++ design program. It compiles a cabinet's panel relationships into a solving order, and rejects a design that leaves a dimension open or whose fixed distances disagree. It then turns any ordered size into cut sizes, edge strips and dowel holes, or says why that size can't be built.
+A library for a C++ design program. It compiles a cabinet's panel relationships into a solving order, and rejects a design that leaves a dimension open or whose fixed distances disagree. It then turns any ordered size into cut sizes, edge strips and holes for dowels and hinges, or says why that size can't be built.
 
 ## Try it
 ```sh
@@ -47,7 +47,7 @@ int main() {
   }
 }
 ```
-A kit has `parts` and `dowels`. A part has its cut size, its strips and, for the drawings, where it lies in the cabinet. A dowel has two holes, each measured from the left, bottom, front corner of its own finished part. x runs to the right, y up and z toward the back. dist/c/cabinet.h describes every field. Several threads may share a plan.
+A kit has `parts`, `dowels` and `hinges`. A part has its cut size, its strips and, for the drawings, where it lies in the cabinet. A dowel has two holes. A hinge has a cup, two plate holes, its leaf's edge and its overlay, which is how far the leaf covers the upright from the plate's face, or negative for a gap. Each hole is measured from the left, bottom, front corner of its own finished part. x runs to the right, y up and z toward the back. dist/c/cabinet.h describes every field. Several threads may share a plan.
 
 ## Writing a design
 Each line is one statement, lengths are in millimeters, and `#` starts a comment. Declare a panel before you name it. Relationships can come in any order, though joints get their pick of the grid in the order written. A panel's faces are `left`, `right`, `bottom`, `top`, `front` and `back`, and `cabinet` is the outside of the ordered size. Faces and gaps are those of the finished panel, with its strips on. designs/storage_unit.cabinet is a whole design.
@@ -74,6 +74,15 @@ Each line is one statement, lengths are in millimeters, and `#` starts a comment
 | `hinge door at left on left_side, middle` | Each part of these facing panels is a leaf on concealed hinges. It tries this edge first, `left` or `right`, and these uprights or dividers may carry it |
 | `drill grid 32 from 37 dowel 8 edge 20 face 12` | The grid's pitch and its first line from the cabinet's left, bottom and front, and the holes' diameter and depths. These are the defaults. A design has at most one, before its first panel |
 
+## Hinges
+A design with hinges needs the 32 mm grid. A hinged panel has to be thicker than 13 mm, and the uprights that its line names thicker than 8 mm. A panel can't be hinged twice, or be both hinged and in a joint. Lengths here are in millimeters.
+- **Where a leaf hangs.** Its left edge can hang on a named upright's right face if the edge lies from that upright's left face to 5 past its right one, the upright's front is no more than 5 behind the leaf's back, and they share some height. A right edge mirrors that. The leaf takes the first such upright in the kit, and uses its other edge if the first has none. If neither has one, the order is refused with "door 2 has nothing to hang on".
+- **A hinge.** Its two plate holes, 5 across and 8 deep, are on neighboring grid lines, 37 behind the upright's front or the leaf's back, whichever is further back. Its cup, 35 across and 13 deep, is in the leaf's back, 22.5 from the edge and midway between those lines. Its arm is 60 high, centered on the cup, and reaches 30 out from the upright and 80 back from the leaf. A place is free if the holes stay in their boards and clear of other holes, and the arm overlaps no part.
+- **How many.** A leaf up to 900 high gets 2, up to 1600 gets 3, up to 2000 gets 4, and a taller one 5. The outer cups aim for 100 from its ends, or a quarter of its height if that's less, and the others evenly between. The quarter and the aims are rounded down to a tenth.
+- **Placing them.** Hinges come after all dowels, leaf by leaf in the kit's order, and from the lowest aim up. Each takes the nearest free place within 100 of its aim, the lower on a tie. If there's none, the order is refused with "there's no room for 3 hinges from door 1 onto left_side". Earlier hinges don't move, and no other edge or upright is tried.
+
+Any other reason to refuse an order comes before these two, and then the first leaf that fails is named.
+
 ## Limits of the checks
 - **Tipping.** A shelf's part is loose if it has no dowel hole. Its middle, from left to right, has to lie strictly between the left face of the leftmost upright that it lies on and the right face of the rightmost. Only uprights that are held up themselves count. Otherwise the order is refused with "board would tip", naming the first such part in the kit, unless there's any other reason to refuse it. Weight isn't considered, and a shelf with any dowel isn't checked for tipping.
 - **Contradictions.** A design is rejected as contradictory if its fixed distances disagree at every size from 0.1 mm to 100 m. Those are its thicknesses, its dividers' openings, and its `size`, `flush`, `inset`, `meet`, `join` and `gap` lines. The error gives one of the lines that disagree. Disagreements that involve `space`, and panels that never have room, are left to each order, so such a design can compile and have every order refused.
@@ -91,23 +100,27 @@ These hold for every design and size. They're about a design as it was read, and
 - **No shelf spans too far.** Every point along a shelf is within half of its allowed span of a part that its end is doweled to, or of an upright that it lies on. This is checked on every order too, and the check is proved to refuse exactly those where that's false.
 - **What holds a shelf up is held up too.** The parts can be put up one at a time, from those that the room holds (NOTES.md), so that each shelf keeps to its span on the uprights before it. This is checked on every order, and the check is proved to refuse exactly those where they can't. One part only stands on another if that's right beneath some of it.
 - **No loose shelf tips to the left or right.** The parts can also be put up so that each loose shelf has its middle strictly between the outer faces of the uprights that are already under it. This is checked on every order, and the check is proved to refuse exactly those where they can't.
-- **A refusal's reason is true.** The size is out of range, or no layout meets the relationships, or the panel or parts that it names have that fault. A span that it gives is exact, counting the shelf's uprights whether or not they're held up. The proof stops short in three places:
+- **Every leaf gets its hinges.** It has as many as its height calls for, and no other part has any. Each is on the edge and upright that the rules above choose, with their measurements and its true overlay, and its cup is midway between plate holes on neighboring grid lines. They're listed in the order placed, and each has the nearest place to its aim that the dowels and earlier hinges leave free.
+- **No hinge runs into a part or another hole.** Its holes stay in their boards as a dowel's do, and touch no other hole in the same part. Its arm overlaps no part. Arms aren't checked against each other (NOTES.md).
+- **A refusal's reason is true.** The size is out of range, or no layout meets the relationships, or the panel or parts that it names have that fault. A span that it gives is exact, counting the shelf's uprights whether or not they're held up. The proof stops short in four places:
   - If no layout meets the relationships, it doesn't say which line or panel is blamed, or whether for a mismatch, for sticking out or for having no room.
   - A joint with no room for two dowels is proved to have none beside some sound dowels of the joints before it. `drill_row` proves that of the dowels that it's given, but which lines the earlier joints took is only tested.
   - A shelf that's said to tip is proved to be loose, and to fall by itself or with another. Which of several is named is only tested.
-- **No index or sum in this library's own code panics.** Five assumptions, such as that a name which was checked is still there, are tested at run time, and would end the process if a bug broke them. So would running out of memory.
+  - A leaf that can't be hung is proved to be the first such, for some order of the parts and some sound dowels that pass every other check. `hang` proves that of the parts and dowels that it's given, but which lines the joints took is only tested.
+- **No index or sum in this library's own code panics.** Six assumptions, such as that a name which was checked is still there, are tested at run time, and would end the process if a bug broke them. So would running out of memory.
 
 The claims share a few small definitions with the code, such as a block's faces, an extent's length, looking up a face and which parts the room holds. A slip in one of those would change both, and is left to the tests.
 
 ## What's only tested
-Besides those named above: that good designs compile, the line that an error names, that a design is rightly called invalid or undetermined, the order of a kit's parts, which strip covers the other at a corner, which grid lines a joint uses, the wording of messages, and the C++ code.
+Besides those named above: that good designs compile, the line that an error names, that a design is rightly called invalid or undetermined, the order of a kit's parts, which strip covers the other at a corner, which grid lines a joint uses, that a hinge line changes no part or dowel, the wording of messages, and the C++ code.
 
 | Test | What it does |
 |-|-|
-| tests/workshop.tests | Compares 2,000 made-up cabinets with a plain model: every part, strip and hole, or the refusal |
+| tests/workshop.tests | Compares 4,000 made-up cabinets, half of them hinged, with a plain model: every part, strip, hole and hinge, or the refusal |
 | tests/stacks.tests | Compares made-up relationships with a plain solver |
 | tests/tangles.tests | Compares 2,000 made-up sets of fixed distances with a plain solver, and checks the line that's named |
-| tests/storage_unit.tests | Compares the sample design with a cut list worked out by hand |
+| tests/storage_unit.tests | Compares the sample design with a cut list worked out by hand, with and without its hinges |
+| tests/hinges.tests | Hangs the doors of the sample and of a cupboard, at each rule's limits |
 | tests/slips.tests | Makes a designer's slips in the sample design, and mixes its line endings |
 | test/hosts.sh | Runs the C++ tests under a memory checker, and the largest order |
 

@@ -1,4 +1,3 @@
-import arrays
 import ./geometry { Axis, Block, Extent }
 
 fn board(across: Axis, faces: [Length; 6]) -> Part {
@@ -44,11 +43,11 @@ test "each hole needs board around it, though the arm may reach past the leaf" {
 
 test "an arm may touch a part on any side, but not overlap it" {
   (edge, left) = each((Face.left, 4190), (Face.right, 3700))
-  arm = [left, left + 300, 700, 1300, 190, 990]
+  arm: [Length; 6] = [left, left + 300, 700, 1300, 190, 990]
   (side, overlap) = (each(0..6), each(0, 1))
   outward = if side % 2 == 0 { -1 } else { 1 }
 
-  var faces: [Length; 6] = arrays.map(arm, position => Length(position))
+  var faces = copy arm
   faces[side] = arm[side] + 100 * outward
   faces[side ^ 1] = arm[side] - overlap * outward
   expect (hinge_for(1000, edge, [board(:y, faces)]) is none) == (overlap > 0)

@@ -107,7 +107,7 @@ These hold for every design and size. They're about a design as it was read, and
   - A joint with no room for two dowels is proved to have none beside some sound dowels of the joints before it. `drill_row` proves that of the dowels that it's given, but which lines the earlier joints took is only tested.
   - A shelf that's said to tip is proved to be loose, and to fall by itself or with another. Which of several is named is only tested.
   - A leaf that can't be hung is proved to be the first such, for some order of the parts and some sound dowels that pass every other check. `hang` proves that of the parts and dowels that it's given, but which lines the joints took is only tested.
-- **No index or sum in this library's own code panics.** Six assumptions, such as that a name which was checked is still there, are tested at run time, and would end the process if a bug broke them. So would running out of memory.
+- **No index or sum in this library's own code panics.** Seven assumptions, such as that a name which was checked is still there, are tested at run time, and would end the process if a bug broke them. So would running out of memory.
 
 The claims share a few small definitions with the code, such as a block's faces, an extent's length, looking up a face and which parts the room holds. A slip in one of those would change both, and is left to the tests.
 

@@ -1,8 +1,8 @@
 # Notes
 
 ## Open questions
-- Should two hinges' arms be kept apart? An arm only has to be clear of parts, so two can overlap, as when they face each other in a bay under 60 mm wide. Those of one leaf never do.
-- Should an arm have to stay inside the ordered size? It doesn't have to, so it can reach out of a cabinet that has no back, bottom or top there.
+- Is it right to leave out a pin hole that would break rule 4? The ticket asks for as many as a row can take, so one that would run into another hole or break out of the board is left out, and the order is still built. A row then has gaps, as at a hinge's plate, and the other rows keep their holes at that height.
+- Which of two pin holes that would meet should be drilled? It's the one that the kit lists first. So a panel that's 16 mm thick or less, with pins in both faces, gets none in its right face, and a part from 69 to 79 mm deep gets no back row. The faces could take turns on the grid instead, or the design could be rejected.
 
 ## Rules that must always hold
 1. Panels, edge strips and gaps add up exactly to the size that I ordered, to the tenth of a millimeter.
@@ -18,6 +18,8 @@
 11. Every leaf gets all its hinges, each cup lined up with its plate.
 12. No hinge runs into a part or another hole.
 13. Hinges never change a part or a dowel.
+14. Every pin hole is on a grid line, so that a shelf on pins lies level.
+15. Pin holes never change a part, a dowel or a hinge, and a design without them keeps every answer.
 
 ## Other rules that a user would notice
 - A design's lines can end in LF, CR LF or CR, in any mix.
@@ -34,7 +36,7 @@
 - A kit has no limit on its parts. A slip such as `split door wider than 0.1` makes 100,000 at 10 m wide, which takes about 20 s.
 - Each piece of a split panel gets all of that panel's strips.
 - Front and back strips cover the ends of left and right ones, and both cover the ends of bottom and top ones.
-- Every joint is a row of dowels, from the edge of one panel into the face of another. Cams, and pins for loose shelves, aren't drilled.
+- Every joint is a row of dowels, from the edge of one panel into the face of another. Cams aren't drilled.
 - A hole's depth counts any strip that it goes through. If the strip would take up more than half of it, the order is refused as having no room for two dowels.
 - The grid places holes along a joint, and never moves a shelf.
 - Earlier dowels don't move for a later joint. So with a deep and a shallow shelf on the two sides of an upright, an order can be refused unless the shallow one's joint is written first.
@@ -54,3 +56,4 @@
 - A place's distance from its aim is that of the cup's middle.
 - Aims are spread over the whole leaf, even if its upright is shorter. Such an order is refused unless each hinge finds a place on that upright.
 - Nothing checks that a leaf has room to swing open.
+- A pin hole is drilled even where a hinge's arm hides it.

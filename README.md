@@ -86,6 +86,8 @@ Any other reason to refuse an order comes before these two, and then the first l
 ## Limits of the checks
 - **Tipping.** A shelf's part is loose if it has no dowel hole. Its middle, from left to right, has to lie strictly between the left face of the leftmost upright that it lies on and the right face of the rightmost. Only uprights that are held up themselves count. Otherwise the order is refused with "board would tip", naming the first such part in the kit, unless there's any other reason to refuse it. Weight isn't considered, and a shelf with any dowel isn't checked for tipping.
 - **Contradictions.** A design is rejected as contradictory if its fixed distances disagree at every size from 0.1 mm to 100 m. Those are its thicknesses, its dividers' openings, and its `size`, `flush`, `inset`, `meet`, `join` and `gap` lines. The error gives one of the lines that disagree. Disagreements that involve `space`, and panels that never have room, are left to each order, so such a design can compile and have every order refused.
+- **Arms that meet.** A hinge's arm only has to be clear of parts, so two arms can overlap, as when they face each other in a bay under 60 mm wide. Those of one leaf never do.
+- **Arms that stick out.** An arm doesn't have to stay inside the ordered size, so it can reach out of a cabinet that has no back, bottom or top there.
 
 ## What's proved
 These hold for every design and size. They're about a design as it was read, and reading its text is only tested. The claims are on `Plan` and `Plan.cut` in cabinet.stet, and those on rejecting a design are on `solving_order`.
@@ -101,7 +103,7 @@ These hold for every design and size. They're about a design as it was read, and
 - **What holds a shelf up is held up too.** The parts can be put up one at a time, from those that the room holds (NOTES.md), so that each shelf keeps to its span on the uprights before it. This is checked on every order, and the check is proved to refuse exactly those where they can't. One part only stands on another if that's right beneath some of it.
 - **No loose shelf tips to the left or right.** The parts can also be put up so that each loose shelf has its middle strictly between the outer faces of the uprights that are already under it. This is checked on every order, and the check is proved to refuse exactly those where they can't.
 - **Every leaf gets its hinges.** It has as many as its height calls for, and no other part has any. Each is on the edge and upright that the rules above choose, with their measurements and its true overlay, and its cup is midway between plate holes on neighboring grid lines. They're listed in the order placed, and each has the nearest place to its aim that the dowels and earlier hinges leave free.
-- **No hinge runs into a part or another hole.** Its holes stay in their boards as a dowel's do, and touch no other hole in the same part. Its arm overlaps no part. Arms aren't checked against each other (NOTES.md).
+- **No hinge runs into a part or another hole.** Its holes stay in their boards as a dowel's do, and touch no other hole in the same part. Its arm overlaps no part. Arms aren't checked against each other.
 - **A refusal's reason is true.** The size is out of range, or no layout meets the relationships, or the panel or parts that it names have that fault. A span that it gives is exact, counting the shelf's uprights whether or not they're held up. The proof stops short in four places:
   - If no layout meets the relationships, it doesn't say which line or panel is blamed, or whether for a mismatch, for sticking out or for having no room.
   - A joint with no room for two dowels is proved to have none beside some sound dowels of the joints before it. `drill_row` proves that of the dowels that it's given, but which lines the earlier joints took is only tested.

@@ -34,6 +34,8 @@ pub data Panel {
   splits: List<Split> = [],
   // Only a hinged panel has this. Each of its parts is a leaf.
   hinging: Hinging? = none,
+  // The faces that get rows of holes for shelf pins. Only an upright or a divider has any.
+  pin_faces: List<Face> = [],
 }
 
 // The edge that a panel's leaves try first, and the uprights and dividers that may carry them.
@@ -44,6 +46,7 @@ pub const plate_pitch = 320
 
 pub const plate_depth = 80
 pub const cup_depth = 130
+pub const pin_depth = 80
 
 // A way to split a panel into pieces that lie side by side.
 pub type Split =

@@ -2,7 +2,7 @@
 
 import ./design {
   Design, Drilling, Equation, Hinging, Joint, Offset, Panel, PanelFace, Spacing, Split, cabinet,
-  cup_depth, plate_depth, plate_pitch,
+  cup_depth, pin_depth, plate_depth, plate_pitch,
 }
 import ./geometry { Axis, Face, Length, millimeters, radius }
 import ./line { Line }
@@ -39,6 +39,7 @@ fn read_statement(edit design: Design, edit line: Line) {
     "split" => read_split(edit design, edit line)
     "edge" => read_edge(edit design, edit line)
     "hinge" => read_hinge(edit design, edit line)
+    "pins" => read_pins(edit design, edit line)
     other => fail line.error("\"{other}\" isn't a statement")
   }
 }
@@ -334,6 +335,24 @@ fn add_hinging(edit design: Design, line: Line, name: Str, take hinging: Hinging
 
   panel.hinging = hinging
   design.panels[name] = panel
+}
+
+// pins left_side, divider at right
+fn read_pins(edit design: Design, edit line: Line) {
+  names = line.names()
+  faces = line.faces()
+  for name in names {
+    var panel = find_panel(design, line, name)
+    if panel.across != :x { fail line.error("{name} isn't an upright or a divider") }
+    if panel.thickness <= pin_depth { fail line.error("a pin's hole would go through {name}") }
+    for face in faces {
+      if face.axis != :x { fail line.error("expected left or right") }
+      if panel.pin_faces.has(face) { fail line.error("{name}.{face} already has pin holes") }
+      panel.pin_faces.push(face)
+    }
+
+    design.panels[name] = panel
+  }
 }
 
 fn declare(edit design: Design, line: Line, name: Str, take panel: Panel) {

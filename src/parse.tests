@@ -178,3 +178,24 @@ test "hinges need the 32 mm grid" {
     message: "hinges need a grid of 32 mm",
   }
 }
+
+test "a pins line adds its faces to each of its panels, and moves no face" {
+  design = parse("{panels}upright end 8.1\npins side, end at right\npins end at left")
+  expect design.panels["side"].pin_faces == [Face.right]
+  expect design.panels["end"].pin_faces == [Face.right, :left]
+  expect equations_of("pins side at left, right") == ""
+}
+
+test "a pins line has to name faces that can take its holes, and each just once" {
+  (lines, error) = each(
+    ("pins side", `line 3: expected "at"`),
+    ("pins side at left, front", "line 3: expected left or right"),
+    ("pins cabinet at left", "line 3: no panel named cabinet is declared above"),
+    ("pins side, door at left", "line 3: door isn't an upright or a divider"),
+    ("upright a 8\npins a at left", "line 4: a pin's hole would go through a"),
+    ("pins side at left, left", "line 3: side.left already has pin holes"),
+    ("pins side, side at left", "line 3: side.left already has pin holes"),
+    ("pins side at left, right\npins side at right", "line 4: side.right already has pin holes"),
+  )
+  expect equations_of(lines) == error
+}

@@ -1,17 +1,21 @@
 // The holes that a kit has so far. A very large order has too many to search them all for each
-// leaf.
+// new one, even those of one part. So a part's holes are kept in bands, by their height.
 
 import ./dowels { Dowel }
 import ./geometry { Block }
 import ./hinge { Hinge }
 import ./hole { Hole }
 
-pub type Drilled { blocks_by_part: Map<Size, List<Block>> }
+// A key is a part's index and a band's number. A hole is in every band that it reaches.
+pub type Drilled { blocks_by_band: Map<(Size, Int), List<Block>> }
+
+// This only affects the speed.
+const band_height = 2500
 
 pub fn Drilled.new(dowels: [Dowel]) -> Drilled {
   claim result.has_holes_of(dowels, [])
 
-  var drilled = Drilled { blocks_by_part: Map() }
+  var drilled = Drilled { blocks_by_band: Map() }
   for dowel in dowels {
     drilled.add(dowel.in_edge)
     drilled.add(dowel.in_face)
@@ -25,11 +29,18 @@ pub fn Drilled.add(edit self, hole: Hole) {
     @is_in_way_of(other) == ((old self).is_in_way_of(other) or other.runs_into(hole))
   }
 
-  @blocks_by_part.get_or_insert(hole.part, []).push(hole.block)
+  for band in hole.block.y.low / band_height..=hole.block.y.high / band_height {
+    @blocks_by_band.get_or_insert((hole.part, band), []).push(hole.block)
+  }
 }
 
 pub fn Drilled.is_in_way_of(self, hole: Hole) -> Bool {
-  @blocks_by_part.get(hole.part) is some(blocks) and blocks.any(block => hole.block.touches(block))
+  for band in hole.block.y.low / band_height..=hole.block.y.high / band_height {
+    blocks = @blocks_by_band.get((hole.part, band)) else continue
+    if blocks.any(block => hole.block.touches(block)) { return true }
+  }
+
+  false
 }
 
 pub spec fn Drilled.has_holes_of(self, dowels: [Dowel], hinges: [Hinge]) -> Bool {

@@ -19,6 +19,7 @@ import ./src/order
 import ./src/parse { parse }
 import ./src/part { are_apart, refuse_overlaps }
 import ./src/pieces { cut_parts, follow_design, parts_reach_the_sides, reach_side }
+import ./src/pins { drill_pin_holes }
 import ./src/reasons { is_true_of }
 import ./src/solving_order {
   finds_every_face, is_drawn_from, is_in_order, reaches_every_side, solving_order,
@@ -56,8 +57,16 @@ pub type Plan { source: design.Design, steps: List<design.Equation> }
   claim finds_every_face(@steps, @source) and reaches_every_side(@source)
   claim distances_agree(@source.equations)
 
-// All that the factory needs to make one cabinet. The hinges go leaf by leaf, from the lowest up.
-pub data Kit { parts: List<Part>, dowels: List<Dowel>, hinges: List<Hinge> }
+// All that the factory needs to make one cabinet.
+pub data Kit {
+  parts: List<Part>,
+  dowels: List<Dowel>,
+  // These go leaf by leaf, from the lowest up.
+  hinges: List<Hinge>,
+  // These go part by part: the left face before the right, the front row before the back, and each
+  // row from the lowest up.
+  pin_holes: List<Hole>,
+}
 
 // Compiles the text of a design. It takes bytes, so that a file that isn't UTF-8 can't stop the
 // caller's process. Only a comment can have anything but ASCII in it.
@@ -123,7 +132,8 @@ export fn Plan.cut(self, ordered: Order) -> Kit fails Refusal {
   refuse_hanging_supports(@source, parts, drilled)
   refuse_tipping(@source, parts, drilled)
   hinges = hang(@source, parts, drilled)
-  Kit { parts, dowels: drilled, hinges }
+  pin_holes = drill_pin_holes(@source, parts, drilled, hinges)
+  Kit { parts, dowels: drilled, hinges, pin_holes }
 }
 
 // A sentence to show the designer.

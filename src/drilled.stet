@@ -12,13 +12,19 @@ pub type Drilled { blocks_by_band: Map<(Size, Int), List<Block>> }
 // This only affects the speed.
 const band_height = 2500
 
-pub fn Drilled.new(dowels: [Dowel]) -> Drilled {
-  claim result.has_holes_of(dowels, [])
+pub fn Drilled.new(dowels: [Dowel], hinges: [Hinge] = []) -> Drilled {
+  claim result.has_holes_of(dowels, hinges)
 
   var drilled = Drilled { blocks_by_band: Map() }
   for dowel in dowels {
     drilled.add(dowel.in_edge)
     drilled.add(dowel.in_face)
+  }
+
+  for hinge in hinges {
+    drilled.add(hinge.cup)
+    drilled.add(hinge.lower_plate)
+    drilled.add(hinge.upper_plate)
   }
 
   drilled

@@ -38,10 +38,28 @@ END
 # An overlay of less than a millimeter keeps its sign.
 "$work/cut_list" test/cupboard.cabinet 500 720 400 | grep -qxF '  hinged at left on l: 2 hinges, overlay -0.5'
 
+# A part's pin holes come after its dowel and hinge holes, the front row first.
+{ cat test/cupboard.cabinet; echo 'pins l at right'; } > "$work/pinned.cabinet"
+"$work/cut_list" "$work/pinned.cabinet" 500 720 400 | sed '/^r:/,$d' | tail -n 34 |
+  sed -n '1p;18p;$p' > "$work/pins.txt"
+diff - "$work/pins.txt" <<END
+  hole in right: 5.0 x 8.0 at 19.0, 101.0, 37.0
+  hole in right: 5.0 x 8.0 at 19.0, 101.0, 363.0
+  hole in right: 5.0 x 8.0 at 19.0, 613.0, 363.0
+END
+
 # The largest order has 123 bays, with a pair of doors on each.
 timeout 60 "$work/cut_list" "$design" 100000 100000 100000 > "$work/largest.txt"
 [ "$(grep -c '^door ' "$work/largest.txt")" = 246 ]
 [ "$(grep -c ': 5 hinges' "$work/largest.txt")" = 246 ]
+
+# With pins, each side of a bay has two rows of 3,119 lines. It loses 10 of those to other holes, or
+# to a divider's lower top.
+{ cat "$design"; echo 'pins left_side, divider at right'; echo 'pins divider, right_side at left'; } \
+  > "$work/pinned.cabinet"
+timeout 60 "$work/cut_list" "$work/pinned.cabinet" 100000 100000 100000 > "$work/pins.txt"
+added=$(($(wc -l < "$work/pins.txt") - $(wc -l < "$work/largest.txt")))
+[ "$added" = $((246 * (2 * 3119 - 10))) ]
 
 # Usage: fails_with CODE MESSAGE ARGUMENTS...
 fails_with() {

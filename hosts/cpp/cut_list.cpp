@@ -48,6 +48,8 @@ void print_kit(const cabinet_Kit &kit) {
     }
   }
 
+  for (const cabinet_Hole &hole : items(kit.pin_holes)) holes_by_part[hole.part].push_back(hole);
+
   for (size_t index = 0; index < kit.parts.size; index++) {
     const cabinet_Part &part = kit.parts.data[index];
     std::cout << view(part.name) << ": cut " << mm(part.cut.length) << " x " << mm(part.cut.width) << " x "

@@ -111,6 +111,17 @@ void holes_line_up(const cabinet::Plan &plan) {
   }
 }
 
+void pin_holes_lie_on_the_grid(const std::string &design) {
+  EXPECT(cabinet::Plan(design).cut({12000, 11000, 4200})->pin_holes.size == 0);
+
+  cabinet::Kit kit = cabinet::Plan(design + "pins left_side, divider at right").cut({12000, 11000, 4200});
+  EXPECT(kit->pin_holes.size > 0);
+  for (const cabinet_Hole &hole : items(kit->pin_holes)) {
+    int64_t height = kit->parts.data[hole.part].finished.y.low + hole.center.y;
+    EXPECT(hole.face == cabinet_Face_right && (height - 570) % 320 == 0);
+  }
+}
+
 void threads_share_a_plan(const cabinet::Plan &plan) {
   std::vector<std::thread> threads;
   for (int64_t first = 4000; first < 4004; first++) {
@@ -138,5 +149,6 @@ int main(int count, char **arguments) {
   a_shelf_that_would_tip_is_named();
   a_leaf_that_cannot_be_hung_is_named(design.str());
   holes_line_up(plan);
+  pin_holes_lie_on_the_grid(design.str());
   threads_share_a_plan(plan);
 }

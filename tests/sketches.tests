@@ -22,6 +22,7 @@ pub data Board {
   cuts: List<Cut> = [],
   // The edge to try first, and the boards that may carry it.
   hinging: (Int, List<Text>)? = none,
+  pin_faces: List<Int> = [],
 }
 
 pub data Join { board: Text, face: Int, into: Text }
@@ -226,6 +227,34 @@ fn draw_hinged_panel(edit rng: random.Rng, name: Str, faces: Faces, is_inset: Bo
   panel
 }
 
+// The hinged carcass, with pins in some of its uprights' faces. Half go without the hinges, so that
+// they can have another grid, and shallower dividers.
+pub fn draw_pinned_sketch(edit rng: random.Rng) -> Sketch {
+  var sketch = draw_hinged_sketch(edit rng)
+  if one_in(edit rng, 2) {
+    pitch = around(edit rng, [25, 50, 250, 320])
+    sketch.drilling = Drilling { ..sketch.drilling, pitch, diameter: min(pitch - 2, 80) }
+    for edit each in sketch.boards {
+      each.hinging = none
+      if each.name == "lower" {
+        each.faces[4] = each.faces[5] - around(edit rng, [300, 395, 690, 740, 790])
+      }
+    }
+  }
+
+  for edit each in sketch.boards {
+    if each.across != 0 { continue }
+    each.pin_faces = [0, 1].filter(_ => not one_in(edit rng, 3))
+    rng.shuffle(edit each.pin_faces)
+    if one_in(edit rng, 16) { each.strips[5] = around(edit rng, [20, 345]) }
+    if one_in(edit rng, 16) {
+      each.strips[between(edit rng, 2, 3)] = around(edit rng, [975, 1200])
+    }
+  }
+
+  sketch
+}
+
 fn mm(tenths: Int) -> Text { "{tenths / 10}.{tenths % 10}" }
 
 fn declaration(board: Board) -> Text {
@@ -265,6 +294,8 @@ pub fn Sketch.design(self) -> Text {
     if board.hinging is some((edge, uprights)) {
       lines.push("hinge {board.name} at {Face.all[edge]} on {uprights.join(", ")}")
     }
+
+    for face in board.pin_faces { lines.push("pins {board.name} at {Face.all[face]}") }
 
     for cut in board.cuts {
       lines.push(match cut {

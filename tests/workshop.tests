@@ -3,7 +3,9 @@
 
 import cabinet { Block, CrampedLeaf, Drilling, Hinge, Hole, LongSpan, Pair, Part, Plan, Refusal }
 import random
-import ./sketches { Board, Cut, Faces, Join, Sketch, draw_hinged_sketch, draw_sketch }
+import ./sketches {
+  Board, Cut, Faces, Join, Sketch, draw_hinged_sketch, draw_pinned_sketch, draw_sketch,
+}
 
 // A part. `cut` is its length, width and thickness, and a strip is its face, length and thickness.
 data Piece {
@@ -22,8 +24,8 @@ data Bore { piece: Int, face: Int, center: [Int; 3], diameter: Int, depth: Int, 
 // A hinge. Its holes are the cup, and then the plate's from the lower up.
 data Fitting { holes: [Bore; 3], edge: Int, overlay: Int }
 
-// Each dowel is the hole in an edge, and then the one in a broad face.
-type Outcome = built(List<Piece>, List<[Bore; 2]>, List<Fitting>) | refused(Refusal)
+// Each dowel is the hole in an edge, and then the one in a broad face. The pin holes come last.
+type Outcome = built(List<Piece>, List<[Bore; 2]>, List<Fitting>, List<Bore>) | refused(Refusal)
 
 // Adds pieces until they're narrow enough, and deals the length out a tenth at a time.
 fn equal_pieces(low: Int, high: Int, gap: Int, widest: Int, name: Str) -> List<(Int, Int)> {
@@ -436,6 +438,30 @@ fn fittings_for(sketch: Sketch, pieces: [Piece], dowels: [[Bore; 2]]) -> List<Fi
   fittings
 }
 
+// Tries every line of the grid in each row, against every hole so far.
+fn pin_bores_for(sketch: Sketch, pieces: [Piece], drilled: [Bore]) -> List<Bore> {
+  var bores = List<Bore>()
+  for at, piece in pieces {
+    board = sketch.boards.first_where(board => board.name == piece.panel) else panic("it's drawn")
+    box = piece.finished
+    for face in board.pin_faces.sorted() {
+      for row in [box[4] + 370, box[5] - 370] {
+        for line in sketch.drilling.first_line..box[3] by sketch.drilling.pitch {
+          if min(line - box[2], box[3] - line) < 1000 { continue }
+          hole = bore(pieces, at, face, [box[face], line, row], 50, 80) else continue
+          if drilled.any(other => meet(hole, other)) or bores.any(other => meet(hole, other)) {
+            continue
+          }
+
+          bores.push(hole)
+        }
+      }
+    }
+  }
+
+  bores
+}
+
 fn by_model(sketch: Sketch) -> Outcome {
   {
     pieces = pieces_for(sketch)
@@ -443,7 +469,9 @@ fn by_model(sketch: Sketch) -> Outcome {
     dowels = dowels_for(sketch, pieces)
     check_spans(sketch, pieces, dowels)
     check_footing(sketch, pieces, dowels)
-    Outcome.built(pieces, dowels, fittings_for(sketch, pieces, dowels))
+    fittings = fittings_for(sketch, pieces, dowels)
+    drilled = dowels.flat_map(dowel => dowel) + fittings.flat_map(fitting => fitting.holes)
+    Outcome.built(pieces, dowels, fittings, pin_bores_for(sketch, pieces, drilled))
   } catch refusal {
     :refused(refusal)
   }
@@ -485,7 +513,9 @@ fn by_library(sketch: Sketch) -> Outcome {
   plan = Plan.compile(sketch.design())
   kit = plan.cut(sketch.order) catch refusal { return :refused(refusal) }
   dowels = kit.dowels.map(dowel => [as_bore(dowel.in_edge), as_bore(dowel.in_face)])
-  :built(kit.parts.map(part => as_piece(part)), dowels, kit.hinges.map(hinge => as_fitting(hinge)))
+  fittings = kit.hinges.map(hinge => as_fitting(hinge))
+  pin_bores = kit.pin_holes.map(hole => as_bore(hole))
+  :built(kit.parts.map(part => as_piece(part)), dowels, fittings, pin_bores)
 }
 
 test "a made-up cabinet gets the kit or the refusal that the model gives" (seed: u64) {
@@ -501,7 +531,7 @@ test "the library agrees with the model on many cabinets of each outcome" {
     outcome = by_library(sketch)
     expect outcome == by_model(sketch)
     counts.increment(match outcome {
-      :built(_, _, _) => "built"
+      :built(_, _, _, _) => "built"
       :refused(:too_small(_)) => "too small"
       :refused(:overlap(_)) => "overlap"
       :refused(:loose_joint(_)) => "loose joint"
@@ -530,7 +560,7 @@ test "the library agrees with the model on many hinged cabinets of each outcome"
     outcome = by_library(sketch)
     expect outcome == by_model(sketch)
     counts.increment(match outcome {
-      :built(_, _, _) => "built"
+      :built(_, _, _, _) => "built"
       :refused(:nothing_to_hang_on(_)) => "nothing to hang on"
       :refused(:no_room_for_hinges(_)) => "no room"
       else => "other"
@@ -538,4 +568,29 @@ test "the library agrees with the model on many hinged cabinets of each outcome"
   }
 
   expect counts.size == 4 and counts.values().all(count => count >= 100)
+}
+
+test "a made-up cabinet gets the pin holes that the model gives" (seed: u64) {
+  var rng = random.new(seed)
+  sketch = draw_pinned_sketch(edit rng)
+  expect by_library(sketch) == by_model(sketch)
+}
+
+test "many cabinets get the model's pin holes, and otherwise the same answer as without them" {
+  set_time_limit(120s)
+  var rng = random.new(1), with_holes = 0
+  for _ in 0..1_000 {
+    var sketch = draw_pinned_sketch(edit rng)
+    outcome = by_library(sketch)
+    expect outcome == by_model(sketch)
+    if outcome is :built(_, _, _, [_, ..]) { with_holes += 1 }
+
+    for edit board in sketch.boards { board.pin_faces.clear() }
+    expect by_library(sketch) == match outcome {
+      :built(pieces, dowels, fittings, _) => Outcome.built(pieces, dowels, fittings, [])
+      :refused(_) => outcome
+    }
+  }
+
+  expect with_holes >= 300
 }

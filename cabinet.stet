@@ -19,7 +19,9 @@ import ./src/order
 import ./src/parse { parse }
 import ./src/part { are_apart, refuse_overlaps }
 import ./src/pieces { cut_parts, follow_design, parts_reach_the_sides, reach_side }
-import ./src/pins { drill_pin_holes }
+import ./src/pins {
+  are_clear, are_listed_in_order, are_pin_places, drill_pin_holes, fill_their_rows,
+}
 import ./src/reasons { is_true_of }
 import ./src/solving_order {
   finds_every_face, is_drawn_from, is_in_order, reaches_every_side, solving_order,
@@ -120,6 +122,24 @@ export fn Plan.cut(self, ordered: Order) -> Kit fails Refusal {
   }
 
   claim if succeeds { run_into_nothing(result.hinges, result.parts, result.dowels) }
+
+  claim if succeeds {
+    are_pin_places(result.pin_holes, @source, result.parts)
+      and are_listed_in_order(result.pin_holes)
+  }
+
+  // A shelf on pins lies level, and no pin hole breaks out or runs into another hole.
+  claim if succeeds {
+    every each in result.pin_holes {
+      each.is_sound(result.parts) and @source.drilling.has_line_at(each.position(result.parts, :y))
+    }
+  }
+
+  claim if succeeds { are_clear(result.pin_holes, result.dowels, result.hinges) }
+
+  claim if succeeds {
+    fill_their_rows(result.pin_holes, @source, result.parts, result.dowels, result.hinges)
+  }
 
   claim if fails refusal { is_true_of(refusal, @source, ordered) }
 

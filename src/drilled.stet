@@ -35,18 +35,43 @@ pub fn Drilled.add(edit self, hole: Hole) {
     @is_in_way_of(other) == ((old self).is_in_way_of(other) or other.runs_into(hole))
   }
 
-  for band in hole.block.y.low / band_height..=hole.block.y.high / band_height {
+  (first, last) = bands_of(hole)
+  for band in first..=last {
+    invariant every each: Int, other: Hole {
+      @is_in_way_within(each, other)
+        == ((old self).is_in_way_within(each, other)
+          or (first <= each < band and other.runs_into(hole)))
+    }
+
     @blocks_by_band.get_or_insert((hole.part, band), []).push(hole.block)
+  }
+
+  // Holes that touch are both in the band where the higher one starts.
+  prove every other: Hole {
+    shared = max(first, bands_of(other).0)
+    if other.runs_into(hole) {
+      shared <= bands_of(other).1 and @is_in_way_within(shared, other)
+    }
   }
 }
 
 pub fn Drilled.is_in_way_of(self, hole: Hole) -> Bool {
-  for band in hole.block.y.low / band_height..=hole.block.y.high / band_height {
-    blocks = @blocks_by_band.get((hole.part, band)) else continue
-    if blocks.any(block => hole.block.touches(block)) { return true }
+  (first, last) = bands_of(hole)
+  for band in first..=last {
+    if @is_in_way_within(band, hole) { return true }
   }
 
   false
+}
+
+fn Drilled.is_in_way_within(self, band: Int, hole: Hole) -> Bool {
+  @blocks_by_band.get((hole.part, band)) is some(blocks)
+    and blocks.any(block => hole.block.touches(block))
+}
+
+// The first and last bands that a hole reaches.
+fn bands_of(hole: Hole) -> (Int, Int) {
+  (hole.block.y.low / band_height, hole.block.y.high / band_height)
 }
 
 pub spec fn Drilled.has_holes_of(self, dowels: [Dowel], hinges: [Hinge]) -> Bool {

@@ -29,6 +29,8 @@ pub fn refuse_long_spans(design: Design, parts: [Part], dowels: [Dowel]) fails R
       prove not spans_at_most(allowed, at, parts, dowels)
       fail :long_span(LongSpan { shelf: shelf.name, span, allowed })
     }
+
+    prove spans_at_most(allowed, at, parts, dowels)
   }
 }
 

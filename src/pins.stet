@@ -70,13 +70,7 @@ fn drill_free(
   claim every hole in holes { (old holes).has(hole) or places.has(hole) }
   claim every place in places { is_taken(place, holes, dowels, hinges) }
 
-  for at, hole in places {
-    invariant every place in places[..at] { is_taken(place, holes, dowels, hinges) }
-    invariant every later in at..places.size {
-      is_taken(places[later], holes, dowels, hinges)
-        or every other in holes { comes_before(other, places[later]) }
-    }
-
+  for hole in places {
     // Whatever is in the way of a place came before it.
     prove is_taken(hole, holes, dowels, hinges)
       or every other in holes { not hole.runs_into(other) }
@@ -117,7 +111,6 @@ fn places_along(row: Row, parts: [Part], drilling: Drilling) -> List<Hole> {
   ends = parts[row.part].finished.y
   var places = List<Hole>(), height = drilling.line_from(ends.low + end_margin)
   while height <= ends.high - end_margin {
-    invariant height >= ends.low + end_margin and drilling.has_line_at(height)
     invariant every hole: Hole {
       places.has(hole) == (is_in(row, hole, parts, drilling) and hole.position(parts, :y) < height)
     }

@@ -1,5 +1,5 @@
 # cabinet
-A library for a C++ design program. It compiles a cabinet's panel relationships into a solving order, and rejects a design that leaves a dimension open or whose fixed distances disagree. It then turns any ordered size into cut sizes, edge strips and holes for dowels and hinges, or says why that size can't be built.
+A library for a C++ design program. It compiles a cabinet's panel relationships into a solving order, and rejects a design that leaves a dimension open or whose fixed distances disagree. It then turns any ordered size into cut sizes, edge strips and holes for dowels, hinges and shelf pins, or says why that size can't be built.
 
 ## Try it
 ```sh
@@ -47,7 +47,7 @@ int main() {
   }
 }
 ```
-A kit has `parts`, `dowels` and `hinges`. A part has its cut size, its strips and, for the drawings, where it lies in the cabinet. A dowel has two holes. A hinge has a cup, two plate holes, its leaf's edge and its overlay, which is how far the leaf covers the upright from the plate's face, or negative for a gap. Each hole is measured from the left, bottom, front corner of its own finished part. x runs to the right, y up and z toward the back. dist/c/cabinet.h describes every field. Several threads may share a plan.
+A kit has `parts`, `dowels`, `hinges` and `pin_holes`. A part has its cut size, its strips and, for the drawings, where it lies in the cabinet. A dowel has two holes. A hinge has a cup, two plate holes, its leaf's edge and its overlay, which is how far the leaf covers the upright from the plate's face, or negative for a gap. Each hole is measured from the left, bottom, front corner of its own finished part. x runs to the right, y up and z toward the back. dist/c/cabinet.h describes every field. Several threads may share a plan.
 
 ## Writing a design
 Each line is one statement, lengths are in millimeters, and `#` starts a comment. Declare a panel before you name it. Relationships can come in any order, though joints get their pick of the grid in the order written. A panel's faces are `left`, `right`, `bottom`, `top`, `front` and `back`, and `cabinet` is the outside of the ordered size. Faces and gaps are those of the finished panel, with its strips on. designs/storage_unit.cabinet is a whole design.
@@ -72,6 +72,7 @@ Each line is one statement, lengths are in millimeters, and `#` starts a comment
 | `split door wider than 600 gap 3` | Each piece that's wider becomes equal leaves. Splits apply in the order written |
 | `edge door 2 at left, right` | Strips of this thickness, which come off the cut size |
 | `hinge door at left on left_side, middle` | Each part of these facing panels is a leaf on concealed hinges. It tries this edge first, `left` or `right`, and these uprights or dividers may carry it |
+| `pins left_side, divider at right` | These uprights or dividers get rows of holes for shelf pins in their `left` face, their `right` or both |
 | `drill grid 32 from 37 dowel 8 edge 20 face 12` | The grid's pitch and its first line from the cabinet's left, bottom and front, and the holes' diameter and depths. These are the defaults. A design has at most one, before its first panel |
 
 ## Hinges
@@ -82,6 +83,14 @@ A design with hinges needs the 32 mm grid. A hinged panel has to be thicker than
 - **Placing them.** Hinges come after all dowels, leaf by leaf in the kit's order, and from the lowest aim up. Each takes the nearest free place within 100 of its aim, the lower on a tie. If there's none, the order is refused with "there's no room for 3 hinges from door 1 onto left_side". Earlier hinges don't move, and no other edge or upright is tried.
 
 Any other reason to refuse an order comes before these two, and then the first leaf that fails is named.
+
+## Shelf pins
+A panel with pins has to be thicker than 8 mm, and none of its faces can be named twice. Lengths here are in millimeters.
+- **The rows.** On each of the panel's parts, each named face gets two rows of holes, 5 across and 8 deep. They're 37 behind the finished front and 37 ahead of the finished back. A row has a hole on each grid line that's at least 100 from the finished bottom and top, even where another part hides it. A part that's too short gets none.
+- **Their order.** A kit lists them part by part: the left face before the right, the front row before the back, and each row from the lowest up. The cut list prints them after the part's other holes.
+- **Holes that are left out.** A pin hole is left out if it wouldn't have board all around it, or if the block around it would touch the block around a dowel's hole, a hinge's or an earlier pin hole. So a row can have gaps, and a panel has to be thicker than 16 to have holes opposite each other in its two faces. A thinner one keeps those on the left.
+
+Pin holes never cause a refusal. The extra shelves aren't in the kit, and pin holes hold up no shelf of the design.
 
 ## Limits of the checks
 - **Tipping.** A shelf's part is loose if it has no dowel hole. Its middle, from left to right, has to lie strictly between the left face of the leftmost upright that it lies on and the right face of the rightmost. Only uprights that are held up themselves count. Otherwise the order is refused with "board would tip", naming the first such part in the kit, unless there's any other reason to refuse it. Weight isn't considered, and a shelf with any dowel isn't checked for tipping.
@@ -104,6 +113,8 @@ These hold for every design and size. They're about a design as it was read, and
 - **No loose shelf tips to the left or right.** The parts can also be put up so that each loose shelf has its middle strictly between the outer faces of the uprights that are already under it. This is checked on every order, and the check is proved to refuse exactly those where they can't.
 - **Every leaf gets its hinges.** It has as many as its height calls for, and no other part has any. Each is on the edge and upright that the rules above choose, with their measurements and its true overlay, and its cup is midway between plate holes on neighboring grid lines. They're listed in the order placed, and each has the nearest place to its aim that the dowels and earlier hinges leave free.
 - **No hinge runs into a part or another hole.** Its holes stay in their boards as a dowel's do, and touch no other hole in the same part. Its arm overlaps no part. Arms aren't checked against each other.
+- **Pin holes are on the grid, and run into nothing.** Each is on a grid line, in a row of a named face, with the measurements above. It stays in its board as a dowel's hole does, and touches no other hole in the same part.
+- **No pin hole is missing.** Every place in a row is drilled, unless it would break out of the board, or run into a dowel's hole, a hinge's or an earlier pin hole. They're listed in the order above.
 - **A refusal's reason is true.** The size is out of range, or no layout meets the relationships, or the panel or parts that it names have that fault. A span that it gives is exact, counting the shelf's uprights whether or not they're held up. The proof stops short in four places:
   - If no layout meets the relationships, it doesn't say which line or panel is blamed, or whether for a mismatch, for sticking out or for having no room.
   - A joint with no room for two dowels is proved to have none beside some sound dowels of the joints before it. `drill_row` proves that of the dowels that it's given, but which lines the earlier joints took is only tested.
@@ -114,16 +125,17 @@ These hold for every design and size. They're about a design as it was read, and
 The claims share a few small definitions with the code, such as a block's faces, an extent's length, looking up a face and which parts the room holds. A slip in one of those would change both, and is left to the tests.
 
 ## What's only tested
-Besides those named above: that good designs compile, the line that an error names, that a design is rightly called invalid or undetermined, the order of a kit's parts, which strip covers the other at a corner, which grid lines a joint uses, that a hinge line changes no part or dowel, the wording of messages, and the C++ code.
+Besides those named above: that good designs compile, the line that an error names, that a design is rightly called invalid or undetermined, the order of a kit's parts, which strip covers the other at a corner, which grid lines a joint uses, that a hinge line changes no part or dowel, that a pins line changes no part, dowel, hinge or refusal, the wording of messages, and the C++ code.
 
 | Test | What it does |
 |-|-|
-| tests/workshop.tests | Compares 4,000 made-up cabinets, half of them hinged, with a plain model: every part, strip, hole and hinge, or the refusal |
+| tests/workshop.tests | Compares 5,000 made-up cabinets with a plain model: every part, strip, hole and hinge, or the refusal. About half are hinged, and 1,000 are cut with and without pins |
 | tests/stacks.tests | Compares made-up relationships with a plain solver |
 | tests/tangles.tests | Compares 2,000 made-up sets of fixed distances with a plain solver, and checks the line that's named |
 | tests/storage_unit.tests | Compares the sample design with a cut list worked out by hand, with and without its hinges |
 | tests/hinges.tests | Hangs the doors of the sample and of a cupboard, at each rule's limits |
+| tests/pins.tests | Drills a box and the sample for shelf pins, at each rule's limits and beside other holes |
 | tests/slips.tests | Makes a designer's slips in the sample design, and mixes its line endings |
-| test/hosts.sh | Runs the C++ tests under a memory checker, and the largest order |
+| test/hosts.sh | Runs the C++ tests under a memory checker, and the largest order with and without pins |
 
-The sample design takes about 10 ms at 100 m wide, and 2 to 7 s at 100 m each way. The time grows with the square of the number of parts.
+The sample design takes about 10 ms at 100 m wide, and 2 to 7 s at 100 m each way. The time grows with the square of the number of parts. With pins on both sides of every bay, that largest order has 1.5 million pin holes, and its cut list takes about 8 s and 450 MB.

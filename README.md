@@ -100,29 +100,33 @@ Pin holes never cause a refusal. The extra shelves aren't in the kit, and pin ho
 
 ## What's proved
 These hold for every design and size. They're about a design as it was read, and reading its text is only tested. The claims are on `Plan` and `Plan.cut` in cabinet.stet, and those on rejecting a design are on `solving_order`.
-- **Nothing is guessed.** A design that compiles has a step for every face, and its relationships allow at most one layout at each size.
+- **Nothing is guessed.** If a design compiles, its solving order finds every face of every panel. At each size, its relationships allow at most one layout of those faces.
 - **Fixed distances agree.** A design only compiles if there's a size at which they all hold, and it's never called contradictory if there is one. So if any order of a design could be built, it isn't called contradictory.
 - **Sizes add up.** A kit has all of the design's parts and no others. They come from a layout of the ordered size in which every thickness, gap and meeting of faces is exact, which is checked on every order. Every part lies inside the ordered size, and at each of the six sides some part is flush, or inset by what the design says.
-- **Dividers and splits add up.** Dividers and their bays fill their opening. A split panel's pieces, and the gaps that its splits ask for, run from one of its ends to the other. It's cut at or over every divider that it passes, if it's split by that divider. Bays and leaves are narrow enough, as few as possible and within 0.1 mm of each other.
-- **Strips add up.** Each part has the strips that its panel asks for. Its cut board and strips fill it exactly, and the sizes given for them are those of the space that they fill.
-- **Holes line up.** A dowel's two holes face each other at one point. That's on a grid line, in the middle of the board's edge, and at least a diameter from the joint's ends. At least half of every hole's depth is in its board, past any strip, and none breaks out of it. The block around one never touches the block around another in the same part.
-- **Every joint gets its dowels.** Wherever a joined edge lies against the panel that it's joined to, the two parts have at least two dowels, and there are no others. A panel that ends at or runs past a part that it's joined to is never left without dowels there.
-- **No parts overlap.** This is checked on every order, and the check is proved to refuse exactly those that do.
-- **No shelf spans too far.** Every point along a shelf is within half of its allowed span of a part that its end is doweled to, or of an upright that it lies on. This is checked on every order too, and the check is proved to refuse exactly those where that's false.
-- **What holds a shelf up is held up too.** The parts can be put up one at a time, from those that the room holds (NOTES.md), so that each shelf keeps to its span on the uprights before it. This is checked on every order, and the check is proved to refuse exactly those where they can't. One part only stands on another if that's right beneath some of it.
-- **No loose shelf tips to the left or right.** The parts can also be put up so that each loose shelf has its middle strictly between the outer faces of the uprights that are already under it. This is checked on every order, and the check is proved to refuse exactly those where they can't.
+- **Dividers and splits add up.** Dividers and their bays fill their opening. A split panel's pieces, and the gaps that its splits ask for, run from one of its ends to the other. It's cut at or over every divider that it passes, if it's split by that divider. An opening's bays are narrow enough, as few as possible and within 0.1 mm of each other. So are the leaves that `wider than` makes of any one piece. Leaves from different pieces can differ: at 1800 mm wide, the sample has one of 590.7 mm and four of about 298.6 mm.
+- **Strips add up.** Each part has the strips that its panel asks for. A board and strips of the sizes given fill the finished part exactly.
+- **Holes line up.** A dowel's two holes face each other at one point. That's on a grid line, in the middle of the board's edge, and at least a diameter from the joint's ends. At least half of every hole's depth is in its board, past any strip, and none breaks out of it. No hole touches another in the same part.
+- **Every joint gets its dowels.** Wherever a joined edge lies against the panel that it's joined to, the two parts have at least two dowels. There are no dowels anywhere else. A panel that ends at or runs past a part that it's joined to is never left without dowels there.
+- **Parts don't overlap, and shelves stay up.** These four rules are checked on every order, and each check is proved to refuse exactly the orders that break its rule.
+  - No two parts overlap.
+  - No shelf spans too far from left to right. Every point along it is within half of its allowed span of an upright that it lies on, or that its end is doweled to.
+  - What holds a shelf up is held up too. The parts that the shelves need can be put up one at a time, each standing on or doweled to an earlier one, so that each shelf keeps to its span on the uprights before it.
+  - No shelf without dowels tips to the left or right. It can be put up with its middle strictly between the outer faces of the uprights that are already under it.
+
+  The last two assume that the room holds up the leftmost and rightmost uprights, even if they hang in the air, and any part but a shelf that's as low as the lowest upright. An upright counts as standing on a part even if only a sliver of it does. Nothing checks that a part is held up unless it's a shelf or a shelf needs it.
 - **Every leaf gets its hinges.** It has as many as its height calls for, and no other part has any. Each is on the edge and upright that the rules above choose, with their measurements and its true overlay, and its cup is midway between plate holes on neighboring grid lines. They're listed in the order placed, and each has the nearest place to its aim that the dowels and earlier hinges leave free.
 - **No hinge runs into a part or another hole.** Its holes stay in their boards as a dowel's do, and touch no other hole in the same part. Its arm overlaps no part. Arms aren't checked against each other.
-- **Pin holes are on the grid, and run into nothing.** Each is on a grid line, in a row of a named face, with the measurements above. It stays in its board as a dowel's hole does, and touches no other hole in the same part.
-- **No pin hole is missing.** Every place in a row is drilled, unless it would break out of the board, or run into a dowel's hole, a hinge's or an earlier pin hole. They're listed in the order above.
-- **A refusal's reason is true.** The size is out of range, or no layout meets the relationships, or the panel or parts that it names have that fault. A span that it gives is exact, counting the shelf's uprights whether or not they're held up. The proof stops short in four places:
+- **Pin holes are on the grid, and run into nothing.** Each is on a grid line, in a row of a named face, with the measurements above. It stays in its board as a dowel's hole does, and touches no other hole in the same part. They're listed in the order above.
+- **A pin hole is only left out where it doesn't fit.** Every place in a row is drilled, unless it would break out of the board, or run into a dowel's hole, a hinge's or an earlier pin hole. That can leave a whole row or face with none.
+- **A refusal's reason is true.** The size is out of range, or no layout meets the relationships, or the panel or parts that it names have that fault. "No room for two dowels" also covers parts that should be joined and don't touch. A span that it gives is exact, counting the shelf's uprights whether or not they're held up. The proof stops short in three places:
   - If no layout meets the relationships, it doesn't say which line or panel is blamed, or whether for a mismatch, for sticking out or for having no room.
-  - A joint with no room for two dowels is proved to have none beside some sound dowels of the joints before it. `drill_row` proves that of the dowels that it's given, but which lines the earlier joints took is only tested.
-  - A shelf that's said to tip is proved to be loose, and to fall by itself or with another. Which of several is named is only tested.
-  - A leaf that can't be hung is proved to be the first such, for some order of the parts and some sound dowels that pass every other check. `hang` proves that of the parts and dowels that it's given, but which lines the joints took is only tested.
-- **No index or sum in this library's own code panics.** Seven assumptions, such as that a name which was checked is still there, are tested at run time, and would end the process if a bug broke them. So would running out of memory.
+  - When there's no room for dowels or hinges, that's proved for some valid choice of the dowels before them. Another choice might have left room.
+  - A shelf that's said to tip is proved to have no dowels, and to fall by itself or with another. Which of several is named is only tested. A leaf that can't be hung is proved to be the first such, though the order of the parts is only tested.
+- **This library's own code never overflows a sum or reads outside a list.** Seven assumptions, such as that a name which was checked is still there, are tested at run time, and would end the process if a bug broke them. So would running out of memory.
 
-The claims share a few small definitions with the code, such as a block's faces, an extent's length, looking up a face and which parts the room holds. A slip in one of those would change both, and is left to the tests.
+Two holes count as touching if the rectangular blocks around them do.
+
+The claims share a few small definitions with the code, such as where a face is, how long a part is and which parts the room holds. A slip in one of those would change both, and is left to the tests.
 
 ## What's only tested
 Besides those named above: that good designs compile, the line that an error names, that a design is rightly called invalid or undetermined, the order of a kit's parts, which strip covers the other at a corner, which grid lines a joint uses, that a hinge line changes no part or dowel, that a pins line changes no part, dowel, hinge or refusal, the wording of messages, and the C++ code.

@@ -143,11 +143,24 @@ test "a row skips a line where it would touch a dowel's hole, but not one that a
   expect rows(kit)[1] == ("l.right at 3630", lines(1010, 6130))
 }
 
-test "a divider's right face goes without holes that would meet its left face's" {
-  (thickness, count) = each(("16.1", 30), ("16", 0))
-  holes = cut("{box}\n{divider.replace("d 19", "d {thickness}")}", width: 12000).pin_holes
-  expect holes.count(hole => hole.face == :left) == 30
-  expect holes.count(hole => hole.face == :right) == count
+// The box with dividers of another thickness, and other pins lines.
+fn divided_box(thickness: Str, pins_lines: Str) -> Text {
+  "{box}\n{divider}".replace("d 19", "d {thickness}").replace("pins d at right, left", pins_lines)
+}
+
+test "a thin divider with pins in both faces has its right face's rows further in" {
+  pins_lines = each("pins d at right, left", "pins d at left\npins d at right")
+  kit = cut(divided_box(each("16", "8.2"), pins_lines), width: 20000)
+  places = ["left at 370", "left at 3430", "right at 690", "right at 3110"]
+  expect kit.pin_holes.size == 120
+  expect rows(kit)
+    == [1, 2].flat_map(number => places.map(place => ("d {number}.{place}", lines(1140, 5620))))
+}
+
+test "a right face's rows don't move on a thicker divider, or one with no pins on the left" {
+  design = each(divided_box("16.1", "pins d at right, left"), divided_box("16", "pins d at right"))
+  expect rows(cut(design, width: 12000)).filter(((name, _)) => name.contains("right"))
+    == [370, 3430].map(z => ("d.right at {z}", lines(1140, 5620)))
 }
 
 // How far from the front the left side's rows are.

@@ -217,6 +217,16 @@ pub spec fn fill_their_rows(
   }
 }
 
+// Whether no face loses a place to a pin hole in its part's other face. A part that's from 101 to
+// 111 mm deep still can, since one face's front row may then be opposite the other's back row.
+pub spec fn spare_the_other_face(holes: [Hole], design: Design, parts: [Part]) -> Bool {
+  every place: Hole {
+    if is_pin_place(place, design, parts) and not 1010 <= parts[place.part].finished.z.length() <= 1110 {
+      every hole in holes { hole.face == place.face or not place.runs_into(hole) }
+    }
+  }
+}
+
 // Whether a place is drilled, or runs into a dowel's hole, a hinge's or an earlier pin's.
 spec fn is_taken(place: Hole, holes: [Hole], dowels: [Dowel], hinges: [Hinge]) -> Bool {
   not is_clear(place, dowels, hinges) or any hole in holes {

@@ -445,7 +445,9 @@ fn pin_bores_for(sketch: Sketch, pieces: [Piece], drilled: [Bore]) -> List<Bore>
     board = sketch.boards.first_where(board => board.name == piece.panel) else panic("it's drawn")
     box = piece.finished
     for face in board.pin_faces.sorted() {
-      for row in [box[4] + 370, box[5] - 370] {
+      is_further_in = face == 1 and board.pin_faces.size == 2 and board.thickness <= 160
+      setback = if is_further_in { 690 } else { 370 }
+      for row in [box[4] + setback, box[5] - setback] {
         for line in sketch.drilling.first_line..box[3] by sketch.drilling.pitch {
           if min(line - box[2], box[3] - line) < 1000 { continue }
           hole = bore(pieces, at, face, [box[face], line, row], 50, 80) else continue

@@ -1,8 +1,7 @@
 # Notes
 
 ## Open questions
-- Is it right to leave out a pin hole that would break rule 4? The ticket asks for as many as a row can take, so one that would run into another hole or break out of the board is left out, and the order is still built. A row then has gaps, as at a hinge's plate, and the other rows keep their holes at that height.
-- Which of two pin holes that would meet should be drilled? It's the one that the kit lists first. So a panel that's 16 mm thick or less, with pins in both faces, gets none on the right that would be opposite one on the left, and a part from 69 to 79 mm deep gets no back row. The faces could take turns on the grid instead, or the design could be rejected.
+None.
 
 ## Rules that must always hold
 1. Panels, edge strips and gaps add up exactly to the size that I ordered, to the tenth of a millimeter.

@@ -86,9 +86,9 @@ Any other reason to refuse an order comes before these two, and then the first l
 
 ## Shelf pins
 A panel with pins has to be thicker than 8 mm, and none of its faces can be named twice. Lengths here are in millimeters.
-- **The rows.** On each of the panel's parts, each named face gets two rows of holes, 5 across and 8 deep. They're 37 behind the finished front and 37 ahead of the finished back. A row has a hole on each grid line that's at least 100 from the finished bottom and top, even where another part hides it. A part that's too short gets none.
+- **The rows.** On each of the panel's parts, each named face gets two rows of holes, 5 across and 8 deep. They're 37 behind the finished front and 37 ahead of the finished back. If the panel is 16 thick or less and has pins in both faces, holes opposite each other would meet, so the right face's rows are 69 from the front and back. A row has a hole on each grid line that's at least 100 from the finished bottom and top, even where another part hides it. A part that's too short gets none.
 - **Their order.** A kit lists them part by part: the left face before the right, the front row before the back, and each row from the lowest up. The cut list prints them after the part's other holes.
-- **Holes that are left out.** A pin hole is left out if it wouldn't have board all around it, or if the block around it would touch the block around a dowel's hole, a hinge's or an earlier pin hole. So a row can have gaps, and a panel has to be thicker than 16 to have holes opposite each other in its two faces. A thinner one keeps those on the left.
+- **Holes that are left out.** A pin hole is left out if it wouldn't have board all around it, or if the block around it would touch the block around a dowel's hole, a hinge's or an earlier pin hole. So a row can have gaps, and a shallow part can lose whole rows. One that's from 69 to 79 deep gets no back row, and rows that are 69 in are both lost to the left face's if it's from 101 to 111 deep.
 
 Pin holes never cause a refusal. The extra shelves aren't in the kit, and pin holes hold up no shelf of the design.
 
@@ -117,7 +117,7 @@ These hold for every design and size. They're about a design as it was read, and
 - **Every leaf gets its hinges.** It has as many as its height calls for, and no other part has any. Each is on the edge and upright that the rules above choose, with their measurements and its true overlay, and its cup is midway between plate holes on neighboring grid lines. They're listed in the order placed, and each has the nearest place to its aim that the dowels and earlier hinges leave free.
 - **No hinge runs into a part or another hole.** Its holes stay in their boards as a dowel's do, and touch no other hole in the same part. Its arm overlaps no part. Arms aren't checked against each other.
 - **Pin holes are on the grid, and run into nothing.** Each is on a grid line, in a row of a named face, with the measurements above. It stays in its board as a dowel's hole does, and touches no other hole in the same part. They're listed in the order above.
-- **A pin hole is only left out where it doesn't fit.** Every place in a row is drilled, unless it would break out of the board, or run into a dowel's hole, a hinge's or an earlier pin hole. That can leave a whole row or face with none.
+- **A pin hole is only left out where it doesn't fit.** Every place in a row is drilled, unless it would break out of the board, or run into a dowel's hole, a hinge's or an earlier pin hole. That can leave a whole row or face with none. But no place is lost to a pin hole in the part's other face, unless the part is from 101 to 111 mm deep.
 - **A refusal's reason is true.** The size is out of range, or no layout meets the relationships, or the panel or parts that it names have that fault. "No room for two dowels" also covers parts that should be joined and don't touch. A span that it gives is exact, counting the shelf's uprights whether or not they're held up. The proof stops short in three places:
   - If no layout meets the relationships, it doesn't say which line or panel is blamed, or whether for a mismatch, for sticking out or for having no room.
   - When there's no room for dowels or hinges, that's proved for some valid choice of the dowels before them. Another choice might have left room.

@@ -20,7 +20,8 @@ import ./src/parse { parse }
 import ./src/part { are_apart, refuse_overlaps }
 import ./src/pieces { cut_parts, follow_design, parts_reach_the_sides, reach_side }
 import ./src/pins {
-  are_clear, are_listed_in_order, are_pin_places, drill_pin_holes, fill_their_rows, spare_the_other_face,
+  are_clear, are_listed_in_order, are_pin_places, drill_pin_holes, fill_their_rows,
+  spare_the_other_face,
 }
 import ./src/reasons { is_true_of }
 import ./src/solving_order {
@@ -125,7 +126,7 @@ export fn Plan.cut(self, ordered: Order) -> Kit fails Refusal {
 
   claim if succeeds {
     are_pin_places(result.pin_holes, @source, result.parts)
-      and are_listed_in_order(result.pin_holes)
+      and are_listed_in_order(result.pin_holes, @source, result.parts)
   }
 
   // A shelf on pins lies level, and no pin hole breaks out or runs into another hole.
@@ -141,7 +142,9 @@ export fn Plan.cut(self, ordered: Order) -> Kit fails Refusal {
     fill_their_rows(result.pin_holes, @source, result.parts, result.dowels, result.hinges)
   }
 
-  claim if succeeds { spare_the_other_face(result.pin_holes, @source, result.parts) }
+  claim if succeeds {
+    spare_the_other_face(result.pin_holes, @source, result.parts)
+  }
 
   claim if fails refusal { is_true_of(refusal, @source, ordered) }
 

@@ -1,6 +1,6 @@
 // Drills the rows of holes for shelf pins. They come last, so they can't move a dowel or a hinge.
 
-import ./design { Design, Drilling, lines_are_a_pitch_apart, pin_depth }
+import ./design { Design, lines_are_a_pitch_apart, pin_depth }
 import ./dowels { Dowel }
 import ./drilled { Drilled, is_clear }
 import ./geometry { Face, Length, Point }
@@ -10,6 +10,7 @@ import ./part { Part }
 
 const pin_diameter = 50
 const row_setback = 370
+const staggered_setback = 690
 const end_margin = 1000
 
 // One of the two rows in a face. The part is given by its index.
@@ -21,7 +22,7 @@ pub fn drill_pin_holes(
   dowels: [Dowel],
   hinges: [Hinge],
 ) -> List<Hole> {
-  claim are_pin_places(result, design, parts) and are_listed_in_order(result)
+  claim are_pin_places(result, design, parts) and are_listed_in_order(result, design, parts)
   claim are_clear(result, dowels, hinges)
   claim fill_their_rows(result, design, parts, dowels, hinges)
 
@@ -33,19 +34,20 @@ pub fn drill_pin_holes(
   var holes = List<Hole>(), drilled = Drilled(dowels, hinges)
   for at, row in rows {
     invariant has_all_holes(drilled, holes, dowels, hinges) and are_clear(holes, dowels, hinges)
-    invariant are_pin_places(holes, design, parts) and are_listed_in_order(holes)
+    invariant are_pin_places(holes, design, parts) and are_listed_in_order(holes, design, parts)
     invariant every hole in holes {
-      every later in at..rows.size { row_number(hole) < rows[later].number() }
+      every later in at..rows.size { row_number(hole, design, parts) < rows[later].number() }
     }
 
     invariant every place: Hole {
       if is_pin_place(place, design, parts) {
-        is_taken(place, holes, dowels, hinges)
-          or any later in at..rows.size { rows[later] == row_of(place) }
+        is_taken(place, holes, design, parts, dowels, hinges)
+          or any later in at..rows.size { rows[later] == row_of(place, design, parts) }
       }
     }
 
-    drill_free(edit holes, edit drilled, places_along(row, parts, design.drilling), dowels, hinges)
+    places = places_along(row, design, parts)
+    drill_free(edit holes, edit drilled, places, design, parts, dowels, hinges)
   }
 
   holes
@@ -56,23 +58,27 @@ fn drill_free(
   edit holes: List<Hole>,
   edit drilled: Drilled,
   places: [Hole],
+  design: Design,
+  parts: [Part],
   dowels: [Dowel],
   hinges: [Hinge],
 ) {
   proved require has_all_holes(drilled, holes, dowels, hinges) and are_clear(holes, dowels, hinges)
-  proved require are_listed_in_order(holes) and are_listed_in_order(places)
+  proved require are_listed_in_order(holes, design, parts)
+    and are_listed_in_order(places, design, parts)
   proved require every place in places {
-    is_taken(place, holes, dowels, hinges) or every hole in holes { comes_before(hole, place) }
+    is_taken(place, holes, design, parts, dowels, hinges)
+      or every hole in holes { comes_before(hole, place, design, parts) }
   }
 
   claim has_all_holes(drilled, holes, dowels, hinges) and are_clear(holes, dowels, hinges)
-  claim are_listed_in_order(holes) and (old holes).is_prefix_of(holes)
+  claim are_listed_in_order(holes, design, parts) and (old holes).is_prefix_of(holes)
   claim every hole in holes { (old holes).has(hole) or places.has(hole) }
-  claim every place in places { is_taken(place, holes, dowels, hinges) }
+  claim every place in places { is_taken(place, holes, design, parts, dowels, hinges) }
 
   for hole in places {
     // Whatever is in the way of a place came before it.
-    prove is_taken(hole, holes, dowels, hinges)
+    prove is_taken(hole, holes, design, parts, dowels, hinges)
       or every other in holes { not hole.runs_into(other) }
     if drilled.is_in_way_of(hole) { continue }
     drilled.add(hole)
@@ -103,53 +109,71 @@ fn rows_of(design: Design, parts: [Part]) -> List<Row> {
 }
 
 // A hole for each grid line of a row where one fits in the board, from the lowest up.
-fn places_along(row: Row, parts: [Part], drilling: Drilling) -> List<Hole> {
+fn places_along(row: Row, design: Design, parts: [Part]) -> List<Hole> {
   require row.part < parts.size
-  claim every hole: Hole { result.has(hole) == is_in(row, hole, parts, drilling) }
-  claim are_listed_in_order(result)
+  claim every hole: Hole { result.has(hole) == is_in(row, hole, design, parts) }
+  claim are_listed_in_order(result, design, parts)
 
-  ends = parts[row.part].finished.y
+  (ends, drilling) = (parts[row.part].finished.y, design.drilling)
+  setback = setback_of(parts[row.part], row.face, design)
   var places = List<Hole>(), height = drilling.line_from(ends.low + end_margin)
   while height <= ends.high - end_margin {
     invariant every hole: Hole {
-      places.has(hole) == (is_in(row, hole, parts, drilling) and hole.position(parts, :y) < height)
+      places.has(hole) == (is_in(row, hole, design, parts) and hole.position(parts, :y) < height)
     }
 
     proof lines_are_a_pitch_apart(drilling, height)
-    if hole_at(height, row, parts) is some(hole) { places.push(hole) }
+    if hole_at(height, setback, row, parts) is some(hole) { places.push(hole) }
     height += drilling.pitch
   }
 
   places
 }
 
-fn hole_at(height: Length, row: Row, parts: [Part]) -> Hole? {
+// In a board that's too thin for holes opposite each other, the right face's rows are further in.
+fn setback_of(upright: Part, face: Face, design: Design) -> Length {
+  is_opposite_pins = face == :right
+    and design.panels.get(upright.panel) is some(panel)
+    and panel.pin_faces.has(:left)
+  is_thin = upright.finished.x.length() <= 2 * pin_depth
+  if is_opposite_pins and is_thin { staggered_setback } else { row_setback }
+}
+
+fn hole_at(height: Length, setback: Length, row: Row, parts: [Part]) -> Hole? {
   require row.part < parts.size
   claim every hole: Hole {
-    (result == hole) == (lines_up_with(row, hole, parts) and hole.position(parts, :y) == height)
+    (result == hole)
+      == (lines_up_with(row, setback, hole, parts) and hole.position(parts, :y) == height)
   }
 
   upright = parts[row.part].finished
-  z = if row.is_at_back { upright.z.high - row_setback } else { upright.z.low + row_setback }
+  z = if row.is_at_back { upright.z.high - setback } else { upright.z.low + setback }
   opening = Point { x: upright.position_of(row.face), y: height, z: try Length.of(z) }
   Hole.at(opening, parts, row.part, row.face, pin_diameter, pin_depth)
 }
 
-// Whether a hole suits a pin, stays in its board, and is at this row's distance from its edge. This
-// and `is_in` give the measurements again, so that a slip in a constant can't change the claims.
-spec fn lines_up_with(row: Row, hole: Hole, parts: [Part]) -> Bool {
+// Whether a hole suits a pin, stays in its board, and is this far from its row's edge. This and the
+// next two give the measurements again, so that a slip in a constant can't change the claims.
+spec fn lines_up_with(row: Row, setback: Int, hole: Hole, parts: [Part]) -> Bool {
   hole.is_sound(parts)
     and hole.part == row.part
     and hole.face == row.face
     and hole.diameter == 50
     and hole.depth == 80
     and hole.center.z
-      == if row.is_at_back { parts[row.part].finished.z.length() - 370 } else { 370 }
+      == if row.is_at_back { parts[row.part].finished.z.length() - setback } else { setback }
 }
 
-spec fn is_in(row: Row, hole: Hole, parts: [Part], drilling: Drilling) -> Bool {
-  lines_up_with(row, hole, parts)
-    and drilling.has_line_at(hole.position(parts, :y))
+spec fn setback_in(part: Size, face: Face, design: Design, parts: [Part]) -> Int {
+  is_staggered = face == :right
+    and is_asked_for(part, :left, design, parts)
+    and parts[part].finished.x.length() <= 160
+  if is_staggered { 690 } else { 370 }
+}
+
+spec fn is_in(row: Row, hole: Hole, design: Design, parts: [Part]) -> Bool {
+  lines_up_with(row, setback_in(row.part, row.face, design, parts), hole, parts)
+    and design.drilling.has_line_at(hole.position(parts, :y))
     and 1000 <= hole.center.y <= parts[row.part].finished.y.length() - 1000
 }
 
@@ -163,14 +187,15 @@ spec fn is_asked_for(part: Size, face: Face, design: Design, parts: [Part]) -> B
 spec fn is_pin_place(hole: Hole, design: Design, parts: [Part]) -> Bool {
   hole.face.axis == :x
     and is_asked_for(hole.part, hole.face, design, parts)
-    and is_in(row_of(hole), hole, parts, design.drilling)
+    and is_in(row_of(hole, design, parts), hole, design, parts)
 }
 
-// The two rows of a part that's 74 mm deep are in one place, which counts as the front one.
-spec fn row_of(hole: Hole) -> Row {
+// If a face's two rows are in one place, that counts as the front one.
+spec fn row_of(hole: Hole, design: Design, parts: [Part]) -> Row {
   require hole.face.axis == :x
 
-  Row { part: hole.part, face: hole.face, is_at_back: hole.center.z != 370 }
+  is_at_back = hole.center.z != setback_in(hole.part, hole.face, design, parts)
+  Row { part: hole.part, face: hole.face, is_at_back }
 }
 
 // A kit lists its rows by this number.
@@ -178,22 +203,23 @@ spec fn Row.number(self) -> Int {
   4 * @part + (if @face == :left { 0 } else { 2 }) + if @is_at_back { 1 } else { 0 }
 }
 
-spec fn row_number(hole: Hole) -> Int {
-  if hole.face.axis == :x { row_of(hole).number() } else { -1 }
+spec fn row_number(hole: Hole, design: Design, parts: [Part]) -> Int {
+  if hole.face.axis == :x { row_of(hole, design, parts).number() } else { -1 }
 }
 
-spec fn comes_before(hole: Hole, other: Hole) -> Bool {
-  row_number(hole) < row_number(other)
-    or (row_number(hole) == row_number(other) and hole.center.y < other.center.y)
+spec fn comes_before(hole: Hole, other: Hole, design: Design, parts: [Part]) -> Bool {
+  row_number(hole, design, parts) < row_number(other, design, parts)
+    or (row_number(hole, design, parts) == row_number(other, design, parts)
+      and hole.center.y < other.center.y)
 }
 
 pub spec fn are_pin_places(holes: [Hole], design: Design, parts: [Part]) -> Bool {
   every hole in holes { is_pin_place(hole, design, parts) }
 }
 
-pub spec fn are_listed_in_order(holes: [Hole]) -> Bool {
+pub spec fn are_listed_in_order(holes: [Hole], design: Design, parts: [Part]) -> Bool {
   every at, hole in holes {
-    every earlier in 0..at { comes_before(holes[earlier], hole) }
+    every earlier in 0..at { comes_before(holes[earlier], hole, design, parts) }
   }
 }
 
@@ -213,7 +239,7 @@ pub spec fn fill_their_rows(
   hinges: [Hinge],
 ) -> Bool {
   every place: Hole {
-    if is_pin_place(place, design, parts) { is_taken(place, holes, dowels, hinges) }
+    if is_pin_place(place, design, parts) { is_taken(place, holes, design, parts, dowels, hinges) }
   }
 }
 
@@ -221,16 +247,24 @@ pub spec fn fill_their_rows(
 // 111 mm deep still can, since one face's front row may then be opposite the other's back row.
 pub spec fn spare_the_other_face(holes: [Hole], design: Design, parts: [Part]) -> Bool {
   every place: Hole {
-    if is_pin_place(place, design, parts) and not 1010 <= parts[place.part].finished.z.length() <= 1110 {
+    if is_pin_place(place, design, parts)
+        and not 1010 <= parts[place.part].finished.z.length() <= 1110 {
       every hole in holes { hole.face == place.face or not place.runs_into(hole) }
     }
   }
 }
 
 // Whether a place is drilled, or runs into a dowel's hole, a hinge's or an earlier pin's.
-spec fn is_taken(place: Hole, holes: [Hole], dowels: [Dowel], hinges: [Hinge]) -> Bool {
+spec fn is_taken(
+  place: Hole,
+  holes: [Hole],
+  design: Design,
+  parts: [Part],
+  dowels: [Dowel],
+  hinges: [Hinge],
+) -> Bool {
   not is_clear(place, dowels, hinges) or any hole in holes {
-    hole == place or (comes_before(hole, place) and place.runs_into(hole))
+    hole == place or (comes_before(hole, place, design, parts) and place.runs_into(hole))
   }
 }
 

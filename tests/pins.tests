@@ -188,6 +188,25 @@ test setbacks {
   300, "0.1"   => []
 }
 
+// How far from the front the right face's rows are, in a thin side with pins in both faces.
+fn staggered_setbacks(depth: Int) -> List<Int> {
+  design = "{box.replace("r 19", "r 16")}\npins l at left, right"
+  kit = cut("drill grid 10 from 0 dowel 4 edge 20 face 12\n{design}", height: 2000, depth: depth)
+  kit.pin_holes.filter(hole => hole.face == :right).map(hole => Int(hole.center.z))
+}
+
+// In a shallow part, they can still meet each other or the left face's.
+test staggered_setbacks {
+  1431 => [690, 741]
+  1430 => [690]
+  1380 => [690]
+  1111 => [690, 421]
+  1110 => []
+  1010 => []
+  1009 => [690, 319]
+  715  => []
+}
+
 test "a row takes every other line of a grid that's too fine for its holes" {
   (pitch, last, step) = each(("5.1", 6151, 51), ("5", 6200, 100))
   kit = cut(on_grid("{pitch} from 100").replace("dowel 8", "dowel 4"))

@@ -237,7 +237,8 @@ pub fn draw_pinned_sketch(edit rng: random.Rng) -> Sketch {
     for edit each in sketch.boards {
       each.hinging = none
       if each.name == "lower" {
-        each.faces[4] = each.faces[5] - around(edit rng, [300, 395, 690, 740, 790])
+        each.faces[4] =
+          each.faces[5] - around(edit rng, [300, 395, 690, 715, 740, 790, 1010, 1060, 1110, 1380])
       }
     }
   }

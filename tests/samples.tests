@@ -37,8 +37,8 @@ pub fn cupboard() -> Text {
 }
 
 // What comes of an order, whose size is in tenths of a millimeter.
-pub fn answer(design: Str, width: Int = 8000, height: Int = 7200) -> Text {
+pub fn answer(design: Str, width: Int = 8000, height: Int = 7200, depth: Int = 4000) -> Text {
   plan = Plan.compile(design) catch error { return "{error.mistake}, {error}" }
-  kit = plan.cut(Order { width, height, depth: 4000 }) catch refusal { return "{refusal}" }
+  kit = plan.cut(Order { width, height, depth }) catch refusal { return "{refusal}" }
   "{kit.parts.size} parts, {kit.dowels.size} dowels"
 }

@@ -24,6 +24,7 @@ import ./src/pins {
   spare_the_other_face,
 }
 import ./src/reasons { is_true_of }
+import ./src/seams { overhang_only_outward, seams_are_held }
 import ./src/solving_order {
   finds_every_face, is_drawn_from, is_in_order, reaches_every_side, solving_order,
 }
@@ -46,6 +47,7 @@ pub type Refusal = order.Refusal
 pub type Pair = order.Pair
 pub type LongSpan = order.LongSpan
 pub type CrampedLeaf = order.CrampedLeaf
+pub type ShelfEnd = order.ShelfEnd
 
 pub type Part = part.Part
 pub type CutSize = part.CutSize
@@ -110,6 +112,11 @@ export fn Plan.cut(self, ordered: Order) -> Kit fails Refusal {
   claim if succeeds { are_held_up(@source, result.parts, result.dowels) }
   claim if succeeds { shelves_stand(@source, result.parts, result.dowels) }
   claim if succeeds { shelves_balance(@source, result.parts, result.dowels) }
+  claim if succeeds {
+    seams_are_held(result.parts.size, @source, result.parts, result.dowels)
+  }
+
+  claim if succeeds { overhang_only_outward(@source, result.parts, result.dowels) }
   claim if succeeds {
     every each in result.parts { each.adds_up() }
   }

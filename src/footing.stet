@@ -129,6 +129,13 @@ fn would_stay(
     or standing.any(other => joined.has((at, other)) or joined.has((other, at)))
 }
 
+// Whether a part is among some that can be put up one at a time.
+pub spec fn can_stand(at: Size, design: Design, parts: [Part], dowels: [Dowel]) -> Bool {
+  any sequence: List<Size> {
+    can_be_put_up(sequence, design, parts, dowels) and sequence.has(at)
+  }
+}
+
 // Whether every shelf is among some parts that can be put up one at a time.
 pub spec fn shelves_stand(design: Design, parts: [Part], dowels: [Dowel]) -> Bool {
   any sequence: List<Size> {

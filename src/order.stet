@@ -50,6 +50,9 @@ pub data LongSpan { shelf: Text, span: Int, allowed: Length }
 // A leaf that needs this many hinges, and has no place on its upright for one of them.
 pub data CrampedLeaf { leaf: Text, upright: Text, hinges: Size }
 
+// The left or right end of one of a shelf's parts.
+pub data ShelfEnd { shelf: Text, end: Face }
+
 // C callers know these by number, so a new one goes last.
 pub type Refusal =
   // The width, height or depth isn't from 0.1 mm to 100 m.
@@ -72,6 +75,8 @@ pub type Refusal =
   // Neither edge of this leaf is at an upright that may carry it.
   | nothing_to_hang_on(Text)
   | no_room_for_hinges(CrampedLeaf)
+  // A split made this end, and nothing holds it up.
+  | unsupported_end(ShelfEnd)
 
 pub Refusal is Shown {
   fn text(self) -> Text {
@@ -88,6 +93,7 @@ pub Refusal is Shown {
       :nothing_to_hang_on(leaf) => "{leaf} has nothing to hang on"
       :no_room_for_hinges(cramped) =>
         "there's no room for {cramped.hinges} hinges from {cramped.leaf} onto {cramped.upright}"
+      :unsupported_end(free) => "nothing holds up the {free.end} end of {free.shelf}"
     }
   }
 }

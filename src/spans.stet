@@ -213,7 +213,13 @@ spec fn spans_at_most(span: Int, shelf: Int, parts: [Part], dowels: [Dowel]) -> 
   }
 }
 
-spec fn is_held_near(point: Int, span: Int, shelf: Int, parts: [Part], dowels: [Dowel]) -> Bool {
+pub spec fn is_held_near(
+  point: Int,
+  span: Int,
+  shelf: Int,
+  parts: [Part],
+  dowels: [Dowel],
+) -> Bool {
   require 0 <= shelf < parts.size
 
   any at, part in parts {

@@ -1,7 +1,9 @@
 // Builds made-up cabinets in a slow, plain way, from what README.md and NOTES.md say. The library
 // has to give the same kit, or refuse for the same reason. The model uses none of its code.
 
-import cabinet { Block, CrampedLeaf, Drilling, Hinge, Hole, LongSpan, Pair, Part, Plan, Refusal }
+import cabinet {
+  Block, CrampedLeaf, Drilling, Face, Hinge, Hole, LongSpan, Pair, Part, Plan, Refusal, ShelfEnd,
+}
 import random
 import ./sketches {
   Board, Cut, Faces, Join, Sketch, draw_hinged_sketch, draw_pinned_sketch, draw_sketch,
@@ -438,6 +440,27 @@ fn fittings_for(sketch: Sketch, pieces: [Piece], dowels: [[Bore; 2]]) -> List<Fi
   fittings
 }
 
+// Any end of a shelf's piece that isn't an end of its whole board was made by a split.
+fn check_seams(sketch: Sketch, pieces: [Piece], dowels: [[Bore; 2]]) {
+  is_up = put_up(sketch, pieces, dowels)
+  for at, piece in pieces {
+    board = sketch.boards.first_where(board => board.name == piece.panel) else panic("it's drawn")
+    if board.span is none { continue }
+
+    under = supports_for(at, pieces, [])
+    for end in 0..2 {
+      if piece.finished[end] == board.faces[end] { continue }
+      reaching = under.filter(
+        other => [-1, 1][end] * (pieces[other].finished[end] - piece.finished[end]) >= 0
+      )
+      own = dowels.filter(dowel => dowel[0].piece == at and dowel[0].face == end)
+      if not (reaching + own.map(dowel => dowel[1].piece)).any(other => is_up[other]) {
+        fail Refusal.unsupported_end(ShelfEnd { shelf: piece.name, end: Face.all[end] })
+      }
+    }
+  }
+}
+
 // Tries every line of the grid in each row, against every hole so far.
 fn pin_bores_for(sketch: Sketch, pieces: [Piece], drilled: [Bore]) -> List<Bore> {
   var bores = List<Bore>()
@@ -472,6 +495,7 @@ fn by_model(sketch: Sketch) -> Outcome {
     check_spans(sketch, pieces, dowels)
     check_footing(sketch, pieces, dowels)
     fittings = fittings_for(sketch, pieces, dowels)
+    check_seams(sketch, pieces, dowels)
     drilled = dowels.flat_map(dowel => dowel) + fittings.flat_map(fitting => fitting.holes)
     Outcome.built(pieces, dowels, fittings, pin_bores_for(sketch, pieces, drilled))
   } catch refusal {
@@ -542,11 +566,12 @@ test "the library agrees with the model on many cabinets of each outcome" {
       :refused(:unsupported(_)) => "unsupported"
       :refused(:long_span(_)) => "long span"
       :refused(:tips(_)) => "tips"
+      :refused(:unsupported_end(_)) => "unsupported end"
       else => "other"
     })
   }
 
-  expect counts.size == 8 and counts.values().all(count => count >= 10)
+  expect counts.size == 9 and counts.values().all(count => count >= 10)
 }
 
 test "a made-up cabinet's leaves get the hinges that the model gives" (seed: u64) {

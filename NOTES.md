@@ -19,6 +19,7 @@ None.
 13. Hinges never change a part or a dowel.
 14. Every pin hole is on a grid line, so that a shelf on pins lies level.
 15. Pin holes never change a part, a dowel or a hinge, and a design without them keeps every answer.
+16. I never get a shelf with a split end that nothing holds up.
 
 ## Other rules that a user would notice
 - A design's lines can end in LF, CR LF or CR, in any mix.

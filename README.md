@@ -82,7 +82,7 @@ A design with hinges needs the 32 mm grid. A hinged panel has to be thicker than
 - **How many.** A leaf up to 900 high gets 2, up to 1600 gets 3, up to 2000 gets 4, and a taller one 5. The outer cups aim for 100 from its ends, or a quarter of its height if that's less, and the others evenly between. The quarter and the aims are rounded down to a tenth.
 - **Placing them.** Hinges come after all dowels, leaf by leaf in the kit's order, and from the lowest aim up. Each takes the nearest free place within 100 of its aim, the lower on a tie. If there's none, the order is refused with "there's no room for 3 hinges from door 1 onto left_side". Earlier hinges don't move, and no other edge or upright is tried.
 
-Any other reason to refuse an order comes before these two, and then the first leaf that fails is named.
+Any other reason to refuse an order, except a seam, comes before these two, and then the first leaf that fails is named.
 
 ## Shelf pins
 A panel with pins has to be thicker than 8 mm, and none of its faces can be named twice. Lengths here are in millimeters.
@@ -93,7 +93,8 @@ A panel with pins has to be thicker than 8 mm, and none of its faces can be name
 Pin holes never cause a refusal. The extra shelves aren't in the kit, and pin holes hold up no shelf of the design.
 
 ## Limits of the checks
-- **Tipping.** A shelf's part is loose if it has no dowel hole. Its middle, from left to right, has to lie strictly between the left face of the leftmost upright that it lies on and the right face of the rightmost. Only uprights that are held up themselves count. Otherwise the order is refused with "board would tip", naming the first such part in the kit, unless there's any other reason to refuse it. Weight isn't considered, and a shelf with any dowel isn't checked for tipping.
+- **Tipping.** A shelf's part is loose if it has no dowel hole. Its middle, from left to right, has to lie strictly between the left face of the leftmost upright that it lies on and the right face of the rightmost. Only uprights that are held up themselves count. Otherwise the order is refused with "board would tip", naming the first such part in the kit, unless there's any reason other than a hinge or a seam to refuse it. Weight isn't considered, and a shelf with any dowel isn't checked for tipping.
+- **Seams.** Each end that a split makes in a `shelf` has to be doweled to an upright, or lie on one that reaches at least to that end and crosses the middle of the shelf's depth. That upright has to be held up itself, if only by the same shelf. Otherwise the order is refused with "nothing holds up the right end of top 1", naming the first such part in the kit, and its left end before its right. Every other reason to refuse it comes first. An end only has to lie on 0.1 mm of the upright. A shelf's two outer ends may overhang, and other panels' seams aren't checked.
 - **Contradictions.** A design is rejected as contradictory if its fixed distances disagree at every size from 0.1 mm to 100 m. Those are its thicknesses, its dividers' openings, and its `size`, `flush`, `inset`, `meet`, `join` and `gap` lines. The error gives one of the lines that disagree. Disagreements that involve `space`, and panels that never have room, are left to each order, so such a design can compile and have every order refused.
 - **Arms that meet.** A hinge's arm only has to be clear of parts, so two arms can overlap, as when they face each other in a bay under 60 mm wide. Those of one leaf never do.
 - **Arms that stick out.** An arm doesn't have to stay inside the ordered size, so it can reach out of a cabinet that has no back, bottom or top there.
@@ -107,13 +108,14 @@ These hold for every design and size. They're about a design as it was read, and
 - **Strips add up.** Each part has the strips that its panel asks for. A board and strips of the sizes given fill the finished part exactly.
 - **Holes line up.** A dowel's two holes face each other at one point. That's on a grid line, in the middle of the board's edge, and at least a diameter from the joint's ends. At least half of every hole's depth is in its board, past any strip, and none breaks out of it. No hole touches another in the same part.
 - **Every joint gets its dowels.** Wherever a joined edge lies against the panel that it's joined to, the two parts have at least two dowels. There are no dowels anywhere else. A panel that ends at or runs past a part that it's joined to is never left without dowels there.
-- **Parts don't overlap, and shelves stay up.** These four rules are checked on every order, and each check is proved to refuse exactly the orders that break its rule.
+- **Parts don't overlap, and shelves stay up.** These five rules are checked on every order, and each check is proved to refuse exactly the orders that break its rule.
   - No two parts overlap.
   - No shelf spans too far from left to right. Every point along it is within half of its allowed span of an upright that it lies on, or that its end is doweled to.
   - What holds a shelf up is held up too. The parts that the shelves need can be put up one at a time, each standing on or doweled to an earlier one, so that each shelf keeps to its span on the uprights before it.
   - No shelf without dowels tips to the left or right. It can be put up with its middle strictly between the outer faces of the uprights that are already under it.
+  - No shelf has a seam in mid-air. Each end that faces another piece of the same shelf is doweled to an upright that's held up, or lies on one that reaches to that end.
 
-  The last two assume that the room holds up the leftmost and rightmost uprights, even if they hang in the air, and any part but a shelf that's as low as the lowest upright. An upright counts as standing on a part even if only a sliver of it does. Nothing checks that a part is held up unless it's a shelf or a shelf needs it.
+  The last three assume that the room holds up the leftmost and rightmost uprights, even if they hang in the air, and any part but a shelf that's as low as the lowest upright. An upright counts as standing on a part even if only a sliver of it does. Nothing checks that a part is held up unless it's a shelf or a shelf needs it.
 - **Every leaf gets its hinges.** It has as many as its height calls for, and no other part has any. Each is on the edge and upright that the rules above choose, with their measurements and its true overlay, and its cup is midway between plate holes on neighboring grid lines. They're listed in the order placed, and each has the nearest place to its aim that the dowels and earlier hinges leave free.
 - **No hinge runs into a part or another hole.** Its holes stay in their boards as a dowel's do, and touch no other hole in the same part. Its arm overlaps no part. Arms aren't checked against each other.
 - **Pin holes are on the grid, and run into nothing.** Each is on a grid line, in a row of a named face, with the measurements above. It stays in its board as a dowel's hole does, and touches no other hole in the same part. They're listed in the order above.
@@ -121,7 +123,7 @@ These hold for every design and size. They're about a design as it was read, and
 - **A refusal's reason is true.** The size is out of range, or no layout meets the relationships, or the panel or parts that it names have that fault. "No room for two dowels" also covers parts that should be joined and don't touch. A span that it gives is exact, counting the shelf's uprights whether or not they're held up. The proof stops short in three places:
   - If no layout meets the relationships, it doesn't say which line or panel is blamed, or whether for a mismatch, for sticking out or for having no room.
   - When there's no room for dowels or hinges, that's proved for some valid choice of the dowels before them. Another choice might have left room.
-  - A shelf that's said to tip is proved to have no dowels, and to fall by itself or with another. Which of several is named is only tested. A leaf that can't be hung is proved to be the first such, though the order of the parts is only tested.
+  - A shelf that's said to tip is proved to have no dowels, and to fall by itself or with another. Which of several is named is only tested. A leaf that can't be hung, or a split end that nothing holds up, is proved to be the first such, though the order of the parts is only tested.
 - **This library's own code never overflows a sum or reads outside a list.** Seven assumptions, such as that a name which was checked is still there, are tested at run time, and would end the process if a bug broke them. So would running out of memory.
 
 Two holes count as touching if the rectangular blocks around them do.
@@ -133,12 +135,13 @@ Besides those named above: that good designs compile, the line that an error nam
 
 | Test | What it does |
 |-|-|
-| tests/workshop.tests | Compares 5,000 made-up cabinets with a plain model: every part, strip, hole and hinge, or the refusal. About half are hinged, and 1,000 are cut with and without pins |
+| tests/workshop.tests | Compares 6,000 made-up cabinets with a plain model: every part, strip, hole and hinge, or the refusal. About half are hinged, and 1,000 are cut with and without pins |
 | tests/stacks.tests | Compares made-up relationships with a plain solver |
 | tests/tangles.tests | Compares 2,000 made-up sets of fixed distances with a plain solver, and checks the line that's named |
 | tests/storage_unit.tests | Compares the sample design with a cut list worked out by hand, with and without its hinges |
 | tests/hinges.tests | Hangs the doors of the sample and of a cupboard, at each rule's limits |
 | tests/pins.tests | Drills a box and the sample for shelf pins, at each rule's limits and beside other holes |
+| tests/seams.tests | Splits the shelves of a box and the sample, with uprights at each limit of holding their ends |
 | tests/slips.tests | Makes a designer's slips in the sample design, and mixes its line endings |
 | test/hosts.sh | Runs the C++ tests under a memory checker, and the largest order with and without pins |
 

@@ -9,7 +9,7 @@ must only panic explicitly
 import ./src/design
 import ./src/distances { distances_agree }
 import ./src/dowels { are_joined, are_sound, drill }
-import ./src/footing { refuse_hanging_supports, refuse_tipping, shelves_balance, shelves_stand }
+import ./src/footing { refuse_tipping, shelves_balance, shelves_stand, standing_parts }
 import ./src/geometry
 import ./src/hanging { are_all_there, are_placed_in_turn, hang, run_into_nothing }
 import ./src/hinge
@@ -24,7 +24,9 @@ import ./src/pins {
   spare_the_other_face,
 }
 import ./src/reasons { is_true_of }
-import ./src/seams { overhang_only_outward, seams_are_held }
+import ./src/seams {
+  held_seams_do_not_overhang, overhang_only_outward, refuse_unsupported_ends, seams_are_held,
+}
 import ./src/solving_order {
   finds_every_face, is_drawn_from, is_in_order, reaches_every_side, solving_order,
 }
@@ -161,9 +163,11 @@ export fn Plan.cut(self, ordered: Order) -> Kit fails Refusal {
   refuse_overlaps(parts)
   drilled = drill(@source.joints, parts, @source.drilling)
   refuse_long_spans(@source, parts, drilled)
-  refuse_hanging_supports(@source, parts, drilled)
+  standing = standing_parts(@source, parts, drilled)
   refuse_tipping(@source, parts, drilled)
   hinges = hang(@source, parts, drilled)
+  refuse_unsupported_ends(standing, @source, parts, drilled)
+  proof held_seams_do_not_overhang(@source, parts, drilled)
   pin_holes = drill_pin_holes(@source, parts, drilled, hinges)
   Kit { parts, dowels: drilled, hinges, pin_holes }
 }

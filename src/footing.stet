@@ -9,12 +9,17 @@ import ./order { Refusal }
 import ./part { Part }
 import ./spans { are_held_up, holds_up, is_spanned_by, keeps_span_on, supports_of }
 
-pub fn refuse_hanging_supports(design: Design, parts: [Part], dowels: [Dowel]) fails Refusal {
+// The indexes of all of the parts that are held up, which have to include every shelf.
+pub fn standing_parts(design: Design, parts: [Part], dowels: [Dowel]) -> List<Size> fails Refusal {
   proved require every dowel in dowels { dowel.is_sound(parts, design.drilling) }
   proved require are_held_up(design, parts, dowels)
   claim succeeds == shelves_stand(design, parts, dowels)
   claim if fails refusal { names_hanging_support(refusal, design, parts, dowels) }
   claim never panics
+
+  claim if succeeds {
+    every at: Size { result.has(at) == can_stand(at, design, parts, dowels) }
+  }
 
   standing = put_up([], design, parts, dowels)
   for at, shelf in parts {
@@ -30,6 +35,8 @@ pub fn refuse_hanging_supports(design: Design, parts: [Part], dowels: [Dowel]) f
       else panic("a shelf stands if all of its supports do")
     fail :unsupported(parts[hanging].name)
   }
+
+  standing
 }
 
 pub fn refuse_tipping(design: Design, parts: [Part], dowels: [Dowel]) fails Refusal {

@@ -3,11 +3,13 @@
 import ./design { Design }
 import ./dowels { Dowel, are_joined, are_sound, names_loose_joint }
 import ./footing { names_hanging_support, names_tipping_shelf, shelves_balance, shelves_stand }
-import ./hanging { names_unhung_leaf }
+import ./hanging { are_all_there, are_placed_in_turn, names_unhung_leaf }
+import ./hinge { Hinge }
 import ./layout { Layout }
 import ./order { Order, Refusal }
 import ./part { Part, are_apart, names_overlap }
 import ./pieces { follow_design, names_unfit_panel }
+import ./seams { names_unsupported_end }
 import ./spans { are_held_up, names_weak_shelf }
 
 pub spec fn is_true_of(refusal: Refusal, design: Design, ordered: Order) -> Bool {
@@ -37,14 +39,24 @@ spec fn is_true_of_parts(refusal: Refusal, design: Design, parts: [Part]) -> Boo
           or (shelves_stand(design, parts, dowels)
             and names_tipping_shelf(refusal, design, parts, dowels))
           or (is_ready_for_hinges(design, parts, dowels)
-            and names_unhung_leaf(refusal, design, parts, dowels)))
+            and names_unhung_leaf(refusal, design, parts, dowels))
+          or (gets_its_hinges(design, parts, dowels)
+            and names_unsupported_end(refusal, design, parts, dowels)))
     }
 }
 
-// Any other reason comes before a leaf that can't be hung.
+// Any other reason but a split end comes before a leaf that can't be hung.
 spec fn is_ready_for_hinges(design: Design, parts: [Part], dowels: [Dowel]) -> Bool {
   are_apart(parts)
     and are_held_up(design, parts, dowels)
     and shelves_stand(design, parts, dowels)
     and shelves_balance(design, parts, dowels)
+}
+
+// Every other reason comes before a split end that nothing holds up.
+spec fn gets_its_hinges(design: Design, parts: [Part], dowels: [Dowel]) -> Bool {
+  is_ready_for_hinges(design, parts, dowels) and any hinges: List<Hinge> {
+    are_all_there(hinges, parts.size, design, parts)
+      and are_placed_in_turn(hinges, design, parts, dowels)
+  }
 }

@@ -146,6 +146,16 @@ fn Sketch.loosen_middle(edit self, edit rng: random.Rng) {
   @joins.retain(join => join.board != "middle" and join.into != "middle")
 }
 
+// The first carcass, with a top that's a split shelf. Its pieces lie on the `upper` dividers.
+pub fn draw_seamed_sketch(edit rng: random.Rng) -> Sketch {
+  var sketch = draw_sketch(edit rng)
+  edit top = sketch.boards.first_where(board => board.name == "top") else panic("it's drawn")
+  top.span = 400
+  top.cuts = [draw_cut(edit rng)]
+  sketch.joins.retain(join => join.into != "top")
+  sketch
+}
+
 fn one_of(edit rng: random.Rng, choices: [Int]) -> Int { choices[rng.below(choices.size)] }
 
 // One of some lengths, or now and then a tenth more or less.

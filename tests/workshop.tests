@@ -6,7 +6,8 @@ import cabinet {
 }
 import random
 import ./sketches {
-  Board, Cut, Faces, Join, Sketch, draw_hinged_sketch, draw_pinned_sketch, draw_sketch,
+  Board, Cut, Faces, Join, Sketch, draw_hinged_sketch, draw_pinned_sketch, draw_seamed_sketch,
+  draw_sketch,
 }
 
 // A part. `cut` is its length, width and thickness, and a strip is its face, length and thickness.
@@ -552,8 +553,8 @@ test "a made-up cabinet gets the kit or the refusal that the model gives" (seed:
 
 test "the library agrees with the model on many cabinets of each outcome" {
   var rng = random.new(1), counts = Map<Text, Int>()
-  for _ in 0..2_000 {
-    sketch = draw_sketch(edit rng)
+  for at in 0..3_000 {
+    sketch = if at < 2_000 { draw_sketch(edit rng) } else { draw_seamed_sketch(edit rng) }
     outcome = by_library(sketch)
     expect outcome == by_model(sketch)
     counts.increment(match outcome {

@@ -65,7 +65,8 @@ void a_bad_order_is_refused(const cabinet::Plan &plan) {
 static_assert(cabinet_Refusal_bad_size == 0 && cabinet_Refusal_mismatch == 1 && cabinet_Refusal_outside == 2 &&
               cabinet_Refusal_too_small == 3 && cabinet_Refusal_overlap == 4 && cabinet_Refusal_loose_joint == 5 &&
               cabinet_Refusal_unsupported == 6 && cabinet_Refusal_long_span == 7 && cabinet_Refusal_tips == 8 &&
-              cabinet_Refusal_nothing_to_hang_on == 9 && cabinet_Refusal_no_room_for_hinges == 10);
+              cabinet_Refusal_nothing_to_hang_on == 9 && cabinet_Refusal_no_room_for_hinges == 10 &&
+              cabinet_Refusal_unsupported_end == 11);
 
 void a_shelf_that_would_tip_is_named() {
   cabinet::Plan post(R"(
@@ -89,6 +90,14 @@ void a_leaf_that_cannot_be_hung_is_named(std::string design) {
   auto loose = thrown_by<cabinet::Refused>([&] { cabinet::Plan(design).cut({16000, 7200, 4200}); });
   EXPECT(loose.refusal->kind == cabinet_Refusal_nothing_to_hang_on);
   EXPECT(view(loose.refusal->nothing_to_hang_on) == "door 2");
+}
+
+void a_seam_in_mid_air_is_named(const std::string &design) {
+  cabinet::Plan plan(design + "split top wider than 2800");
+  auto refused = thrown_by<cabinet::Refused>([&] { plan.cut({40000, 11000, 4200}); });
+  EXPECT(refused.refusal->kind == cabinet_Refusal_unsupported_end);
+  const cabinet_ShelfEnd &named = refused.refusal->unsupported_end;
+  EXPECT(view(named.shelf) == "top 1" && named.end == cabinet_Face_right);
 }
 
 void holes_line_up(const cabinet::Plan &plan) {
@@ -148,6 +157,7 @@ int main(int count, char **arguments) {
   a_bad_order_is_refused(plan);
   a_shelf_that_would_tip_is_named();
   a_leaf_that_cannot_be_hung_is_named(design.str());
+  a_seam_in_mid_air_is_named(design.str());
   holes_line_up(plan);
   pin_holes_lie_on_the_grid(design.str());
   threads_share_a_plan(plan);

@@ -1,7 +1,7 @@
 // Hangs the doors of the sample design and of a small cupboard.
 
 import cabinet { Kit, Order, Plan, Refusal }
-import ./samples { answer, cupboard }
+import ./samples { answer, box, cupboard }
 
 const storage_unit: [u8] = embed "../designs/storage_unit.cabinet"
 
@@ -110,6 +110,53 @@ test mounts_with_gap {
   "3"   => ["door at left on l, -30"]
   "5"   => ["door at left on l, -50"]
   "5.1" => ["door at right on r, -30"]
+}
+
+// The box as two carcasses, whose sides m1 and m2 meet in its middle. They're declared as given.
+fn side_by_side(sides: Str) -> Text {
+  """
+    {box}
+    upright {sides} 19
+    flush m1, m2 with cabinet at bottom, back
+    inset m1, m2 20 from cabinet at front
+    join m1.top, m2.top to top.bottom
+    space m1 between l.right and r.left
+    meet m1.right with m2.left
+    facing door 19
+    flush door with cabinet at front, bottom
+    """
+}
+
+test "a door hangs on its own carcass's side, whichever is declared first" {
+  (edge, side, gap) =
+    each(("left", "m2", "door.right and r.left"), ("right", "m1", "l.right and door.left"))
+  design = """
+    {side_by_side(each("m1, m2", "m2, m1"))}
+    inset door 1.5 from {side} at {edge}, top
+    gap 3 between {gap}
+    hinge door at {edge} on m1, m2
+    """
+
+  kit = cut(design, width: 8000)
+  expect mounts(kit) == ["door at {edge} on {side}, 175"] and cups(kit) == [850, 5970]
+}
+
+test "of two uprights that give the same overlay, a leaf takes the first in the kit" {
+  (first, second) = each(("l", "upper"), ("upper", "l"))
+  design = """
+    upright {first}, {second} 19
+    facing door 19
+    flush l, upper with cabinet at left, back
+    flush l with cabinet at bottom
+    flush upper with cabinet at top
+    size l height 360
+    meet l.top with upper.bottom
+    flush door with cabinet at left, right, bottom, top, front
+    meet l.front, upper.front with door.back
+    hinge door at left on l, upper
+    """
+
+  expect answer(design) == "there's no room for 2 hinges from door onto {first}"
 }
 
 test "an inset door's plates are set back from the door, and follow the grid" {

@@ -14,6 +14,7 @@ pub fn mount_of(leaf: Size, hinging: Hinging, parts: [Part]) -> Mount? {
   require leaf < parts.size
   claim (result is none) == has_nothing_to_hang_on(parts[leaf], hinging, parts)
   claim if result is some(mount) { mount.leaf == leaf and mount.is_first_choice(hinging, parts) }
+  claim if result is some(mount) { not mount.is_walled_off(hinging, parts) }
 
   mount_at(leaf, hinging.edge, hinging.uprights, parts)
     else mount_at(leaf, hinging.edge.opposite(), hinging.uprights, parts)
@@ -35,15 +36,34 @@ fn is_within_reach(upright: Part, leaf: Part, edge: Face) -> Bool {
     and door.y.overlaps(side.y)
 }
 
-// Whether this is the first upright that the edge can hang on, and the edge is the one to try first
-// unless that has none.
+// Whether this is the first of the uprights that give the edge its greatest overlay, and the edge
+// is the one to try first unless that has none.
 pub spec fn Mount.is_first_choice(self, hinging: Hinging, parts: [Part]) -> Bool {
   @leaf < parts.size
     and @upright < parts.size
     and can_hang(parts[@leaf], @edge, parts[@upright], hinging)
-    and (every at in 0..@upright { not can_hang(parts[@leaf], @edge, parts[at], hinging) })
+    and (every at, other in parts {
+      if can_hang(parts[@leaf], @edge, other, hinging) {
+        lead = overlay(parts[@leaf], @edge, parts[@upright]) - overlay(parts[@leaf], @edge, other)
+        lead > 0 or (lead == 0 and @upright <= at)
+      }
+    })
     and (@edge == hinging.edge
       or every part in parts { not can_hang(parts[@leaf], hinging.edge, part, hinging) })
+}
+
+spec fn overlay(leaf: Part, edge: Face, upright: Part) -> Int {
+  (side, door) = (upright.finished.x, leaf.finished.x)
+  if edge == :left { side.high - door.low } else { door.high - side.low }
+}
+
+// Whether another upright that the edge could hang on stands between the plates and the leaf's bay.
+spec fn Mount.is_walled_off(self, hinging: Hinging, parts: [Part]) -> Bool {
+  @leaf < parts.size and @upright < parts.size and any other in parts {
+    (side, wall) = (parts[@upright].finished.x, other.finished.x)
+    can_hang(parts[@leaf], @edge, other, hinging)
+      and if @edge == :left { side.high <= wall.low } else { wall.high <= side.low }
+  }
 }
 
 pub spec fn has_nothing_to_hang_on(leaf: Part, hinging: Hinging, parts: [Part]) -> Bool {

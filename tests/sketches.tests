@@ -237,6 +237,25 @@ fn draw_hinged_panel(edit rng: random.Rng, name: Str, faces: Faces, is_inset: Bo
   panel
 }
 
+// Stands another carcass's side against each of the hinged carcass's own, before or after it
+// in the kit, and returns their names.
+pub fn Sketch.add_neighbors(edit self, edit rng: random.Rng) -> List<Text> {
+  thickness = around(edit rng, [160, 190])
+  for edit each in @boards {
+    for face in 0..2 { each.faces[face] += thickness }
+  }
+
+  @order.width += 2 * thickness
+  [_, _, bottom, top, front, back] = @boards[0].faces
+  neighbors = [("left_neighbor", 0), ("right_neighbor", @order.width - thickness)]
+  for (name, left) in neighbors {
+    neighbor = board(name, 0, [left, left + thickness, bottom, top, front, back])
+    @boards.insert(between(edit rng, 0, 2), neighbor)
+  }
+
+  neighbors.map(((name, _)) => "{name}")
+}
+
 // The hinged carcass, with pins in some of its uprights' faces. Half go without the hinges, so that
 // they can have another grid, and shallower dividers.
 pub fn draw_pinned_sketch(edit rng: random.Rng) -> Sketch {

@@ -356,14 +356,18 @@ fn overlay_of(leaf: Faces, edge: Int, upright: Faces) -> Int {
 // The edge that a leaf hangs at, and the piece that it hangs on.
 fn carrier_for(leaf: Piece, first_edge: Int, named: [Text], pieces: [Piece]) -> (Int, Int) {
   for edge in [first_edge, 1 - first_edge] {
+    var choices = List<(Int, Int)>()
     for at, piece in pieces {
+      overlay = overlay_of(leaf.finished, edge, piece.finished)
       if named.has(piece.panel)
-          and -50 <= overlay_of(leaf.finished, edge, piece.finished) <= piece.cut[2]
+          and -50 <= overlay <= piece.cut[2]
           and piece.finished[4] <= leaf.finished[5] + 50
           and shared(leaf.finished, piece.finished, 1) > 0 {
-        return (edge, at)
+        choices.push((-overlay, at))
       }
     }
+
+    if choices.sorted() is [(_, best), ..] { return (edge, best) }
   }
 
   fail Refusal.nothing_to_hang_on(leaf.name)
@@ -596,6 +600,20 @@ test "the library agrees with the model on many hinged cabinets of each outcome"
   }
 
   expect counts.size == 4 and counts.values().all(count => count >= 100)
+}
+
+test "naming a neighbor's side in a hinge line changes no answer" {
+  var rng = random.new(1)
+  for _ in 0..500 {
+    var sketch = draw_hinged_sketch(edit rng)
+    neighbors = sketch.add_neighbors(edit rng)
+    outcome = by_library(sketch)
+    for edit board in sketch.boards {
+      if board.hinging is some((edge, named)) { board.hinging = (edge, named + neighbors) }
+    }
+
+    expect by_library(sketch) == outcome and outcome == by_model(sketch)
+  }
 }
 
 test "a made-up cabinet gets the pin holes that the model gives" (seed: u64) {

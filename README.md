@@ -77,7 +77,7 @@ Each line is one statement, lengths are in millimeters, and `#` starts a comment
 
 ## Hinges
 A design with hinges needs the 32 mm grid. A hinged panel has to be thicker than 13 mm, and the uprights that its line names thicker than 8 mm. A panel can't be hinged twice, or be both hinged and in a joint. Lengths here are in millimeters.
-- **Where a leaf hangs.** Its left edge can hang on a named upright's right face if the edge lies from that upright's left face to 5 past its right one, the upright's front is no more than 5 behind the leaf's back, and they share some height. A right edge mirrors that. The leaf takes the first such upright in the kit, and uses its other edge if the first has none. If neither has one, the order is refused with "door 2 has nothing to hang on".
+- **Where a leaf hangs.** Its left edge can hang on a named upright's right face if the edge lies from that upright's left face to 5 past its right one, the upright's front is no more than 5 behind the leaf's back, and they share some height. A right edge mirrors that. The leaf takes the one that gives the greatest overlay, or the first in the kit on a tie, and uses its other edge if the first has none. If neither has one, the order is refused with "door 2 has nothing to hang on".
 - **A hinge.** Its two plate holes, 5 across and 8 deep, are on neighboring grid lines, 37 behind the upright's front or the leaf's back, whichever is further back. Its cup, 35 across and 13 deep, is in the leaf's back, 22.5 from the edge and midway between those lines. Its arm is 60 high, centered on the cup, and reaches 30 out from the upright and 80 back from the leaf. A place is free if the holes stay in their boards and clear of other holes, and the arm overlaps no part.
 - **How many.** A leaf up to 900 high gets 2, up to 1600 gets 3, up to 2000 gets 4, and a taller one 5. The outer cups aim for 100 from its ends, or a quarter of its height if that's less, and the others evenly between. The quarter and the aims are rounded down to a tenth.
 - **Placing them.** Hinges come after all dowels, leaf by leaf in the kit's order, and from the lowest aim up. Each takes the nearest free place within 100 of its aim, the lower on a tie. If there's none, the order is refused with "there's no room for 3 hinges from door 1 onto left_side". Earlier hinges don't move, and no other edge or upright is tried.
@@ -135,7 +135,7 @@ Besides those named above: that good designs compile, the line that an error nam
 
 | Test | What it does |
 |-|-|
-| tests/workshop.tests | Compares 6,000 made-up cabinets with a plain model: every part, strip, hole and hinge, or the refusal. About half are hinged, and 1,000 are cut with and without pins |
+| tests/workshop.tests | Compares 6,500 made-up cabinets with a plain model: every part, strip, hole and hinge, or the refusal. About half are hinged, 500 stand between neighbors, and 1,000 are cut with and without pins |
 | tests/stacks.tests | Compares made-up relationships with a plain solver |
 | tests/tangles.tests | Compares 2,000 made-up sets of fixed distances with a plain solver, and checks the line that's named |
 | tests/storage_unit.tests | Compares the sample design with a cut list worked out by hand, with and without its hinges |

@@ -16,16 +16,29 @@ pub fn mount_of(leaf: Size, hinging: Hinging, parts: [Part]) -> Mount? {
   claim if result is some(mount) { mount.leaf == leaf and mount.is_first_choice(hinging, parts) }
   claim if result is some(mount) { not mount.is_walled_off(hinging, parts) }
 
-  mount_at(leaf, hinging.edge, hinging.uprights, parts)
-    else mount_at(leaf, hinging.edge.opposite(), hinging.uprights, parts)
+  mount_at(leaf, hinging.edge, hinging, parts)
+    else mount_at(leaf, hinging.edge.opposite(), hinging, parts)
 }
 
-fn mount_at(leaf: Size, edge: Face, uprights: [Text], parts: [Part]) -> Mount? {
+fn mount_at(leaf: Size, edge: Face, hinging: Hinging, parts: [Part]) -> Mount? {
   require leaf < parts.size and edge.axis == :x
+  claim (result is none) == every part in parts { not can_hang(parts[leaf], edge, part, hinging) }
+  claim if result is some(mount) {
+    mount.leaf == leaf and mount.edge == edge and mount.has_best_upright(hinging, parts)
+  }
 
-  upright = try parts.find_where(
-    part => is_within_reach(part, parts[leaf], edge) and uprights.has(part.panel)
-  )
+  door = parts[leaf]
+  var choices = List<Size>()
+  for at, part in parts {
+    invariant choices.is_sorted() and every other: Size {
+      choices.has(other) == (other < at and can_hang(door, edge, parts[other], hinging))
+    }
+
+    if is_within_reach(part, door, edge) and hinging.uprights.has(part.panel) { choices.push(at) }
+  }
+
+  // The least gap is the greatest overlay.
+  upright = try choices.min_by(at => door.finished.gap_to(parts[at].finished, edge))
   Mount { leaf, edge, upright }
 }
 
@@ -36,20 +49,25 @@ fn is_within_reach(upright: Part, leaf: Part, edge: Face) -> Bool {
     and door.y.overlaps(side.y)
 }
 
-// Whether this is the first of the uprights that give the edge its greatest overlay, and the edge
-// is the one to try first unless that has none.
+// Whether this is the best upright for its edge, and the edge is the one to try first unless that
+// has none.
 pub spec fn Mount.is_first_choice(self, hinging: Hinging, parts: [Part]) -> Bool {
+  @has_best_upright(hinging, parts)
+    and (@edge == hinging.edge
+      or every part in parts { not can_hang(parts[@leaf], hinging.edge, part, hinging) })
+}
+
+// Whether this is the first of the uprights that give the edge its greatest overlay.
+spec fn Mount.has_best_upright(self, hinging: Hinging, parts: [Part]) -> Bool {
   @leaf < parts.size
     and @upright < parts.size
     and can_hang(parts[@leaf], @edge, parts[@upright], hinging)
-    and (every at, other in parts {
+    and every at, other in parts {
       if can_hang(parts[@leaf], @edge, other, hinging) {
         lead = overlay(parts[@leaf], @edge, parts[@upright]) - overlay(parts[@leaf], @edge, other)
         lead > 0 or (lead == 0 and @upright <= at)
       }
-    })
-    and (@edge == hinging.edge
-      or every part in parts { not can_hang(parts[@leaf], hinging.edge, part, hinging) })
+    }
 }
 
 spec fn overlay(leaf: Part, edge: Face, upright: Part) -> Int {

@@ -602,17 +602,22 @@ test "the library agrees with the model on many hinged cabinets of each outcome"
   expect counts.size == 4 and counts.values().all(count => count >= 100)
 }
 
-test "naming a neighbor's side in a hinge line changes no answer" {
+test "a leaf never prefers a neighbor's side to its own" {
   var rng = random.new(1)
   for _ in 0..500 {
     var sketch = draw_hinged_sketch(edit rng)
     neighbors = sketch.add_neighbors(edit rng)
-    outcome = by_library(sketch)
+    alone = by_library(sketch)
+    names_own_sides = sketch.boards
+      .filter_map(board => board.hinging)
+      .all(((_, named)) => named.has("left_side") and named.has("right_side"))
     for edit board in sketch.boards {
       if board.hinging is some((edge, named)) { board.hinging = (edge, named + neighbors) }
     }
 
-    expect by_library(sketch) == outcome and outcome == by_model(sketch)
+    outcome = by_library(sketch)
+    if names_own_sides { expect outcome == alone }
+    expect outcome == by_model(sketch)
   }
 }
 

@@ -3,6 +3,7 @@
 
 import cabinet { DesignError, Kit, Order, Plan }
 import random
+import ./samples { answer, box }
 
 const storage_unit: [u8] = embed "../designs/storage_unit.cabinet"
 
@@ -68,4 +69,16 @@ test "a design reads the same however its lines end" (seed: u64) {
 
   expect kit_of(text) == kit_of(storage_unit)
   expect Plan.compile("{text}glue") fails DesignError { line, .. } and line == statements().size + 1
+}
+
+const rare_breaks: List<Text> = ["\u{2028}", "\u{2029}", "\u{85}", "\u{c}", "\u{b}"]
+
+test "a comment can't hide a statement behind a rare line break" {
+  design = "{box}\n# x{each(rare_breaks)}edge top 2 at front"
+  expect answer(design).starts_with("invalid, line 9: ")
+}
+
+test "a comment can have the byte 0x85, alone or in another character" {
+  expect Plan.compile("{box}\n# Å") succeeds
+  expect Plan.compile(concat([box, "\n# ", [0x85]])) succeeds
 }

@@ -82,3 +82,37 @@ test "a comment can have the byte 0x85, alone or in another character" {
   expect Plan.compile("{box}\n# Å") succeeds
   expect Plan.compile(concat([box, "\n# ", [0x85]])) succeeds
 }
+
+// Any byte but LF or CR, or else all or part of a rare line break.
+fn draw_scrap(edit rng: random.Rng) -> List<u8> {
+  if rng.below(2) == 0 {
+    return [u8(rng.below(256))].filter(byte => byte != '\n' and byte != '\r')
+  }
+
+  whole = rare_breaks[rng.below(rare_breaks.size)].bytes
+  whole.filter(_ => rng.below(3) > 0)
+}
+
+test "a comment changes nothing, unless a line break in it makes its line invalid" {
+  var rng = random.new(1), rejected = 0
+  plain = kit_of(storage_unit)
+  for _ in 0..1_000 {
+    var lines = statements().map(line => copy line.bytes), comment = List<u8>()
+    for _ in 0..rng.below(6) { comment.append(draw_scrap(edit rng)) }
+
+    // It follows a statement, or has a line to itself.
+    at = rng.below(lines.size)
+    if rng.below(2) == 0 { lines.insert(at, []) }
+    lines[at] = concat([lines[at], "#", comment])
+    design = lines.join("\n")
+    if rare_breaks.any(rare => comment.contains(rare)) {
+      expect Plan.compile(design) fails DesignError { mistake: :invalid, line, .. }
+        and line == at + 1
+      rejected += 1
+    } else {
+      expect kit_of(design) == plain
+    }
+  }
+
+  expect 200 <= rejected <= 800
+}

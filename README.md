@@ -50,7 +50,7 @@ int main() {
 A kit has `parts`, `dowels`, `hinges` and `pin_holes`. A part has its cut size, its strips and, for the drawings, where it lies in the cabinet. A dowel has two holes. A hinge has a cup, two plate holes, its leaf's edge and its overlay, which is how far the leaf covers the upright from the plate's face, or negative for a gap. Each hole is measured from the left, bottom, front corner of its own finished part. x runs to the right, y up and z toward the back. dist/c/cabinet.h describes every field. Several threads may share a plan.
 
 ## Writing a design
-Each line is one statement, lengths are in millimeters, and `#` starts a comment. Declare a panel before you name it. Relationships can come in any order, though joints get their pick of the grid in the order written. A panel's faces are `left`, `right`, `bottom`, `top`, `front` and `back`, and `cabinet` is the outside of the ordered size. Faces and gaps are those of the finished panel, with its strips on. designs/storage_unit.cabinet is a whole design.
+Each line is one statement, lengths are in millimeters, and `#` starts a comment. A comment can hold any bytes except U+2028, U+2029, U+0085, a form feed or a vertical tab. An editor may show those as line breaks, so they make the design invalid at that line. Declare a panel before you name it. Relationships can come in any order, though joints get their pick of the grid in the order written. A panel's faces are `left`, `right`, `bottom`, `top`, `front` and `back`, and `cabinet` is the outside of the ordered size. Faces and gaps are those of the finished panel, with its strips on. designs/storage_unit.cabinet is a whole design.
 
 | Statement | What it says |
 |-|-|

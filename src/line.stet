@@ -7,10 +7,13 @@ import ./geometry { Face, Length, PositiveLength, max_length, millimeters, read_
 const name_bytes = ascii_set_where(c => c is 'a'..='z' | 'A'..='Z' | '0'..='9' | '_')
 const number_bytes = ascii_set("0123456789.")
 
-pub type Line { pub readonly number: Int, input: scan.Scanner }
+// Only some editors start a new line at these, so what follows one may or may not be a statement.
+const rare_breaks: List<Text> = ["\u{2028}", "\u{2029}", "\u{85}", "\u{c}", "\u{b}"]
+
+pub type Line { pub readonly number: Int, input: scan.Scanner, comment: Str? }
 
 pub fn Line.new(number: Int, text: Str) -> Line {
-  Line { number, input: scan.new(text, scan.Comments { line: "#" }) }
+  Line { number, input: scan.new(text, scan.Comments { line: "#" }), comment: text.cut('#').1 }
 }
 
 pub fn Line.error(self, message: Str) -> DesignError {
@@ -23,6 +26,10 @@ pub fn Line.is_finished(edit self) -> Bool { @input.skip_to_token() is none }
 pub fn Line.finish(edit self) {
   if not @is_finished() {
     fail @error("expected the line to end before \"{@input.rest.trim()}\"")
+  }
+
+  if @comment is some(comment) and rare_breaks.any(rare => comment.contains(rare)) {
+    fail @error("this comment has an unusual line break in it, which could hide a statement")
   }
 }
 

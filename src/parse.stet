@@ -13,8 +13,7 @@ pub fn parse(text: Str) -> Design {
   var design = Design {}
   for index, content in plain.lines() {
     var line = Line(index + 1, content)
-    if line.is_finished() { continue }
-    read_statement(edit design, edit line)
+    if not line.is_finished() { read_statement(edit design, edit line) }
     line.finish()
   }
 

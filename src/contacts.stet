@@ -161,13 +161,22 @@ pub spec fn is_closed(joint: Joint, parts: [Part]) -> Bool {
 }
 
 pub spec fn names_open_joint(refusal: Refusal, joint: Joint, parts: [Part]) -> Bool {
-  refusal is :loose_joint(pair) and any board in parts {
+  refusal is :not_touching(pair) and any board in parts {
     any receiver in parts {
       pair.first == board.name
         and pair.second == receiver.name
         and is_open(joint, board, receiver, parts)
+        and not are_touching(board, receiver)
     }
   }
+}
+
+// Whether two parts have more than a line in common, on any of their faces.
+pub spec fn are_touching(first: Part, second: Part) -> Bool {
+  (a, b) = (first.finished, second.finished)
+  (a.x.touches(b.x) and a.y.overlaps(b.y) and a.z.overlaps(b.z))
+    or (a.x.overlaps(b.x) and a.y.touches(b.y) and a.z.overlaps(b.z))
+    or (a.x.overlaps(b.x) and a.y.overlaps(b.y) and a.z.touches(b.z))
 }
 
 // Whether two parts of a joint's panels should touch, and don't. Either the board's edge is level

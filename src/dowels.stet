@@ -1,6 +1,8 @@
 // Drills the joints. Each dowel's two holes are worked out from one point in the cabinet.
 
-import ./contacts { Contact, clearance, contacts_of, is_closed, is_open, joins, names_open_joint }
+import ./contacts {
+  Contact, are_touching, clearance, contacts_of, is_closed, is_open, joins, names_open_joint,
+}
 import ./design { Drilling, Joint, lines_are_a_pitch_apart }
 import ./geometry { Axis, Block, Extent, Face, Length, Point, radius }
 import ./hole { Hole }
@@ -327,8 +329,8 @@ spec fn Dowel.is_for(self, joints: [Joint], parts: [Part]) -> Bool {
   }
 }
 
-// Whether a refusal names two parts of a joint that don't touch, or that have no room for two
-// dowels beside some that could have been drilled before theirs.
+// Whether a refusal rightly says that two parts of a joint don't touch, or that two which do have
+// no room for two dowels beside some that could have been drilled before theirs.
 pub spec fn names_loose_joint(
   refusal: Refusal,
   joints: [Joint],
@@ -339,6 +341,7 @@ pub spec fn names_loose_joint(
     names_open_joint(refusal, joint, parts) or any contact: Contact, drilled: List<Dowel> {
       contact.is_of(joint, parts)
         and contact.is_named_by(refusal, parts)
+        and are_touching(parts[contact.board], parts[contact.receiver])
         and are_sound(drilled, parts, drilling)
         and are_drilled_before(drilled, contact, joints[..at], joint, parts)
         and not has_room(contact, parts, drilling, drilled)

@@ -64,8 +64,7 @@ pub type Refusal =
   // There's no room for this panel.
   | too_small(Text)
   | overlap(Pair)
-  // The first part's edge should be joined to the second, but they don't touch, or have no room
-  // for two dowels.
+  // The first part's edge lies against the second, but they have no room for two dowels.
   | loose_joint(Pair)
   // Nothing holds up this shelf, or this upright that a shelf needs in order to keep to its span.
   | unsupported(Text)
@@ -77,6 +76,8 @@ pub type Refusal =
   | no_room_for_hinges(CrampedLeaf)
   // A split made this end, and nothing holds it up.
   | unsupported_end(ShelfEnd)
+  // The first part's edge is joined to the second, but they're apart or only meet along a line.
+  | not_touching(Pair)
 
 pub Refusal is Shown {
   fn text(self) -> Text {
@@ -94,6 +95,7 @@ pub Refusal is Shown {
       :no_room_for_hinges(cramped) =>
         "there's no room for {cramped.hinges} hinges from {cramped.leaf} onto {cramped.upright}"
       :unsupported_end(free) => "nothing holds up the {free.end} end of {free.shelf}"
+      :not_touching(pair) => "{pair.first} is joined to {pair.second}, but doesn't touch it"
     }
   }
 }

@@ -145,8 +145,11 @@ fn check_overlaps(pieces: [Piece]) {
   }
 }
 
+// Why two pieces can't be joined. They only touch if what they share is more than a line.
 fn loose(board: Piece, receiver: Piece) -> Refusal {
-  :loose_joint(Pair { first: board.name, second: receiver.name })
+  pair = Pair { first: board.name, second: receiver.name }
+  sizes = [0, 1, 2].map(axis => shared(board.finished, receiver.finished, axis)).sorted()
+  if sizes[0] >= 0 and sizes[1] > 0 { :loose_joint(pair) } else { :not_touching(pair) }
 }
 
 // The pairs of pieces that a joint has to hold together.
@@ -566,6 +569,7 @@ test "the library agrees with the model on many cabinets of each outcome" {
       :refused(:too_small(_)) => "too small"
       :refused(:overlap(_)) => "overlap"
       :refused(:loose_joint(_)) => "loose joint"
+      :refused(:not_touching(_)) => "not touching"
       :refused(:unsupported(name)) if name.starts_with("lower") or name.starts_with("upper") =>
         "hanging"
       :refused(:unsupported(_)) => "unsupported"
@@ -576,7 +580,7 @@ test "the library agrees with the model on many cabinets of each outcome" {
     })
   }
 
-  expect counts.size == 9 and counts.values().all(count => count >= 10)
+  expect counts.size == 10 and counts.values().all(count => count >= 10)
 }
 
 test "a made-up cabinet's leaves get the hinges that the model gives" (seed: u64) {

@@ -43,6 +43,7 @@ None.
 - Every two parts that touch in a joint need two dowels of their own. So an order is refused if a top's pieces meet over a divider that's joined to it.
 - A joint uses the first and last free grid lines, and at least every eighth free one between. With fewer than two, the order is refused.
 - A panel that's split `joined` has to touch both sides of each divider that it runs past, or the order is refused. It needs no dowels in a divider that it doesn't come to.
+- If a joint's parts should touch and don't, the order is refused with "upper_shelf 2 is joined to divider, but doesn't touch it". Parts that meet only along a line don't touch.
 - A hole's middle is at least one diameter from each end of its joint, not counting strips.
 - A shelf is held up by an upright that its end is joined to, or one that it lies on. Only spans from left to right are checked.
 - An upright under a shelf only holds it up if it crosses the middle of the shelf's depth.

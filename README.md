@@ -120,7 +120,7 @@ These hold for every design and size. They're about a design as it was read, and
 - **No hinge runs into a part or another hole.** Its holes stay in their boards as a dowel's do, and touch no other hole in the same part. Its arm overlaps no part. Arms aren't checked against each other.
 - **Pin holes are on the grid, and run into nothing.** Each is on a grid line, in a row of a named face, with the measurements above. It stays in its board as a dowel's hole does, and touches no other hole in the same part. They're listed in the order above.
 - **A pin hole is only left out where it doesn't fit.** Every place in a row is drilled, unless it would break out of the board, or run into a dowel's hole, a hinge's or an earlier pin hole. That can leave a whole row or face with none. But no place is lost to a pin hole in the part's other face, unless the part is from 101 to 111 mm deep.
-- **A refusal's reason is true.** The size is out of range, or no layout meets the relationships, or the panel or parts that it names have that fault. "No room for two dowels" also covers parts that should be joined and don't touch. A span that it gives is exact, counting the shelf's uprights whether or not they're held up. The proof stops short in three places:
+- **A refusal's reason is true.** The size is out of range, or no layout meets the relationships, or the panel or parts that it names have that fault. "No room for two dowels" is only said of parts that touch, and "doesn't touch it" only of parts that have no more than a line in common. A span that it gives is exact, counting the shelf's uprights whether or not they're held up. The proof stops short in three places:
   - If no layout meets the relationships, it doesn't say which line or panel is blamed, or whether for a mismatch, for sticking out or for having no room.
   - When there's no room for dowels or hinges, that's proved for some valid choice of the dowels before them. Another choice might have left room.
   - A shelf that's said to tip is proved to have no dowels, and to fall by itself or with another. Which of several is named is only tested. A leaf that can't be hung, or a split end that nothing holds up, is proved to be the first such, though the order of the parts is only tested.
@@ -142,7 +142,8 @@ Besides those named above: that good designs compile, the line that an error nam
 | tests/hinges.tests | Hangs the doors of the sample and of a cupboard, at each rule's limits |
 | tests/pins.tests | Drills a box and the sample for shelf pins, at each rule's limits and beside other holes |
 | tests/seams.tests | Splits the shelves of a box and the sample, with uprights at each limit of holding their ends |
-| tests/slips.tests | Makes a designer's slips in the sample design, and mixes its line endings |
+| tests/touching.tests | Tells parts that don't touch from those with no room for dowels, at the limit between them |
+| tests/slips.tests | Makes a designer's slips in the sample design, mixes its line endings, and gives it 1,000 comments of any bytes |
 | test/hosts.sh | Runs the C++ tests under a memory checker, and the largest order with and without pins |
 
 The sample design takes about 10 ms at 100 m wide, and 2 to 7 s at 100 m each way. The time grows with the square of the number of parts. With pins on both sides of every bay, that largest order has 1.5 million pin holes, and its cut list takes about 8 s and 450 MB.

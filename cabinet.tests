@@ -234,7 +234,7 @@ test "a panel that an earlier split keeps away from a divider can't be joined to
   earlier = each("at divider gap 1", "over divider gap 30", "wider than 800 gap 30")
   splits = "split thin {earlier}\nsplit thin at divider joined\nsplit thick at divider"
   expect cut("{dividers}\n{boards}\n{splits}", width: 8380) succeeds
-  expect cut("{dividers}\n{boards}\n{splits}", width: 9000) fails :loose_joint(Pair {
+  expect cut("{dividers}\n{boards}\n{splits}", width: 9000) fails :not_touching(Pair {
     first: "thin 2",
     second: "divider",
   })
@@ -251,7 +251,7 @@ test "a panel has to reach both sides of a divider that it's joined to" {
     split ledge at divider joined
     """
 
-  expect cut("{dividers}\n{shifted}", width: 9000) fails :loose_joint(Pair {
+  expect cut("{dividers}\n{shifted}", width: 9000) fails :not_touching(Pair {
     first: "ledge 1",
     second: "divider",
   })
@@ -298,7 +298,7 @@ test "a joint between parts that don't touch is refused" {
     join post.bottom to ledge.top
     """
 
-  expect cut(post) fails :loose_joint(Pair { first: "post", second: "ledge" })
+  expect cut(post) fails :not_touching(Pair { first: "post", second: "ledge" })
 }
 
 const joined_shelf = """

@@ -39,7 +39,7 @@ pub fn contacts_of(joint: Joint, parts: [Part]) -> List<Contact> fails Refusal {
 
     if stops_short_of(receiver, boards, face, parts) is some(board) {
       prove is_open(joint, parts[board], parts[receiver], parts)
-      fail :loose_joint(Pair { first: parts[board].name, second: parts[receiver].name })
+      fail :not_touching(Pair { first: parts[board].name, second: parts[receiver].name })
     }
   }
 
@@ -69,7 +69,7 @@ pub fn contacts_of(joint: Joint, parts: [Part]) -> List<Contact> fails Refusal {
     touching = level.filter(at => parts[at].finished.is_in_line_with(block, face.axis))
     prove every at in 0..parts.size { touching.has(at) == joins(joint, parts[board], parts[at]) }
     if touching.is_empty() {
-      fail :loose_joint(Pair { first: parts[board].name, second: parts[nearest].name })
+      fail :not_touching(Pair { first: parts[board].name, second: parts[nearest].name })
     }
 
     row = third_axis(parts[board].across, face.axis)

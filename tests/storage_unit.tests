@@ -131,7 +131,7 @@ test "shelves that are kept away from the divider that they're joined to are ref
     .replace("span 800", "span 1600")
     .replace(split, "{split} gap 1\n{split}")
   order = Order { width: 12_000, height: 11_000, depth: 4_200 }
-  expect Plan.compile(design).cut(order) fails :loose_joint(Pair {
+  expect Plan.compile(design).cut(order) fails :not_touching(Pair {
     first: "lower_shelf 2",
     second: "divider",
   })

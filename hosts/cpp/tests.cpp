@@ -66,7 +66,7 @@ static_assert(cabinet_Refusal_bad_size == 0 && cabinet_Refusal_mismatch == 1 && 
               cabinet_Refusal_too_small == 3 && cabinet_Refusal_overlap == 4 && cabinet_Refusal_loose_joint == 5 &&
               cabinet_Refusal_unsupported == 6 && cabinet_Refusal_long_span == 7 && cabinet_Refusal_tips == 8 &&
               cabinet_Refusal_nothing_to_hang_on == 9 && cabinet_Refusal_no_room_for_hinges == 10 &&
-              cabinet_Refusal_unsupported_end == 11);
+              cabinet_Refusal_unsupported_end == 11 && cabinet_Refusal_not_touching == 12);
 
 void a_shelf_that_would_tip_is_named() {
   cabinet::Plan post(R"(
@@ -98,6 +98,15 @@ void a_seam_in_mid_air_is_named(const std::string &design) {
   EXPECT(refused.refusal->kind == cabinet_Refusal_unsupported_end);
   const cabinet_ShelfEnd &named = refused.refusal->unsupported_end;
   EXPECT(view(named.shelf) == "top 1" && named.end == cabinet_Face_right);
+}
+
+void joined_parts_that_do_not_touch_are_named(std::string design) {
+  std::string joint = "join divider.top to top.bottom";
+  design.replace(design.find(joint), joint.size(), "size divider height 400");
+  auto refused = thrown_by<cabinet::Refused>([&] { cabinet::Plan(design).cut({12000, 11000, 4200}); });
+  EXPECT(refused.refusal->kind == cabinet_Refusal_not_touching);
+  const cabinet_Pair &pair = refused.refusal->not_touching;
+  EXPECT(view(pair.first) == "upper_shelf 2" && view(pair.second) == "divider");
 }
 
 void holes_line_up(const cabinet::Plan &plan) {
@@ -158,6 +167,7 @@ int main(int count, char **arguments) {
   a_shelf_that_would_tip_is_named();
   a_leaf_that_cannot_be_hung_is_named(design.str());
   a_seam_in_mid_air_is_named(design.str());
+  joined_parts_that_do_not_touch_are_named(design.str());
   holes_line_up(plan);
   pin_holes_lie_on_the_grid(design.str());
   threads_share_a_plan(plan);

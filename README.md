@@ -93,11 +93,19 @@ A panel with pins has to be thicker than 8 mm, and none of its faces can be name
 Pin holes never cause a refusal. The extra shelves aren't in the kit, and pin holes hold up no shelf of the design.
 
 ## Limits of the checks
-- **Tipping.** A shelf's part is loose if it has no dowel hole. Its middle, from left to right, has to lie strictly between the left face of the leftmost upright that it lies on and the right face of the rightmost. Only uprights that are held up themselves count. Otherwise the order is refused with "board would tip", naming the first such part in the kit, unless there's any reason other than a hinge or a seam to refuse it. Weight isn't considered, and a shelf with any dowel isn't checked for tipping.
+- **Tipping.** A shelf's part is loose if it has no dowel hole. Its middle, from left to right, has to lie strictly between the left face of the leftmost upright that it lies on and the right face of the rightmost. Only uprights that are held up themselves count. Otherwise the order is refused with "board would tip", naming the first such part in the kit, unless there's any reason other than a hinge or a seam to refuse it. Weight isn't considered, and a shelf with any dowel isn't checked for tipping, even if that dowel only hangs more weight on its free end.
 - **Seams.** Each end that a split makes in a `shelf` has to be doweled to an upright, or lie on one that reaches at least to that end and crosses the middle of the shelf's depth. That upright has to be held up itself, if only by the same shelf. Otherwise the order is refused with "nothing holds up the right end of top 1", naming the first such part in the kit, and its left end before its right. Every other reason to refuse it comes first. An end only has to lie on 0.1 mm of the upright. A shelf's two outer ends may overhang, and other panels' seams aren't checked.
+- **Uprights in the air.** The room is taken to hold up the leftmost and rightmost uprights. So one of those can keep a shelf to its span, balance it or carry its seam, even if it's fastened to nothing and doesn't reach the floor.
+- **Parts that float.** Only shelves, and the parts that they need, have to be held up. Any other part can touch nothing, even an upright with hinges or pin holes, so a forgotten `join` can reach the factory.
+- **Weak supports.** Spans are only checked from left to right, so a shelf can overhang the uprights that it's doweled to by any amount at the front or back. An upright counts as standing on a part if just 0.1 mm of it does.
+- **Flat panels.** A `flat` has no limit on its span, even if dividers and their shelves stand on it. Declare it as a `shelf` to have that checked.
 - **Contradictions.** A design is rejected as contradictory if its fixed distances disagree at every size from 0.1 mm to 100 m. Those are its thicknesses, its dividers' openings, and its `size`, `flush`, `inset`, `meet`, `join` and `gap` lines. The error gives one of the lines that disagree. Disagreements that involve `space`, and panels that never have room, are left to each order, so such a design can compile and have every order refused.
+- **Spaced rows that have to line up.** Each `space` line shares out its own odd tenths. So two panels that should both be in the middle can be 0.1 mm apart, and a design that makes them flush can be refused at every other whole millimeter.
+- **Doors that can't open.** Nothing checks that a leaf has room to swing, or that a hinge allows its overlay. A door is hinged even with no gap around it, or with its cups wholly in front of a thick side's edge.
+- **Wide leaves.** A leaf's width has no limit, and doesn't add hinges. Without a `split`, a door that's 5 m wide can hang on two.
 - **Arms that meet.** A hinge's arm only has to be clear of parts, so two arms can overlap, as when they face each other in a bay under 60 mm wide. Those of one leaf never do.
 - **Arms that stick out.** An arm doesn't have to stay inside the ordered size, so it can reach out of a cabinet that has no back, bottom or top there.
+- **Heights that lack a pin hole.** When one row leaves out a hole, as at a hinge's plate, the other rows keep theirs. So a height can have only two or three of a shelf's four holes, and the kit doesn't say which were left out.
 
 ## What's proved
 These hold for every design and size. They're about a design as it was read, and reading its text is only tested. The claims are on `Plan` and `Plan.cut` in cabinet.stet, and those on rejecting a design are on `solving_order`.
@@ -115,7 +123,7 @@ These hold for every design and size. They're about a design as it was read, and
   - No shelf without dowels tips to the left or right. It can be put up with its middle strictly between the outer faces of the uprights that are already under it.
   - No shelf has a seam in mid-air. Each end that faces another piece of the same shelf is doweled to an upright that's held up, or lies on one that reaches to that end.
 
-  The last three assume that the room holds up the leftmost and rightmost uprights, even if they hang in the air, and any part but a shelf that's as low as the lowest upright. An upright counts as standing on a part even if only a sliver of it does. Nothing checks that a part is held up unless it's a shelf or a shelf needs it.
+  The last three assume that the room holds up the leftmost and rightmost uprights, even if they hang in the air, and any part but a shelf that's as low as the lowest upright. They're also subject to the limits above.
 - **Every leaf gets its hinges.** It has as many as its height calls for, and no other part has any. Each is on the edge and upright that the rules above choose, with their measurements and its true overlay, and its cup is midway between plate holes on neighboring grid lines. They're listed in the order placed, and each has the nearest place to its aim that the dowels and earlier hinges leave free.
 - **No hinge runs into a part or another hole.** Its holes stay in their boards as a dowel's do, and touch no other hole in the same part. Its arm overlaps no part. Arms aren't checked against each other.
 - **Pin holes are on the grid, and run into nothing.** Each is on a grid line, in a row of a named face, with the measurements above. It stays in its board as a dowel's hole does, and touches no other hole in the same part. They're listed in the order above.
@@ -146,4 +154,6 @@ Besides those named above: that good designs compile, the line that an error nam
 | tests/slips.tests | Makes a designer's slips in the sample design, mixes its line endings, and gives it 1,000 comments of any bytes |
 | test/hosts.sh | Runs the C++ tests under a memory checker, and the largest order with and without pins |
 
-The sample design takes about 10 ms at 100 m wide, and 2 to 7 s at 100 m each way. The time grows with the square of the number of parts. With pins on both sides of every bay, that largest order has 1.5 million pin holes, and its cut list takes about 8 s and 450 MB.
+The sample design takes about 10 ms at 100 m wide, and 2 to 7 s at 100 m each way. With pins on both sides of every bay, that largest order has 1.5 million pin holes, and its cut list takes about 8 s and 450 MB.
+
+The time usually grows with the square of the number of parts. It grows with the cube if parts hold each other up in a long chain, as in a wall of pigeonholes whose dividers stop above the floor. With 20 shelves and bays of 100 mm, that wall takes under a second at 10 m wide, 9 to 50 s at 30 m, and 6 minutes or more at 100 m.

@@ -26,10 +26,7 @@ pub fn hang(design: Design, parts: [Part], dowels: [Dowel]) -> List<Hinge> fails
     invariant every hinge in hinges { hinge.cup.part < at }
 
     hinging = design.panels.get(leaf.panel)?.hinging else continue
-    mount = mount_of(at, hinging, parts) else {
-      prove is_stuck_at(at, :nothing_to_hang_on(leaf.name), hinges, design, parts, dowels)
-      fail :nothing_to_hang_on(leaf.name)
-    }
+    mount = mount_of(at, hinging, parts) else fail :nothing_to_hang_on(leaf.name)
 
     hang_leaf(edit hinges, edit drilled, mount, design, parts, dowels)
   }

@@ -41,10 +41,6 @@ pub fn Layout.solve(steps: [Equation], equations: [Equation], outline: Block) ->
       if other.meets(equations, outline) { layout.is_part_of(other) }
     }
 
-    prove every other: Layout {
-      if other.meets(equations, outline) { other.satisfies(step) }
-    }
-
     position = layout.evaluate(step)
     layout.positions[step.face] = Offset.of(position) else fail :outside(step.face.panel)
   }

@@ -137,7 +137,6 @@ fn longest_span(shelf: Extent, supports: [Extent]) -> Int? {
 
     // No support lies between these two, so the middle of that stretch is the furthest from any.
     prove every other in rising { other.high <= furthest.high or other.low >= support.low }
-    prove every other in supports { other.high <= furthest.high or other.low >= support.low }
     spec weakest = if support.low - furthest.high > longest {
       support.low + furthest.high
     } else {

@@ -47,7 +47,6 @@ None.
 - A hole's middle is at least one diameter from each end of its joint, not counting strips.
 - A shelf is held up by an upright that its end is joined to, or one that it lies on. Only spans from left to right are checked.
 - An upright under a shelf only holds it up if it crosses the middle of the shelf's depth.
-- A panel that's declared `flat` and not `shelf` has no limit on its span.
 - The room holds up the leftmost and rightmost uprights, and any part but a shelf that's as low as the lowest upright. Any other upright that a shelf needs has to stand on a part that's held up, or be doweled to one.
 - A shelf only holds others up if it keeps to its span without their help, and a loose one has to balance without it too. So an upright that hangs from a shelf doesn't balance it, even by way of other parts.
 - A loose shelf isn't named for tipping if it would only fall with another one. If several only balance each other, the first that would fall is named.
@@ -56,5 +55,4 @@ None.
 - A hinge is measured from finished faces, strips included. So are a leaf's height, and the parts that an arm has to clear.
 - A place's distance from its aim is that of the cup's middle.
 - Aims are spread over the whole leaf, even if its upright is shorter. Such an order is refused unless each hinge finds a place on that upright.
-- Nothing checks that a leaf has room to swing open.
 - A pin hole is drilled even where a hinge's arm hides it.

@@ -88,7 +88,7 @@ Any other reason to refuse an order, except a seam, comes before these two, and 
 A panel with pins has to be thicker than 8 mm, and none of its faces can be named twice. Lengths here are in millimeters.
 - **The rows.** On each of the panel's parts, each named face gets two rows of holes, 5 across and 8 deep. They're 37 behind the finished front and 37 ahead of the finished back. If the panel is 16 thick or less and has pins in both faces, holes opposite each other would meet, so the right face's rows are 69 from the front and back. A row has a hole on each grid line that's at least 100 from the finished bottom and top, even where another part hides it. A part that's too short gets none.
 - **Their order.** A kit lists them part by part: the left face before the right, the front row before the back, and each row from the lowest up. The cut list prints them after the part's other holes.
-- **Holes that are left out.** A pin hole is left out if it wouldn't have board all around it, or if the block around it would touch the block around a dowel's hole, a hinge's or an earlier pin hole. So a row can have gaps, and a shallow part can lose whole rows. One that's from 69 to 79 deep gets no back row, and rows that are 69 in are both lost to the left face's if it's from 101 to 111 deep.
+- **Holes that are left out.** A pin hole is left out if it wouldn't have board all around it, or if the block around it would touch the block around a dowel's hole, a hinge's or an earlier pin hole. So a row can have gaps, and a shallow part can lose whole rows. A face's two rows meet if they're within 5 of each other, and rows that are 69 in meet the left face's if the part is from 101 to 111 deep.
 
 Pin holes never cause a refusal. The extra shelves aren't in the kit, and pin holes hold up no shelf of the design.
 

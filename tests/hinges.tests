@@ -1,15 +1,7 @@
 // Hangs the doors of the sample design and of a small cupboard.
 
-import cabinet { Kit, Order, Plan, Refusal }
-import ./samples { answer, box, cupboard }
-
-const storage_unit: [u8] = embed "../designs/storage_unit.cabinet"
-
-fn sample() -> Text { storage_unit.utf8_lossy() }
-
-fn cut(design: Str, width: Int = 5000, height: Int = 7200, depth: Int = 4000) -> Kit {
-  Plan.compile(design).cut(Order { width, height, depth })
-}
+import cabinet { Kit, Refusal }
+import ./samples { answer, box, cupboard, cut, sample }
 
 // The heights of a leaf's cups, from the cabinet's bottom.
 fn cups(kit: Kit, leaf: Str = "door") -> List<Int> {

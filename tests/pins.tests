@@ -1,19 +1,13 @@
 // Drills a box, and the sample design, for shelf pins.
 
-import cabinet { Hole, Kit, Order, Plan, Point }
-import ./samples { answer, box, cupboard }
-
-const storage_unit: [u8] = embed "../designs/storage_unit.cabinet"
+import cabinet { Hole, Kit, Point }
+import ./samples { answer, box, cupboard, cut, sample }
 
 const pins = "pins l at right\npins r at left"
 
 fn pinned_box() -> Text { "{box}\n{pins}" }
 
 fn on_grid(grid: Str) -> Text { "drill grid {grid} dowel 8 edge 20 face 12\n{pinned_box()}" }
-
-fn cut(design: Str, width: Int = 5000, height: Int = 7200, depth: Int = 4000) -> Kit {
-  Plan.compile(design).cut(Order { width, height, depth })
-}
 
 // Each row's part, face and distance from the front, and its holes' heights on that part.
 fn rows(kit: Kit) -> List<(Text, List<Int>)> {
@@ -115,13 +109,12 @@ fn without(heights: [Int], left_out: [Int]) -> List<Int> {
 }
 
 test "a row skips a hinge's plate holes, and changes nothing else in the kit" {
-  sample = storage_unit.utf8_lossy()
-  kit = cut("{sample}\npins left_side at right")
+  kit = cut("{sample()}\npins left_side at right")
   expect kit.hinges[0].upper_plate.center.y == 1210 and kit.hinges[1].lower_plate.center.y == 6010
 
   // The shelves' dowels are in the way too.
   expect rows(kit)[0] == ("left_side.right at 370", without(lines(1530, 5690), [2490, 4730]))
-  expect Kit { ..kit, pin_holes: [] } == cut(sample)
+  expect Kit { ..kit, pin_holes: [] } == cut(sample())
 }
 
 test "a row carries on under the arms of an inset door, whose plate holes are further back" {

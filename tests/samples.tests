@@ -1,6 +1,11 @@
-// Small designs that several tests add lines to.
+// The designs that several tests add lines to, and the two ways that they order one. Sizes are in
+// tenths of a millimeter.
 
-import cabinet { Order, Plan }
+import cabinet { Kit, Order, Plan }
+
+const storage_unit: [u8] = embed "../designs/storage_unit.cabinet"
+
+pub fn sample() -> Text { storage_unit.utf8_lossy() }
 
 // A board that lies loose on one upright, at its left end.
 pub const post = """
@@ -36,7 +41,12 @@ pub fn cupboard() -> Text {
     """
 }
 
-// What comes of an order, whose size is in tenths of a millimeter.
+// The kit for an order. Unless it's given a width, the sample has one bay and one door.
+pub fn cut(design: Str, width: Int = 5000, height: Int = 7200, depth: Int = 4000) -> Kit {
+  Plan.compile(design).cut(Order { width, height, depth })
+}
+
+// What comes of an order, in words.
 pub fn answer(design: Str, width: Int = 8000, height: Int = 7200, depth: Int = 4000) -> Text {
   plan = Plan.compile(design) catch error { return "{error.mistake}, {error}" }
   kit = plan.cut(Order { width, height, depth }) catch refusal { return "{refusal}" }

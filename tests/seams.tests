@@ -1,8 +1,6 @@
 // Each end that a split makes in a shelf has to be held up.
 
-import ./samples { answer, box, cupboard }
-
-const storage_unit: [u8] = embed "../designs/storage_unit.cabinet"
+import ./samples { answer, box, cupboard, sample }
 
 const split = "split top wider than 500"
 
@@ -117,8 +115,6 @@ test "a split shelf's outer ends may overhang" {
 
   expect answer(design) == "5 parts, 0 dowels"
 }
-
-fn sample() -> Text { storage_unit.utf8_lossy() }
 
 test "the sample's bottom and back can be split in the middle of a bay, but not its top" {
   design = "{sample()}\nsplit bottom, top, back wider than 2800"

@@ -3,16 +3,14 @@
 
 import cabinet { DesignError, Kit, Order, Plan }
 import random
-import ./samples { answer, box }
-
-const storage_unit: [u8] = embed "../designs/storage_unit.cabinet"
+import ./samples { answer, box, sample }
 
 // Replaces a word with one from elsewhere in the design, or leaves out a line.
 type Slip = wrong_word(u16, u16, u16) | missing_line(u16)
 type Slips = List<Slip> where it.size <= 3
 
 fn statements() -> List<Text> {
-  storage_unit.utf8_lossy()
+  sample()
     .lines()
     .filter(line => not line.is_blank() and not line.starts_with("#"))
     .map(line => "{line}")
@@ -67,7 +65,7 @@ test "a design reads the same however its lines end" (seed: u64) {
   var rng = random.new(seed), text = ""
   for line in statements() { text.add("{line}{endings[rng.below(endings.size)]}") }
 
-  expect kit_of(text) == kit_of(storage_unit)
+  expect kit_of(text) == kit_of(sample())
   expect Plan.compile("{text}glue") fails DesignError { line, .. } and line == statements().size + 1
 }
 
@@ -95,7 +93,7 @@ fn draw_scrap(edit rng: random.Rng) -> List<u8> {
 
 test "a comment changes nothing, unless a line break in it makes its line invalid" {
   var rng = random.new(1), rejected = 0
-  plain = kit_of(storage_unit)
+  plain = kit_of(sample())
   for _ in 0..1_000 {
     var lines = statements().map(line => copy line.bytes), comment = List<u8>()
     for _ in 0..rng.below(6) { comment.append(draw_scrap(edit rng)) }

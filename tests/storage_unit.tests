@@ -1,8 +1,7 @@
 // Checks the sample design against a cut list that's worked out the way a joiner would, by hand.
 
 import cabinet { Kit, Order, Pair, Plan, Refusal }
-
-const storage_unit: [u8] = embed "../designs/storage_unit.cabinet"
+import ./samples { sample }
 
 type Width = Int where 1_000 <= it <= 60_000
 type Height = Int where 3_000 <= it <= 25_000
@@ -87,7 +86,7 @@ fn without_hinges(design: Str) -> Text { design.replace("\nhinge ", "\n# hinge "
 
 fn check_order(width: Int, height: Int, depth: Int) {
   order = Order { width, height, depth }
-  kit = Plan.compile(without_hinges(storage_unit.utf8_lossy())).cut(order)
+  kit = Plan.compile(without_hinges(sample())).cut(order)
   expect kit.parts.map(part => (part.panel, Int(part.cut.length), Int(part.cut.width)))
     == cut_list_for(width, height, depth)
 
@@ -95,7 +94,7 @@ fn check_order(width: Int, height: Int, depth: Int) {
   expect Set.of(counts.keys()) == joints_for(bays_for(width).size)
   expect counts.values().all(count => count >= 2)
 
-  hinged = Plan.compile(storage_unit).cut(order) catch Refusal(refusal) {
+  hinged = Plan.compile(sample()).cut(order) catch Refusal(refusal) {
     // From 352 mm up, the shelves are far enough apart for an arm wherever the grid's lines fall.
     expect refusal is :no_room_for_hinges(_) and height < 3_520
     return
@@ -119,7 +118,7 @@ test "the widths on both sides of another divider or another door are built" {
 }
 
 test "any size at all is either built or refused" (width: u16, height: u16, depth: u16) {
-  design = storage_unit.utf8_lossy()
+  design = sample()
   plan = Plan.compile(each(design, without_hinges(design)))
   kit = plan.cut(Order { width, height, depth }) catch _ { return }
   expect kit.parts.size == cut_list_for(width, height, depth).size
@@ -127,9 +126,7 @@ test "any size at all is either built or refused" (width: u16, height: u16, dept
 
 test "shelves that are kept away from the divider that they're joined to are refused" {
   split = "split lower_shelf, upper_shelf at divider"
-  design = storage_unit.utf8_lossy()
-    .replace("span 800", "span 1600")
-    .replace(split, "{split} gap 1\n{split}")
+  design = sample().replace("span 800", "span 1600").replace(split, "{split} gap 1\n{split}")
   order = Order { width: 12_000, height: 11_000, depth: 4_200 }
   expect Plan.compile(design).cut(order) fails :not_touching(Pair {
     first: "lower_shelf 2",
@@ -138,7 +135,7 @@ test "shelves that are kept away from the divider that they're joined to are ref
 }
 
 test "dividers that stop short of the bottom don't hold up the top that they hang from" {
-  design = storage_unit.utf8_lossy()
+  design = sample()
     .replace("join divider.bottom to bottom.top", "gap 200 between divider.bottom and bottom.top")
   order = Order { width: 50_000, height: 11_000, depth: 4_200 }
   expect Plan.compile(design).cut(order) fails :unsupported("divider 1")

@@ -1,12 +1,9 @@
 // A joint whose parts don't touch is refused for that, and not for having no room for dowels.
 
-import ./samples { answer, box }
-
-const storage_unit: [u8] = embed "../designs/storage_unit.cabinet"
+import ./samples { answer, box, sample }
 
 fn with_divider_height(height: Str) -> Text {
-  design = storage_unit.utf8_lossy()
-    .replace("join divider.top to top.bottom", "size divider height {height}")
+  design = sample().replace("join divider.top to top.bottom", "size divider height {height}")
   answer(design, 12000, 11000, 4200)
 }
 

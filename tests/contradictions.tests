@@ -26,6 +26,11 @@ test "the error says how far off a line is" {
     == "contradictory, line 10: r.top = r.bottom + 730 mm is 10 mm off what the other relationships give"
 }
 
+test "a line that the solving order contradicts is blamed before earlier ones that disagree" {
+  expect answer("{box}\nsize l height 720\nsize r height 730\ninset top 1 from r at top")
+    == "contradictory, line 11: top.top = r.top - 1 mm is 1 mm off what the other relationships give"
+}
+
 test "fixed distances that agree at one size are left to each order" {
   design = "{box}\nsize l height 720\nsize r height 720"
   expect answer(design) == "3 parts, 6 dowels"
@@ -58,6 +63,24 @@ test "fixed distances between spaced panels have to agree with each other, but n
   expect answer("{design}\ngap 100 between l.right and a.left", width: 3760) == "5 parts, 6 dowels"
   expect answer("{design}\ngap 110 between l.right and a.left", width: 3760)
     == "line 14 of the design doesn't hold at this size"
+}
+
+test "two spaced rows only line up at the widths where their odd tenths do" {
+  design = """
+    {box}
+    upright a, b, c, m 19
+    space a, b, c between l.right and r.left
+    space m between l.right and r.left
+    flush m with b at left
+    flush a, b, c, m with cabinet at front, back
+    flush a, b, c with cabinet at bottom
+    size a, b, c, m height 300
+    meet m.bottom with b.top
+    """
+
+  expect answer(design, width: each(8010, 8030)) == "7 parts, 6 dowels"
+  expect answer(design, width: each(8000, 8020))
+    == "line 12 of the design doesn't hold at this size"
 }
 
 test "a panel that never has room is left to each order" {

@@ -151,6 +151,28 @@ test "of two uprights that give the same overlay, a leaf takes the first in the 
   expect answer(design) == "there's no room for 2 hinges from door onto {first}"
 }
 
+// A door that covers a tall upright, and a thicker stub on top of it.
+const stubbed = """
+  upright l 19
+  upright stub 25
+  facing door 19
+  flush l, stub with cabinet at left, back
+  flush l with cabinet at bottom
+  flush stub with cabinet at top
+  size stub height 40
+  meet l.top with stub.bottom
+  flush door with cabinet at left, right, bottom, top, front
+  meet l.front, stub.front with door.back
+  hinge door at left on l, stub
+  """
+
+test "the greatest overlay wins, even if that upright is too short for the hinges" {
+  expect answer(stubbed, width: 5000) == "there's no room for 2 hinges from door onto stub"
+
+  kit = cut(each(stubbed.replace("on l, stub", "on l"), stubbed.replace("stub 25", "stub 19")))
+  expect mounts(kit) == ["door at left on l, 190"] and cups(kit) == [850, 6290]
+}
+
 test "an inset door's plates are set back from the door, and follow the grid" {
   kit = cut(cupboard())
   expect cups(kit) == [850, 5970]
@@ -186,6 +208,20 @@ test "a hinge moves if its arm would overlap a shelf" {
 
   expect cups(cut(design)) == [530, 5970]
   expect cups(cut(design.replace("98.9", "99"))) == [850, 5970]
+}
+
+test "a leaf's width has no limit, and doesn't add hinges" {
+  kit = cut(sample().replace("\nsplit door", "\n# split door"), 50000, 7200, 4200)
+  doors = kit.parts.filter(part => part.panel == "door")
+  expect doors.map(door => Int(door.finished.x.length())) == [49970]
+  expect mounts(kit) == ["door at left on left_side, 175"] and kit.hinges.size == 2
+}
+
+const backless_cupboard: [u8] = embed "../test/cupboard.cabinet"
+
+test "an arm can reach out of the back of a shallow cupboard" {
+  kit = cut(backless_cupboard.utf8_lossy(), depth: 900)
+  expect kit.parts.size == 4 and kit.dowels.size == 4 and cups(kit) == [850, 5970]
 }
 
 test "a cup can't break into a strip, though any other reason to refuse comes first" {

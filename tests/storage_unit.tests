@@ -1,7 +1,7 @@
 // Checks the sample design against a cut list that's worked out the way a joiner would, by hand.
 
 import cabinet { Kit, Order, Pair, Plan, Refusal }
-import ./samples { sample }
+import ./samples { answer, cut, sample }
 
 type Width = Int where 1_000 <= it <= 60_000
 type Height = Int where 3_000 <= it <= 25_000
@@ -146,4 +146,13 @@ test "dividers that stop short of the bottom don't hold up the top that they han
 
   // They don't reach down to a door's lowest hinge, though.
   expect Plan.compile(carried).cut(Order { ..order, width }) fails :no_room_for_hinges(_)
+}
+
+test "a bottom that's off the floor can span any width, unless it's declared as a shelf" {
+  raised = sample()
+    .replace("flush bottom with cabinet at bottom", "inset bottom 80 from cabinet at bottom")
+  kit = cut(raised, 60_000, 11_000, 4_200)
+  expect kit.parts.size == 44 and kit.dowels.size == 146 and kit.hinges.size == 48
+  expect answer(raised.replace("flat bottom 19", "shelf bottom 19 span 900"), 60_000, 11_000, 4_200)
+    == "bottom would span 5962 mm, and may only span 900 mm"
 }

@@ -34,6 +34,18 @@ test "only a shelf with no dowel hole is checked for tipping" {
   expect answer(one_end, width: 4000) == "3 parts, 3 dowels"
 }
 
+test "any dowel turns off the check for tipping, even one that only adds weight" {
+  lip = """
+    facing lip 19
+    flush lip with cabinet at right, front
+    size lip width 200
+    size lip height 50
+    join lip.top to board.bottom
+    """
+
+  expect answer("{post}\n{lip}", width: 4000) == "3 parts, 2 dowels"
+}
+
 // A board in the box, with a post under its left end and a short fin under its right.
 const perch = """
   upright post, fin 19

@@ -3,6 +3,7 @@
 import ./design { Design }
 import ./dowels { Dowel }
 import ./part { Part }
+import ./shelves { is_declared_shelf, is_shelf }
 import ./spans { lies_on, rests_on }
 
 // The indexes of the shelves' parts that have no dowel hole, in the kit's order.
@@ -13,8 +14,7 @@ pub fn loose_shelves(design: Design, parts: [Part], dowels: [Dowel]) -> List<Siz
   receivers = Set.of(dowels.map(dowel => dowel.in_face.part))
   var loose = List<Size>()
   for at, part in parts {
-    if design.panels.get(part.panel)?.allowed_span is none { continue }
-    if not boards.has(at) and not receivers.has(at) { loose.push(at) }
+    if is_shelf(part, design) and not boards.has(at) and not receivers.has(at) { loose.push(at) }
   }
 
   loose
@@ -34,7 +34,7 @@ pub fn balances_on(standing: [Size], shelf: Part, parts: [Part]) -> Bool {
 // Whether this is a shelf's part that has no dowel hole.
 pub spec fn is_loose(at: Size, design: Design, parts: [Part], dowels: [Dowel]) -> Bool {
   at < parts.size
-    and design.panels.get(parts[at].panel)?.allowed_span is not none
+    and is_declared_shelf(parts[at], design)
     and every dowel in dowels { dowel.in_edge.part != at and dowel.in_face.part != at }
 }
 

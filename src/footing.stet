@@ -7,6 +7,7 @@ import ./dowels { Dowel }
 import ./geometry { Block }
 import ./order { Refusal }
 import ./part { Part }
+import ./shelves { allowed_span, declared_span, is_declared_shelf, is_shelf }
 import ./spans { are_held_up, holds_up, is_spanned_by, keeps_span_on, supports_of }
 
 // The indexes of all of the parts that are held up, which have to include every shelf.
@@ -23,7 +24,7 @@ pub fn standing_parts(design: Design, parts: [Part], dowels: [Dowel]) -> List<Si
 
   standing = put_up([], design, parts, dowels)
   for at, shelf in parts {
-    if design.panels.get(shelf.panel)?.allowed_span is none or standing.has(at) { continue }
+    if not is_shelf(shelf, design) or standing.has(at) { continue }
 
     supports = supports_of(at, parts, dowels)
     prove not is_carried(at, standing, design, parts, dowels)
@@ -127,7 +128,7 @@ fn would_stay(
   proved require every dowel in dowels { dowel.is_sound(parts, design.drilling) }
   claim result == is_carried(at, standing, design, parts, dowels)
 
-  if design.panels.get(parts[at].panel)?.allowed_span is some(span) {
+  if allowed_span(parts[at], design) is some(span) {
     return keeps_span_on(standing, span, at, parts, dowels)
   }
 
@@ -147,7 +148,7 @@ pub spec fn can_stand(at: Size, design: Design, parts: [Part], dowels: [Dowel]) 
 pub spec fn shelves_stand(design: Design, parts: [Part], dowels: [Dowel]) -> Bool {
   any sequence: List<Size> {
     can_be_put_up(sequence, design, parts, dowels) and every at, part in parts {
-      design.panels.get(part.panel)?.allowed_span is none or sequence.has(at)
+      if is_declared_shelf(part, design) { sequence.has(at) }
     }
   }
 }
@@ -183,7 +184,7 @@ spec fn is_carried(
   dowels: [Dowel],
 ) -> Bool {
   if at >= parts.size { return false }
-  if design.panels.get(parts[at].panel)?.allowed_span is some(span) {
+  if declared_span(parts[at], design) is some(span) {
     return is_spanned_by(standing, span, at, parts, dowels)
   }
 
@@ -243,7 +244,7 @@ pub spec fn names_hanging_support(
   dowels: [Dowel],
 ) -> Bool {
   refusal is :unsupported(name) and any shelf, part in parts {
-    design.panels.get(part.panel)?.allowed_span is not none and any upright, support in parts {
+    is_declared_shelf(part, design) and any upright, support in parts {
       name == support.name
         and holds_up(upright, shelf, parts, dowels)
         and every sequence: List<Size> {

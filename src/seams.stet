@@ -6,6 +6,7 @@ import ./footing { can_stand }
 import ./geometry { Face }
 import ./order { Refusal, ShelfEnd }
 import ./part { Part }
+import ./shelves { is_declared_shelf, is_shelf }
 import ./spans { is_held_near, lies_on, rests_on }
 
 // `standing` has the indexes of all of the parts that are held up.
@@ -19,7 +20,7 @@ pub fn refuse_unsupported_ends(standing: [Size], design: Design, parts: [Part], 
   for at, shelf in parts {
     invariant seams_are_held(at, design, parts, dowels)
 
-    if design.panels.get(shelf.panel)?.allowed_span is none { continue }
+    if not is_shelf(shelf, design) { continue }
     for end in [Face.left, :right] {
       is_held =
         doweled.has((at, end)) or standing.any(upright => lies_on_at(end, shelf, parts[upright]))
@@ -108,7 +109,7 @@ spec fn is_end_held(shelf: Int, end: Face, design: Design, parts: [Part], dowels
 
 // Whether these are two pieces of one shelf, from left to right.
 spec fn are_shelf_pieces(left: Part, right: Part, design: Design) -> Bool {
-  design.panels.get(left.panel)?.allowed_span is not none
+  is_declared_shelf(left, design)
     and left.panel == right.panel
     and left.finished.x.high <= right.finished.x.low
 }

@@ -6,6 +6,7 @@ import ./dowels { Dowel }
 import ./geometry { Block, Extent, Length }
 import ./order { LongSpan, Refusal }
 import ./part { Part }
+import ./shelves { allowed_span, declared_span }
 
 pub fn refuse_long_spans(design: Design, parts: [Part], dowels: [Dowel]) fails Refusal {
   proved require every dowel in dowels { dowel.is_sound(parts, design.drilling) }
@@ -14,7 +15,7 @@ pub fn refuse_long_spans(design: Design, parts: [Part], dowels: [Dowel]) fails R
 
   prove every dowel in dowels { is_seated(dowel, parts) }
   for at, shelf in parts {
-    allowed = design.panels.get(shelf.panel)?.allowed_span else continue
+    allowed = allowed_span(shelf, design) else continue
     supports = extents_of(supports_of(at, parts, dowels), parts)
     prove if supports.is_empty() {
       every span: Int {
@@ -176,9 +177,7 @@ spec fn is_near(point: Int, support: Extent, span: Int) -> Bool {
 // Whether every point along every shelf is within half of its allowed span of what holds it up.
 pub spec fn are_held_up(design: Design, parts: [Part], dowels: [Dowel]) -> Bool {
   every at, shelf in parts {
-    if design.panels.get(shelf.panel)?.allowed_span is some(span) {
-      spans_at_most(span, at, parts, dowels)
-    }
+    if declared_span(shelf, design) is some(span) { spans_at_most(span, at, parts, dowels) }
   }
 }
 
@@ -191,7 +190,7 @@ pub spec fn names_weak_shelf(
   dowels: [Dowel],
 ) -> Bool {
   any at, shelf in parts {
-    design.panels.get(shelf.panel)?.allowed_span is some(allowed) and match refusal {
+    declared_span(shelf, design) is some(allowed) and match refusal {
       :unsupported(name) => name == shelf.name
         and every span: Int { not spans_at_most(span, at, parts, dowels) }
       :long_span(long) => long.shelf == shelf.name

@@ -30,7 +30,7 @@ import ./src/seams {
 import ./src/solving_order {
   finds_every_face, is_drawn_from, is_in_order, reaches_every_side, solving_order,
 }
-import ./src/spans { are_held_up, refuse_long_spans }
+import ./src/spans { shelves_keep_to_spans, refuse_long_spans }
 
 pub type Length = geometry.Length
 pub type PositiveLength = geometry.PositiveLength
@@ -111,7 +111,7 @@ export fn Plan.cut(self, ordered: Order) -> Kit fails Refusal {
 
   claim if succeeds { are_sound(result.dowels, result.parts, @source.drilling) }
   claim if succeeds { are_joined(@source.joints, result.parts, result.dowels) }
-  claim if succeeds { are_held_up(@source, result.parts, result.dowels) }
+  claim if succeeds { shelves_keep_to_spans(@source, result.parts, result.dowels) }
   claim if succeeds { shelves_stand(@source, result.parts, result.dowels) }
   claim if succeeds { shelves_balance(@source, result.parts, result.dowels) }
   claim if succeeds {

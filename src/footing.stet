@@ -8,12 +8,12 @@ import ./geometry { Block }
 import ./order { Refusal }
 import ./part { Part }
 import ./shelves { allowed_span, declared_span, is_declared_shelf, is_shelf }
-import ./spans { are_held_up, holds_up, is_spanned_by, keeps_span_on, supports_of }
+import ./spans { shelves_keep_to_spans, is_support, is_spanned_by, keeps_span_on, supports_of }
 
 // The indexes of all of the parts that are held up, which have to include every shelf.
 pub fn standing_parts(design: Design, parts: [Part], dowels: [Dowel]) -> List<Size> fails Refusal {
   proved require every dowel in dowels { dowel.is_sound(parts, design.drilling) }
-  proved require are_held_up(design, parts, dowels)
+  proved require shelves_keep_to_spans(design, parts, dowels)
   claim succeeds == shelves_stand(design, parts, dowels)
   claim if fails refusal { names_hanging_support(refusal, design, parts, dowels) }
   claim never panics
@@ -29,7 +29,7 @@ pub fn standing_parts(design: Design, parts: [Part], dowels: [Dowel]) -> List<Si
     supports = supports_of(at, parts, dowels)
     prove not is_carried(at, standing, design, parts, dowels)
     prove any upright: Size {
-      holds_up(upright, at, parts, dowels) and not standing.has(upright)
+      is_support(upright, at, parts, dowels) and not standing.has(upright)
     }
 
     hanging = supports.first_where(upright => not standing.has(upright))
@@ -137,7 +137,7 @@ fn would_stay(
     or standing.any(other => joined.has((at, other)) or joined.has((other, at)))
 }
 
-// Whether a part is among some that can be put up one at a time.
+// Whether a part is held up, which means that it's among some that can be put up one at a time.
 pub spec fn can_stand(at: Size, design: Design, parts: [Part], dowels: [Dowel]) -> Bool {
   any sequence: List<Size> {
     can_be_put_up(sequence, design, parts, dowels) and sequence.has(at)
@@ -246,7 +246,7 @@ pub spec fn names_hanging_support(
   refusal is :unsupported(name) and any shelf, part in parts {
     is_declared_shelf(part, design) and any upright, support in parts {
       name == support.name
-        and holds_up(upright, shelf, parts, dowels)
+        and is_support(upright, shelf, parts, dowels)
         and every sequence: List<Size> {
           if can_be_put_up(sequence, design, parts, dowels) {
             not sequence.has(upright) and not sequence.has(shelf)

@@ -10,7 +10,7 @@ import ./order { Order, Refusal }
 import ./part { Part, are_apart, names_overlap }
 import ./pieces { follow_design, names_unfit_panel }
 import ./seams { names_unsupported_end }
-import ./spans { are_held_up, names_weak_shelf }
+import ./spans { shelves_keep_to_spans, names_weak_shelf }
 
 pub spec fn is_true_of(refusal: Refusal, design: Design, ordered: Order) -> Bool {
   if not ordered.is_in_range() { return refusal == :bad_size }
@@ -48,7 +48,7 @@ spec fn is_true_of_parts(refusal: Refusal, design: Design, parts: [Part]) -> Boo
 // Any other reason but a split end comes before a leaf that can't be hung.
 spec fn is_ready_for_hinges(design: Design, parts: [Part], dowels: [Dowel]) -> Bool {
   are_apart(parts)
-    and are_held_up(design, parts, dowels)
+    and shelves_keep_to_spans(design, parts, dowels)
     and shelves_stand(design, parts, dowels)
     and shelves_balance(design, parts, dowels)
 }

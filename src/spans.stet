@@ -1,4 +1,5 @@
-// Checks that each shelf is held up often enough along its length.
+// Checks that each shelf has supports often enough along its length. Whether those supports are
+// held up themselves is left to footing.stet.
 
 import ./contacts { clearance }
 import ./design { Design }
@@ -10,7 +11,7 @@ import ./shelves { allowed_span, declared_span }
 
 pub fn refuse_long_spans(design: Design, parts: [Part], dowels: [Dowel]) fails Refusal {
   proved require every dowel in dowels { dowel.is_sound(parts, design.drilling) }
-  claim succeeds == are_held_up(design, parts, dowels)
+  claim succeeds == shelves_keep_to_spans(design, parts, dowels)
   claim if fails refusal { names_weak_shelf(refusal, design, parts, dowels) }
 
   prove every dowel in dowels { is_seated(dowel, parts) }
@@ -49,7 +50,7 @@ pub fn keeps_span_on(
   supports = extents_of(supports_of(shelf, parts, dowels).filter(at => standing.has(at)), parts)
   prove every support in supports { support.touches(parts[shelf].finished.x) }
   prove every at in standing {
-    if holds_up(at, shelf, parts, dowels) { supports.has(parts[at].finished.x) }
+    if is_support(at, shelf, parts, dowels) { supports.has(parts[at].finished.x) }
   }
 
   prove if supports.is_empty() {
@@ -60,10 +61,10 @@ pub fn keeps_span_on(
 }
 
 // The indexes of the uprights that a shelf lies on or has an end joined to. One that only touches
-// its end, or stands on top of it, doesn't hold it up.
+// its end, or stands on top of it, isn't a support.
 pub fn supports_of(shelf: Size, parts: [Part], dowels: [Dowel]) -> List<Size> {
   proved require shelf < parts.size and every dowel in dowels { is_seated(dowel, parts) }
-  claim every at: Size { result.has(at) == holds_up(at, shelf, parts, dowels) }
+  claim every at: Size { result.has(at) == is_support(at, shelf, parts, dowels) }
   claim every at in result {
     at < parts.size and parts[at].finished.x.touches(parts[shelf].finished.x)
   }
@@ -174,14 +175,14 @@ spec fn is_near(point: Int, support: Extent, span: Int) -> Bool {
   2 * support.low - span <= point <= 2 * support.high + span
 }
 
-// Whether every point along every shelf is within half of its allowed span of what holds it up.
-pub spec fn are_held_up(design: Design, parts: [Part], dowels: [Dowel]) -> Bool {
+// Whether every point along every shelf is within half of its allowed span of a support.
+pub spec fn shelves_keep_to_spans(design: Design, parts: [Part], dowels: [Dowel]) -> Bool {
   every at, shelf in parts {
     if declared_span(shelf, design) is some(span) { spans_at_most(span, at, parts, dowels) }
   }
 }
 
-// Whether a refusal names a shelf that nothing holds up, or one that spans exactly as far as it
+// Whether a refusal names a shelf that has no support, or one that spans exactly as far as it
 // says, which is more than the design allows.
 pub spec fn names_weak_shelf(
   refusal: Refusal,
@@ -221,7 +222,7 @@ pub spec fn is_held_near(
   require 0 <= shelf < parts.size
 
   any at, part in parts {
-    holds_up(at, shelf, parts, dowels) and is_near(point, part.finished.x, span)
+    is_support(at, shelf, parts, dowels) and is_near(point, part.finished.x, span)
   }
 }
 
@@ -251,12 +252,13 @@ spec fn is_held_by(
   require 0 <= shelf < parts.size
 
   any at in standing {
-    holds_up(at, shelf, parts, dowels) and is_near(point, parts[at].finished.x, span)
+    is_support(at, shelf, parts, dowels) and is_near(point, parts[at].finished.x, span)
   }
 }
 
-// Whether a shelf lies on an upright, or has an end doweled to it.
-pub spec fn holds_up(upright: Size, shelf: Int, parts: [Part], dowels: [Dowel]) -> Bool {
+// Whether an upright is one of a shelf's supports: the shelf lies on it, or has an end doweled to
+// it.
+pub spec fn is_support(upright: Size, shelf: Int, parts: [Part], dowels: [Dowel]) -> Bool {
   require 0 <= shelf < parts.size
 
   upright < parts.size

@@ -7,7 +7,7 @@ import ./geometry { Face }
 import ./order { Refusal, ShelfEnd }
 import ./part { Part }
 import ./shelves { is_declared_shelf, is_shelf }
-import ./spans { is_held_near, lies_on, rests_on }
+import ./spans { all_of, is_held_by, lies_on, rests_on }
 
 // `standing` has the indexes of all of the parts that are held up.
 pub fn refuse_unsupported_ends(standing: [Size], design: Design, parts: [Part], dowels: [Dowel])
@@ -132,8 +132,8 @@ pub spec fn overhang_only_outward(design: Design, parts: [Part], dowels: [Dowel]
   every first, left in parts {
     every second, right in parts {
       if are_shelf_pieces(left, right, design) {
-        is_held_near(2 * left.finished.x.high, 0, first, parts, dowels)
-          and is_held_near(2 * right.finished.x.low, 0, second, parts, dowels)
+        is_held_by(all_of(parts), 2 * left.finished.x.high, 0, first, parts, dowels)
+          and is_held_by(all_of(parts), 2 * right.finished.x.low, 0, second, parts, dowels)
       }
     }
   }
@@ -146,7 +146,7 @@ pub proof fn held_seams_do_not_overhang(design: Design, parts: [Part], dowels: [
 
   prove every upright: Size, shelf: Int, end: Face {
     if 0 <= shelf < parts.size and end.axis == :x and carries(upright, shelf, end, parts, dowels) {
-      is_held_near(2 * parts[shelf].finished.position_of(end), 0, shelf, parts, dowels)
+      is_held_by(all_of(parts), 2 * parts[shelf].finished.position_of(end), 0, shelf, parts, dowels)
     }
   }
 }

@@ -18,9 +18,15 @@ pub fn refuse_long_spans(design: Design, parts: [Part], dowels: [Dowel]) fails R
   for at, shelf in parts {
     allowed = allowed_span(shelf, design) else continue
     supports = extents_of(supports_of(at, parts, dowels), parts)
+    prove every support in supports {
+      any upright in all_of(parts) {
+        is_support(upright, at, parts, dowels) and parts[upright].finished.x == support
+      }
+    }
+
     prove if supports.is_empty() {
       every span: Int {
-        not is_held_near(2 * shelf.finished.x.low, span, at, parts, dowels)
+        not is_held_by(all_of(parts), 2 * shelf.finished.x.low, span, at, parts, dowels)
       }
     }
 
@@ -204,26 +210,18 @@ pub spec fn names_weak_shelf(
   }
 }
 
+// Whether a shelf keeps to a span if all of its supports count, held up or not.
 spec fn spans_at_most(span: Int, shelf: Int, parts: [Part], dowels: [Dowel]) -> Bool {
   require 0 <= shelf < parts.size
 
-  every point in 2 * parts[shelf].finished.x.low..=2 * parts[shelf].finished.x.high {
-    is_held_near(point, span, shelf, parts, dowels)
-  }
+  is_spanned_by(all_of(parts), span, shelf, parts, dowels)
 }
 
-pub spec fn is_held_near(
-  point: Int,
-  span: Int,
-  shelf: Int,
-  parts: [Part],
-  dowels: [Dowel],
-) -> Bool {
-  require 0 <= shelf < parts.size
+// The index of every part.
+pub spec fn all_of(parts: [Part]) -> [Size] {
+  claim every at: Size { result.has(at) == (at < parts.size) }
 
-  any at, part in parts {
-    is_support(at, shelf, parts, dowels) and is_near(point, part.finished.x, span)
-  }
+  if parts.is_empty() { [] } else { all_of(parts[..parts.size - 1]) + [parts.size - 1] }
 }
 
 // Whether a shelf would keep to a span with only these parts to hold it up.
@@ -241,7 +239,8 @@ pub spec fn is_spanned_by(
   }
 }
 
-spec fn is_held_by(
+// Whether a point along a shelf is within half of a span of a support that's among these parts.
+pub spec fn is_held_by(
   standing: [Size],
   point: Int,
   span: Int,

@@ -9,7 +9,9 @@ must only panic explicitly
 import ./src/design
 import ./src/distances { distances_agree }
 import ./src/dowels { are_joined, are_sound, drill }
-import ./src/footing { refuse_tipping, shelves_balance, shelves_stand, standing_parts }
+import ./src/footing {
+  refuse_tipping, refuse_unsupported_uprights, shelves_balance, shelves_stand, standing_parts,
+}
 import ./src/geometry
 import ./src/hanging { are_all_there, are_placed_in_turn, hang, run_into_nothing }
 import ./src/hinge
@@ -164,7 +166,8 @@ export fn Plan.cut(self, ordered: Order) -> Kit fails Refusal {
   drilled = drill(@source.joints, parts, @source.drilling)
   refuse_long_spans(@source, parts, drilled)
   standing = standing_parts(@source, parts, drilled)
-  refuse_tipping(@source, parts, drilled)
+  refuse_unsupported_uprights(standing, @source, parts, drilled)
+  refuse_tipping(standing, @source, parts, drilled)
   hinges = hang(@source, parts, drilled)
   refuse_unsupported_ends(standing, @source, parts, drilled)
   proof held_seams_do_not_overhang(@source, parts, drilled)

@@ -10,19 +10,25 @@ import ./part { Part }
 import ./shelves { allowed_span, declared_span, is_declared_shelf, is_shelf }
 import ./spans { shelves_keep_to_spans, is_support, is_spanned_by, keeps_span_on, supports_of }
 
-// The indexes of all of the parts that are held up, which have to include every shelf.
-pub fn standing_parts(design: Design, parts: [Part], dowels: [Dowel]) -> List<Size> fails Refusal {
+// The indexes of all of the parts that are held up, in a sequence in which they could be put up.
+pub fn standing_parts(design: Design, parts: [Part], dowels: [Dowel]) -> List<Size> {
   proved require every dowel in dowels { dowel.is_sound(parts, design.drilling) }
-  proved require shelves_keep_to_spans(design, parts, dowels)
-  claim succeeds == shelves_stand(design, parts, dowels)
-  claim if fails refusal { names_hanging_support(refusal, design, parts, dowels) }
+  claim are_standing_parts(result, design, parts, dowels)
   claim never panics
 
-  claim if succeeds {
-    every at: Size { result.has(at) == can_stand(at, design, parts, dowels) }
-  }
+  put_up([], design, parts, dowels)
+}
 
-  standing = put_up([], design, parts, dowels)
+// Every shelf has to be held up. If one isn't, this names an upright that it needed.
+pub fn refuse_unsupported_uprights(standing: [Size], design: Design, parts: [Part], dowels: [Dowel])
+    fails Refusal {
+  proved require every dowel in dowels { dowel.is_sound(parts, design.drilling) }
+  proved require shelves_keep_to_spans(design, parts, dowels)
+  proved require are_standing_parts(standing, design, parts, dowels)
+  claim succeeds == shelves_stand(design, parts, dowels)
+  claim if fails refusal { names_unsupported_upright(refusal, design, parts, dowels) }
+  claim never panics
+
   for at, shelf in parts {
     if not is_shelf(shelf, design) or standing.has(at) { continue }
 
@@ -32,16 +38,16 @@ pub fn standing_parts(design: Design, parts: [Part], dowels: [Dowel]) -> List<Si
       is_support(upright, at, parts, dowels) and not standing.has(upright)
     }
 
-    hanging = supports.first_where(upright => not standing.has(upright))
+    unsupported = supports.first_where(upright => not standing.has(upright))
       else panic("a shelf stands if all of its supports do")
-    fail :unsupported(parts[hanging].name)
+    fail :unsupported(parts[unsupported].name)
   }
-
-  standing
 }
 
-pub fn refuse_tipping(design: Design, parts: [Part], dowels: [Dowel]) fails Refusal {
+pub fn refuse_tipping(standing: [Size], design: Design, parts: [Part], dowels: [Dowel])
+    fails Refusal {
   proved require every dowel in dowels { dowel.is_sound(parts, design.drilling) }
+  proved require are_standing_parts(standing, design, parts, dowels)
   claim succeeds == shelves_balance(design, parts, dowels)
   claim if fails refusal { names_tipping_shelf(refusal, design, parts, dowels) }
 
@@ -53,7 +59,6 @@ pub fn refuse_tipping(design: Design, parts: [Part], dowels: [Dowel]) fails Refu
   first = fallen.first() else return
 
   // A balanced shelf falls with the one under it, but isn't to blame.
-  standing = put_up([], design, parts, dowels)
   blamed = fallen.first_where(at => tips_by_itself(at, standing, design, parts, dowels)) else first
   fail :tips(parts[blamed].name)
 }
@@ -142,6 +147,18 @@ pub spec fn can_stand(at: Size, design: Design, parts: [Part], dowels: [Dowel]) 
   any sequence: List<Size> {
     can_be_put_up(sequence, design, parts, dowels) and sequence.has(at)
   }
+}
+
+// Whether these are all of the parts that are held up, in a sequence that would work.
+pub spec fn are_standing_parts(
+  standing: [Size],
+  design: Design,
+  parts: [Part],
+  dowels: [Dowel],
+) -> Bool {
+  can_be_put_up(standing, design, parts, dowels)
+    and is_stuck(standing, parts.size, [], design, parts, dowels)
+    and every at: Size { standing.has(at) == can_stand(at, design, parts, dowels) }
 }
 
 // Whether every shelf is among some parts that can be put up one at a time.
@@ -237,7 +254,7 @@ spec fn is_footed_at(x: Int, z: Int, above: Block, below: Block) -> Bool {
 
 // Whether a refusal names an upright that can't be put up, under or beside a shelf that can't
 // either.
-pub spec fn names_hanging_support(
+pub spec fn names_unsupported_upright(
   refusal: Refusal,
   design: Design,
   parts: [Part],

@@ -2,7 +2,7 @@
 
 import ./design { Design }
 import ./dowels { Dowel, are_joined, are_sound, names_loose_joint }
-import ./footing { names_hanging_support, names_tipping_shelf, shelves_balance, shelves_stand }
+import ./footing { names_unsupported_upright, names_tipping_shelf, shelves_balance, shelves_stand }
 import ./hanging { are_all_there, are_placed_in_turn, names_unhung_leaf }
 import ./hinge { Hinge }
 import ./layout { Layout }
@@ -35,7 +35,7 @@ spec fn is_true_of_parts(refusal: Refusal, design: Design, parts: [Part]) -> Boo
       are_sound(dowels, parts, design.drilling)
         and are_joined(design.joints, parts, dowels)
         and (names_weak_shelf(refusal, design, parts, dowels)
-          or names_hanging_support(refusal, design, parts, dowels)
+          or names_unsupported_upright(refusal, design, parts, dowels)
           or (shelves_stand(design, parts, dowels)
             and names_tipping_shelf(refusal, design, parts, dowels))
           or (is_ready_for_hinges(design, parts, dowels)

@@ -78,7 +78,7 @@ fn drill_row(edit dowels: List<Dowel>, contact: Contact, parts: [Part], drilling
 
   chosen = spread_to(free.size - 1)
   for at, dowel in free {
-    invariant every later in at..free.size { is_clear(free[later], dowels) }
+    invariant every later in at..free.size { free[later].misses_all(dowels) }
     invariant dowels.size
       >= (old dowels).size + (if at > 0 { 1 } else { 0 }) + (if at == free.size { 1 } else { 0 })
 
@@ -138,15 +138,19 @@ fn places_along(contact: Contact, parts: [Part], drilling: Drilling) -> List<Dow
   places
 }
 
-// The places that no hole so far is in the way of. Comparing each with only the holes near its row
-// is what keeps a very large order from taking minutes.
+// The places that no dowel so far is in the way of. Comparing each with only the dowels near its
+// row is what keeps a very large order from taking minutes.
+//
+// Hinges and pins ask `Drilled` instead, which only sorts a part's holes by height. That suits
+// them, since they run up a part. But all of the dowels in a top or a bottom are at one height, so
+// using it here makes the sample's largest order three to four times as slow.
 fn clear_of(places: [Dowel], drilled: [Dowel]) -> List<Dowel> {
-  claim result == places.filter(dowel => is_clear(dowel, drilled))
+  claim result == places.filter(dowel => dowel.misses_all(drilled))
 
   row = bounds_of(places) else return []
   nearby =
     drilled.filter(other => other.in_edge.block.touches(row) or other.in_face.block.touches(row))
-  places.filter(dowel => is_clear(dowel, nearby))
+  places.filter(dowel => dowel.misses_all(nearby))
 }
 
 fn bounds_of(dowels: [Dowel]) -> Block? {
@@ -200,10 +204,10 @@ fn dowel_at(contact: Contact, place: Length, parts: [Part], drilling: Drilling) 
   }
 }
 
-fn is_clear(dowel: Dowel, others: [Dowel]) -> Bool {
-  claim result == every other in others { not dowel.runs_into(other) }
+fn Dowel.misses_all(self, others: [Dowel]) -> Bool {
+  claim result == every other in others { not @runs_into(other) }
 
-  others.all(other => not dowel.runs_into(other))
+  others.all(other => not @runs_into(other))
 }
 
 fn Dowel.runs_into(self, other: Dowel) -> Bool {

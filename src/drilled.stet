@@ -1,5 +1,6 @@
-// The holes that a kit has so far. A very large order has too many to search them all for each
-// new one, even those of one part. So a part's holes are kept in bands, by their height.
+// The holes that a kit has so far, for placing hinges and pins. A very large order has too many to
+// search them all for each new one, even those of one part. So a part's holes are kept in bands, by
+// their height. That doesn't suit placing dowels, as `clear_of` in dowels.stet explains.
 
 import ./dowels { Dowel }
 import ./geometry { Block }
@@ -21,13 +22,16 @@ pub fn Drilled.new(dowels: [Dowel], hinges: [Hinge] = []) -> Drilled {
     drilled.add(dowel.in_face)
   }
 
-  for hinge in hinges {
-    drilled.add(hinge.cup)
-    drilled.add(hinge.lower_plate)
-    drilled.add(hinge.upper_plate)
+  for hinge in hinges { drilled.add_hinge(hinge) }
+  drilled
+}
+
+pub fn Drilled.add_hinge(edit self, hinge: Hinge) {
+  claim every other: Hole {
+    @is_in_way_of(other) == ((old self).is_in_way_of(other) or not is_clear(other, [], [hinge]))
   }
 
-  drilled
+  for hole in hinge.holes() { @add(hole) }
 }
 
 pub fn Drilled.add(edit self, hole: Hole) {

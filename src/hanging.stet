@@ -69,9 +69,7 @@ fn hang_leaf(
 
     prove is_free(hinge, mount, hinges, design, parts, dowels)
     prove comes_next(hinge, hinges, design, parts, dowels)
-    drilled.add(hinge.cup)
-    drilled.add(hinge.lower_plate)
-    drilled.add(hinge.upper_plate)
+    drilled.add_hinge(hinge)
     hinges.push(hinge)
   }
 }

@@ -18,6 +18,8 @@ pub data Hinge {
   overlay: Int,
 }
 
+pub fn Hinge.holes(self) -> [Hole; 3] { [@cup, @lower_plate, @upper_plate] }
+
 const cup_diameter = 350
 const cup_from_edge = 225
 const plate_diameter = 50

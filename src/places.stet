@@ -64,9 +64,7 @@ fn places_near(aim: Length, mount: Mount, parts: [Part], drilling: Drilling) -> 
 }
 
 fn is_blocked(hinge: Hinge, drilled: Drilled) -> Bool {
-  drilled.is_in_way_of(hinge.cup)
-    or drilled.is_in_way_of(hinge.lower_plate)
-    or drilled.is_in_way_of(hinge.upper_plate)
+  hinge.holes().any(hole => drilled.is_in_way_of(hole))
 }
 
 // Whether a hinge is sound, on this mount and on the grid, and close enough to an aim.

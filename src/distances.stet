@@ -3,8 +3,8 @@
 import ./design { DesignError, Equation, PanelFace, cabinet }
 import ./geometry { Axis, Face, max_length, millimeters }
 
-// Fails on the first line that disagrees with those above it.
-pub fn reject_disagreements(equations: [Equation]) fails DesignError {
+// Finds every contradictory design, and blames the first line that disagrees with those above it.
+pub fn reject_any_contradiction(equations: [Equation]) fails DesignError {
   claim succeeds == distances_agree(equations)
   claim if fails error { error.mistake == :contradictory }
 

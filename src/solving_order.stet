@@ -2,7 +2,7 @@
 
 import ./design { Design, DesignError, Equation, Offset, Panel, PanelFace, cabinet }
 import ./distances {
-  Anchor, Placement, anchor_of, contradiction, distances_agree, reject_disagreements,
+  Anchor, Placement, anchor_of, contradiction, distances_agree, reject_any_contradiction,
 }
 import ./geometry { Face }
 
@@ -23,13 +23,13 @@ pub fn solving_order(design: Design) -> List<Equation> fails DesignError {
   }
 
   steps = propagate(design.equations)
-  reject_undetermined(design, steps)
-  reject_contradictions(design.equations, steps)
-  reject_unreached_sides(design)
 
-  // This finds every contradiction, but a design that also misses a side counts as undetermined
-  // unless the steps alone show one.
-  reject_disagreements(design.equations)
+  // A design can have several mistakes, and the order of these decides which one it's told of.
+  reject_undetermined(design, steps)
+  anchors = anchor_or_reject_distant_faces(steps)
+  blame_line_that_steps_contradict(design.equations, anchors)
+  reject_unreached_sides(design)
+  reject_any_contradiction(design.equations)
   steps
 }
 
@@ -119,18 +119,20 @@ fn reject_undetermined(design: Design, steps: [Equation]) {
   }
 }
 
-// Two faces with the same anchor are always the same distance apart, so an equation between them
-// holds at every size or at none.
-fn reject_contradictions(equations: [Equation], steps: [Equation]) {
-  proved require is_drawn_from(steps, equations)
-  claim if fails error {
-    if error.mistake == :contradictory { not distances_agree(equations) }
+// Follows the steps to find each face's distance from its anchor, which is the cabinet's side or
+// the spaced panel that it was found from. A face that's too far from it makes the design invalid.
+fn anchor_or_reject_distant_faces(steps: [Equation]) -> Map<PanelFace, Anchor> {
+  claim if fails error { error.mistake == :invalid }
+  claim if succeeds {
+    every placement: Placement {
+      if placement.keeps_all(steps) { placement.keeps_anchors(result) }
+    }
   }
 
   var anchors = Map<PanelFace, Anchor>()
   for step in steps {
     invariant every placement: Placement {
-      if placement.keeps_all(equations) { placement.keeps_anchors(anchors) }
+      if placement.keeps_all(steps) { placement.keeps_anchors(anchors) }
     }
 
     :offset(from, distance) = step.formula else continue
@@ -142,6 +144,20 @@ fn reject_contradictions(equations: [Equation], steps: [Equation]) {
 
     anchors[step.face] = Anchor { ..anchor, distance: total }
   }
+
+  anchors
+}
+
+// Two faces with the same anchor are always the same distance apart, so an equation between them
+// holds at every size or at none. `reject_any_contradiction` would reject these designs too, so
+// this only decides the error. The line that it finds is blamed even if earlier lines also
+// disagree, and even if the design also misses a side.
+fn blame_line_that_steps_contradict(equations: [Equation], anchors: Map<PanelFace, Anchor>) {
+  proved require every placement: Placement {
+    if placement.keeps_all(equations) { placement.keeps_anchors(anchors) }
+  }
+
+  claim if fails { not distances_agree(equations) }
 
   for equation in equations {
     :offset(from, distance) = equation.formula else continue

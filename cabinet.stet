@@ -62,8 +62,10 @@ pub type Hinge = hinge.Hinge
 
 // A compiled design. Cutting only reads it, so several threads can share one.
 pub type Plan { source: design.Design, steps: List<design.Equation> }
+  // Rule 2 in NOTES.md: the steps find every face, from the design's relationships alone.
   claim is_in_order(@steps) and is_drawn_from(@steps, @source.equations)
   claim finds_every_face(@steps, @source) and reaches_every_side(@source)
+  // Rule 3: the fixed distances can all hold together.
   claim distances_agree(@source.equations)
 
 // All that the factory needs to make one cabinet.
@@ -90,6 +92,9 @@ export fn Plan.describe_steps(self) -> List<Text> { @steps.map(step => "{step}")
 
 // Works out the parts for one order, or says why it can't be built.
 export fn Plan.cut(self, ordered: Order) -> Kit fails Refusal {
+  // The rules are numbered as in NOTES.md. Rule 3 is claimed of `Plan`, and rule 9 is only tested.
+  //
+  // Rules 1 and 2: the parts come from a layout of the ordered size that meets every relationship.
   // There's only one such layout, as `nothing_is_guessed` shows.
   claim if succeeds {
     any faces: Layout {
@@ -97,11 +102,10 @@ export fn Plan.cut(self, ordered: Order) -> Kit fails Refusal {
     }
   }
 
+  // Rule 1: the parts reach each of the cabinet's sides, less any inset, and none goes beyond.
   claim if succeeds {
     every side: Face { reach_side(side, result.parts, @source, ordered) }
   }
-
-  claim if succeeds { are_apart(result.parts) }
 
   claim if succeeds {
     every each in result.parts {
@@ -111,44 +115,48 @@ export fn Plan.cut(self, ordered: Order) -> Kit fails Refusal {
     }
   }
 
-  claim if succeeds { are_sound(result.dowels, result.parts, @source.drilling) }
-  claim if succeeds { are_joined(@source.joints, result.parts, result.dowels) }
-  claim if succeeds { shelves_keep_to_spans(@source, result.parts, result.dowels) }
-  claim if succeeds { shelves_stand(@source, result.parts, result.dowels) }
-  claim if succeeds { shelves_balance(@source, result.parts, result.dowels) }
-  claim if succeeds {
-    seams_are_held(result.parts.size, @source, result.parts, result.dowels)
-  }
-
-  claim if succeeds { overhang_only_outward(@source, result.parts, result.dowels) }
+  // Rule 1: each board and its strips fill their finished part exactly.
   claim if succeeds {
     every each in result.parts { each.adds_up() }
   }
 
-  claim if succeeds {
-    are_all_there(result.hinges, result.parts.size, @source, result.parts)
-  }
+  // Rule 4: no two parts overlap.
+  claim if succeeds { are_apart(result.parts) }
 
+  // Rule 5: every joint has its dowels, and there are no others.
+  claim if succeeds { are_joined(@source.joints, result.parts, result.dowels) }
+
+  // Rules 5 and 8: a dowel's holes line up on the grid, stay in their boards and meet no other.
+  claim if succeeds { are_sound(result.dowels, result.parts, @source.drilling) }
+
+  // Rule 6: every leaf has all its hinges, each in the best place that was free.
+  claim if succeeds { are_all_there(result.hinges, @source, result.parts) }
   claim if succeeds {
     are_placed_in_turn(result.hinges, @source, result.parts, result.dowels)
   }
 
+  // Rules 6 and 8: each cup lines up with its plate, and no hinge runs into a part or a hole.
   claim if succeeds { run_into_nothing(result.hinges, result.parts, result.dowels) }
 
+  // Rule 7: each pin hole has a place in a row that the design asks for, and they're in order.
   claim if succeeds {
     are_pin_places(result.pin_holes, @source, result.parts)
       and are_listed_in_order(result.pin_holes, @source, result.parts)
   }
 
-  // A shelf on pins lies level, and no pin hole breaks out or runs into another hole.
+  // Rules 7 and 8: each pin hole is on a grid line, and stays in its board. This follows from the
+  // claim above, but doesn't mention rows, so it still binds if their definition changes or slips.
   claim if succeeds {
     every each in result.pin_holes {
       each.is_sound(result.parts) and @source.drilling.has_line_at(each.position(result.parts, :y))
     }
   }
 
+  // Rule 8: no pin hole runs into another hole.
   claim if succeeds { are_clear(result.pin_holes, result.dowels, result.hinges) }
 
+  // Rule 8 is no excuse for bare rows. A place is only left out for a hole that's in its way, and
+  // that isn't a pin hole in the other face, unless the part is from 101 to 111 mm deep.
   claim if succeeds {
     fill_their_rows(result.pin_holes, @source, result.parts, result.dowels, result.hinges)
   }
@@ -157,6 +165,21 @@ export fn Plan.cut(self, ordered: Order) -> Kit fails Refusal {
     spare_the_other_face(result.pin_holes, @source, result.parts)
   }
 
+  // Rule 10: every shelf keeps to its span, and can do so on uprights that are held up themselves.
+  claim if succeeds { shelves_keep_to_spans(@source, result.parts, result.dowels) }
+  claim if succeeds { shelves_stand(@source, result.parts, result.dowels) }
+
+  // Rule 11: no loose shelf tips.
+  claim if succeeds { shelves_balance(@source, result.parts, result.dowels) }
+
+  // Rule 12: each end that a split makes in a shelf is held up.
+  claim if succeeds { seams_are_held(@source, result.parts, result.dowels) }
+
+  // Rule 12: no piece of a shelf overhangs toward another. This follows from the claim above, but
+  // measures as a span does, so it would catch a slip in that one's idea of what carries an end.
+  claim if succeeds { overhang_only_outward(@source, result.parts, result.dowels) }
+
+  // Rule 13: a refusal's reason is true.
   claim if fails refusal { is_true_of(refusal, @source, ordered) }
 
   faces = Layout.solve(@steps, @source.equations, ordered.outline())

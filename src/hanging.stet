@@ -11,7 +11,7 @@ import ./part { Part }
 import ./places { is_no_worse, is_place_for, nearest_free }
 
 pub fn hang(design: Design, parts: [Part], dowels: [Dowel]) -> List<Hinge> fails Refusal {
-  claim if succeeds { are_all_there(result, parts.size, design, parts) }
+  claim if succeeds { are_all_there(result, design, parts) }
   claim if succeeds { are_placed_in_turn(result, design, parts, dowels) }
   claim if fails refusal { names_unhung_leaf(refusal, design, parts, dowels) }
 
@@ -22,7 +22,7 @@ pub fn hang(design: Design, parts: [Part], dowels: [Dowel]) -> List<Hinge> fails
   var hinges = List<Hinge>(), drilled = Drilled(dowels)
   for at, leaf in parts {
     // The leaves before this part have all their hinges, and the rest have none yet.
-    invariant are_all_there(hinges, at, design, parts)
+    invariant are_there_before(hinges, at, design, parts)
     invariant every hinge in hinges { hinge.cup.part < at }
 
     hinging = design.panels.get(leaf.panel)?.hinging else continue
@@ -46,18 +46,18 @@ fn hang_leaf(
   proved require design.drilling.pitch == plate_pitch and is_chosen(mount, design, parts)
   proved require drilled.has_holes_of(dowels, hinges)
   proved require are_placed_in_turn(hinges, design, parts, dowels)
-  proved require are_all_there(hinges, mount.leaf, design, parts)
+  proved require are_there_before(hinges, mount.leaf, design, parts)
   proved require every hinge in hinges { hinge.cup.part < mount.leaf }
   claim drilled.has_holes_of(dowels, hinges) and are_placed_in_turn(hinges, design, parts, dowels)
   claim every hinge in hinges { hinge.cup.part <= mount.leaf }
-  claim if succeeds { are_all_there(hinges, mount.leaf + 1, design, parts) }
+  claim if succeeds { are_there_before(hinges, mount.leaf + 1, design, parts) }
   claim if fails refusal { names_unhung_leaf(refusal, design, parts, dowels) }
 
   (leaf, upright) = (parts[mount.leaf], parts[mount.upright])
   aims = aims_of(leaf.finished.y)
   for step, aim in aims {
     invariant count_on(mount.leaf, hinges) == step
-    invariant are_all_there(hinges, mount.leaf, design, parts)
+    invariant are_there_before(hinges, mount.leaf, design, parts)
     invariant drilled.has_holes_of(dowels, hinges)
     invariant every hinge in hinges { hinge.cup.part <= mount.leaf }
 
@@ -74,9 +74,13 @@ fn hang_leaf(
   }
 }
 
-// Whether each leaf among the first `count` parts has the hinges that it needs, and no other has
-// any.
-pub spec fn are_all_there(hinges: [Hinge], count: Int, design: Design, parts: [Part]) -> Bool {
+// Whether each leaf has the hinges that it needs, and no other part has any.
+pub spec fn are_all_there(hinges: [Hinge], design: Design, parts: [Part]) -> Bool {
+  are_there_before(hinges, parts.size, design, parts)
+}
+
+// The same, of just the first `count` parts.
+spec fn are_there_before(hinges: [Hinge], count: Int, design: Design, parts: [Part]) -> Bool {
   every at, part in parts {
     is_leaf = design.panels.get(part.panel)?.hinging is not none
     at >= count or count_on(at, hinges) == if is_leaf { hinges_needed(part.finished.y) } else { 0 }
@@ -156,7 +160,7 @@ pub spec fn names_unhung_leaf(
   any leaf: Size, hinges: List<Hinge> {
     is_stuck_at(leaf, refusal, hinges, design, parts, dowels)
       and are_placed_in_turn(hinges, design, parts, dowels)
-      and are_all_there(hinges, leaf, design, parts)
+      and are_there_before(hinges, leaf, design, parts)
       and every hinge in hinges { hinge.cup.part <= leaf }
   }
 }

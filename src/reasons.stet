@@ -56,7 +56,6 @@ spec fn is_ready_for_hinges(design: Design, parts: [Part], dowels: [Dowel]) -> B
 // Every other reason comes before a split end that nothing holds up.
 spec fn gets_its_hinges(design: Design, parts: [Part], dowels: [Dowel]) -> Bool {
   is_ready_for_hinges(design, parts, dowels) and any hinges: List<Hinge> {
-    are_all_there(hinges, parts.size, design, parts)
-      and are_placed_in_turn(hinges, design, parts, dowels)
+    are_all_there(hinges, design, parts) and are_placed_in_turn(hinges, design, parts, dowels)
   }
 }

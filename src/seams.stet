@@ -13,12 +13,12 @@ import ./spans { all_of, is_held_by, lies_on, rests_on }
 pub fn refuse_unsupported_ends(standing: [Size], design: Design, parts: [Part], dowels: [Dowel])
     fails Refusal {
   proved require every at: Size { standing.has(at) == can_stand(at, design, parts, dowels) }
-  claim succeeds == seams_are_held(parts.size, design, parts, dowels)
+  claim succeeds == seams_are_held(design, parts, dowels)
   claim if fails refusal { names_unsupported_end(refusal, design, parts, dowels) }
 
   doweled = ends_doweled_to(Set.of(standing), dowels)
   for at, shelf in parts {
-    invariant seams_are_held(at, design, parts, dowels)
+    invariant seams_are_held_before(at, design, parts, dowels)
 
     if not is_shelf(shelf, design) { continue }
     for end in [Face.left, :right] {
@@ -56,8 +56,13 @@ fn lies_on_at(end: Face, shelf: Part, upright: Part) -> Bool {
     and upright.finished.x.low <= shelf.finished.position_of(end) <= upright.finished.x.high
 }
 
-// Whether none of the first `count` parts has a split end that nothing holds up.
-pub spec fn seams_are_held(count: Int, design: Design, parts: [Part], dowels: [Dowel]) -> Bool {
+// Whether no part has a split end that nothing holds up.
+pub spec fn seams_are_held(design: Design, parts: [Part], dowels: [Dowel]) -> Bool {
+  seams_are_held_before(parts.size, design, parts, dowels)
+}
+
+// The same, of just the first `count` parts.
+spec fn seams_are_held_before(count: Int, design: Design, parts: [Part], dowels: [Dowel]) -> Bool {
   every at in 0..min(count, parts.size) {
     not is_in_mid_air(at, :left, design, parts, dowels)
       and not is_in_mid_air(at, :right, design, parts, dowels)
@@ -74,7 +79,7 @@ pub spec fn names_unsupported_end(
   refusal is :unsupported_end(named) and any at, shelf in parts {
     named.shelf == shelf.name
       and is_in_mid_air(at, named.end, design, parts, dowels)
-      and seams_are_held(at, design, parts, dowels)
+      and seams_are_held_before(at, design, parts, dowels)
       and named.end
         == if is_in_mid_air(at, :left, design, parts, dowels) { Face.left } else { :right }
   }
@@ -140,7 +145,7 @@ pub spec fn overhang_only_outward(design: Design, parts: [Part], dowels: [Dowel]
 }
 
 pub proof fn held_seams_do_not_overhang(design: Design, parts: [Part], dowels: [Dowel]) {
-  require seams_are_held(parts.size, design, parts, dowels)
+  require seams_are_held(design, parts, dowels)
   require every dowel in dowels { dowel.is_sound(parts, design.drilling) }
   claim overhang_only_outward(design, parts, dowels)
 

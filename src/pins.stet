@@ -31,18 +31,25 @@ pub fn drill_pin_holes(
   // A kit without pin holes doesn't pay for sorting its holes by part.
   if rows.is_empty() { return [] }
 
+  prove every place: Hole {
+    if is_pin_place(place, design, parts) {
+      rows.has(Row { part: place.part, face: place.face, is_at_back: false })
+        and rows.has(Row { part: place.part, face: place.face, is_at_back: true })
+    }
+  }
+
   var holes = List<Hole>(), drilled = Drilled(dowels, hinges)
   for at, row in rows {
     invariant has_all_holes(drilled, holes, dowels, hinges) and are_clear(holes, dowels, hinges)
     invariant are_pin_places(holes, design, parts) and are_listed_in_order(holes, design, parts)
     invariant every hole in holes {
-      every later in at..rows.size { row_number(hole, design, parts) < rows[later].number() }
+      every later in at..rows.size { listed_row(hole, design, parts) < rows[later].number() }
     }
 
     invariant every place: Hole {
       if is_pin_place(place, design, parts) {
         is_taken(place, holes, design, parts, dowels, hinges)
-          or any later in at..rows.size { rows[later] == row_of(place, design, parts) }
+          or any later in at..rows.size { rows[later].number() == listed_row(place, design, parts) }
       }
     }
 
@@ -185,31 +192,28 @@ spec fn is_asked_for(part: Size, face: Face, design: Design, parts: [Part]) -> B
 
 // Whether the design calls for this hole, if no other is in its way.
 spec fn is_pin_place(hole: Hole, design: Design, parts: [Part]) -> Bool {
-  hole.face.axis == :x
-    and is_asked_for(hole.part, hole.face, design, parts)
-    and is_in(row_of(hole, design, parts), hole, design, parts)
-}
-
-// If a face's two rows are in one place, that counts as the front one.
-spec fn row_of(hole: Hole, design: Design, parts: [Part]) -> Row {
-  require hole.face.axis == :x
-
-  is_at_back = hole.center.z != setback_in(hole.part, hole.face, design, parts)
-  Row { part: hole.part, face: hole.face, is_at_back }
+  is_asked_for(hole.part, hole.face, design, parts)
+    and any row: Row { is_in(row, hole, design, parts) }
 }
 
 // A kit lists its rows by this number.
-spec fn Row.number(self) -> Int {
-  4 * @part + (if @face == :left { 0 } else { 2 }) + if @is_at_back { 1 } else { 0 }
+spec fn row_number(part: Size, face: Face, is_at_back: Bool) -> Int {
+  4 * part + (if face == :left { 0 } else { 2 }) + if is_at_back { 1 } else { 0 }
 }
 
-spec fn row_number(hole: Hole, design: Design, parts: [Part]) -> Int {
-  if hole.face.axis == :x { row_of(hole, design, parts).number() } else { -1 }
+spec fn Row.number(self) -> Int { row_number(@part, @face, @is_at_back) }
+
+// The number of the row that a pin place is listed in. A kit's holes don't record that, but a face
+// only has two rows, so a place that isn't in the front one is in the back one. If the two
+// coincide, their places are listed in the front one.
+spec fn listed_row(place: Hole, design: Design, parts: [Part]) -> Int {
+  is_in_front_row = place.center.z == setback_in(place.part, place.face, design, parts)
+  row_number(place.part, place.face, not is_in_front_row)
 }
 
 spec fn comes_before(hole: Hole, other: Hole, design: Design, parts: [Part]) -> Bool {
-  row_number(hole, design, parts) < row_number(other, design, parts)
-    or (row_number(hole, design, parts) == row_number(other, design, parts)
+  listed_row(hole, design, parts) < listed_row(other, design, parts)
+    or (listed_row(hole, design, parts) == listed_row(other, design, parts)
       and hole.center.y < other.center.y)
 }
 

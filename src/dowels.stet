@@ -18,7 +18,7 @@ const most_lines_per_dowel = 8
 pub fn drill(joints: [Joint], parts: [Part], drilling: Drilling) -> List<Dowel> fails Refusal {
   claim if succeeds { are_sound(result, parts, drilling) }
   claim if succeeds { are_joined(joints, parts, result) }
-  claim if fails refusal { names_loose_joint(refusal, joints, parts, drilling) }
+  claim if fails refusal { names_failed_joint(refusal, joints, parts, drilling) }
 
   var dowels = List<Dowel>()
   for done, joint in joints {
@@ -335,7 +335,7 @@ spec fn Dowel.is_for(self, joints: [Joint], parts: [Part]) -> Bool {
 
 // Whether a refusal rightly says that two parts of a joint don't touch, or that two which do have
 // no room for two dowels beside some that could have been drilled before theirs.
-pub spec fn names_loose_joint(
+pub spec fn names_failed_joint(
   refusal: Refusal,
   joints: [Joint],
   parts: [Part],

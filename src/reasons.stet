@@ -1,7 +1,7 @@
 // Says what it means for the reason that an order is refused with to be true. Only claims use it.
 
 import ./design { Design }
-import ./dowels { Dowel, are_joined, are_sound, names_loose_joint }
+import ./dowels { Dowel, are_joined, are_sound, names_failed_joint }
 import ./footing { names_unsupported_upright, names_tipping_shelf, shelves_balance, shelves_stand }
 import ./hanging { are_all_there, are_placed_in_turn, names_unhung_leaf }
 import ./hinge { Hinge }
@@ -30,7 +30,7 @@ pub spec fn is_true_of(refusal: Refusal, design: Design, ordered: Order) -> Bool
 
 spec fn is_true_of_parts(refusal: Refusal, design: Design, parts: [Part]) -> Bool {
   names_overlap(refusal, parts)
-    or names_loose_joint(refusal, design.joints, parts, design.drilling)
+    or names_failed_joint(refusal, design.joints, parts, design.drilling)
     or any dowels: List<Dowel> {
       are_sound(dowels, parts, design.drilling)
         and are_joined(design.joints, parts, dowels)

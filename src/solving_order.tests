@@ -48,8 +48,8 @@ test "the faces that are left open are named" {
 }
 
 test "panels that only refer to each other are undetermined" {
-  loose = "flat a, b 19\nflush a, b with top at left, right, front, back\nmeet a.top with b.bottom"
-  expect verdict("{bridge}\n{loose}") == "undetermined, line 9: nothing determines a.bottom, a.top"
+  adrift = "flat a, b 19\nflush a, b with top at left, right, front, back\nmeet a.top with b.bottom"
+  expect verdict("{bridge}\n{adrift}") == "undetermined, line 9: nothing determines a.bottom, a.top"
 }
 
 test "a design that ignores the ordered width is rejected" {

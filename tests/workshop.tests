@@ -146,7 +146,7 @@ fn check_overlaps(pieces: [Piece]) {
 }
 
 // Why two pieces can't be joined. They only touch if what they share is more than a line.
-fn loose(board: Piece, receiver: Piece) -> Refusal {
+fn joint_refusal(board: Piece, receiver: Piece) -> Refusal {
   pair = Pair { first: board.name, second: receiver.name }
   sizes = [0, 1, 2].map(axis => shared(board.finished, receiver.finished, axis)).sorted()
   if sizes[0] >= 0 and sizes[1] > 0 { :loose_joint(pair) } else { :not_touching(pair) }
@@ -164,8 +164,8 @@ fn pairs_for(join: Join, pieces: [Piece]) -> List<(Int, Int)> {
     for at in 1..boards.size {
       (left, right) = (pieces[boards[at - 1]], pieces[boards[at]])
       (from, to) = (left.finished[1], right.finished[0])
-      if join.face == 0 and from < plane < to { fail loose(right, pieces[receiver]) }
-      if join.face == 1 and from < plane < to { fail loose(left, pieces[receiver]) }
+      if join.face == 0 and from < plane < to { fail joint_refusal(right, pieces[receiver]) }
+      if join.face == 1 and from < plane < to { fail joint_refusal(left, pieces[receiver]) }
     }
   }
 
@@ -175,7 +175,7 @@ fn pairs_for(join: Join, pieces: [Piece]) -> List<(Int, Int)> {
     box = pieces[board].finished
     level = receivers.filter(at => pieces[at].finished[join.face ^ 1] == box[join.face])
     touched = level.filter(at => others.all(axis => shared(box, pieces[at].finished, axis) > 0))
-    if level.size > 0 and touched.size == 0 { fail loose(pieces[board], pieces[level[0]]) }
+    if level.size > 0 and touched.size == 0 { fail joint_refusal(pieces[board], pieces[level[0]]) }
     for receiver in touched { pairs.push((board, receiver)) }
   }
 
@@ -247,7 +247,7 @@ fn dowels_for(sketch: Sketch, pieces: [Piece]) -> List<[Bore; 2]> {
   for join in joins {
     for pair in pairs_for(join, pieces) {
       free = free_places(pair, join.face, pieces, sketch.drilling, dowels)
-      if free.size < 2 { fail loose(pieces[pair.0], pieces[pair.1]) }
+      if free.size < 2 { fail joint_refusal(pieces[pair.0], pieces[pair.1]) }
 
       var steps = 1
       while 8 * steps < free.size - 1 { steps += 1 }
@@ -334,8 +334,8 @@ fn check_footing(sketch: Sketch, pieces: [Piece], dowels: [[Bore; 2]]) {
   is_up = put_up(sketch, pieces, dowels)
   for at, piece in pieces {
     if is_up[at] or allowed_span(piece, sketch) is none { continue }
-    loose = supports_for(at, pieces, dowels).filter(other => not is_up[other])
-    fail Refusal.unsupported(pieces[loose[0]].name)
+    fallen = supports_for(at, pieces, dowels).filter(other => not is_up[other])
+    fail Refusal.unsupported(pieces[fallen[0]].name)
   }
 
   for at, piece in pieces {

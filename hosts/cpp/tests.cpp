@@ -87,9 +87,9 @@ void a_leaf_that_cannot_be_hung_is_named(std::string design) {
   EXPECT(view(cramped.leaf) == "door" && view(cramped.upright) == "left_side" && cramped.hinges == 2);
 
   design.erase(design.rfind(", divider, right_side"));
-  auto loose = thrown_by<cabinet::Refused>([&] { cabinet::Plan(design).cut({16000, 7200, 4200}); });
-  EXPECT(loose.refusal->kind == cabinet_Refusal_nothing_to_hang_on);
-  EXPECT(view(loose.refusal->nothing_to_hang_on) == "door 2");
+  auto unhung = thrown_by<cabinet::Refused>([&] { cabinet::Plan(design).cut({16000, 7200, 4200}); });
+  EXPECT(unhung.refusal->kind == cabinet_Refusal_nothing_to_hang_on);
+  EXPECT(view(unhung.refusal->nothing_to_hang_on) == "door 2");
 }
 
 void a_seam_in_mid_air_is_named(const std::string &design) {

@@ -204,11 +204,11 @@ pub spec fn clearance(board: Part, face: Face, receiver: Part) -> Int {
   if face.is_high { to.low - from.high } else { from.low - to.high }
 }
 
-pub spec fn has_contact(contacts: [Contact], board: Int, receiver: Int) -> Bool {
+spec fn has_contact(contacts: [Contact], board: Int, receiver: Int) -> Bool {
   any contact in contacts { contact.board == board and contact.receiver == receiver }
 }
 
-pub spec fn are_distinct<T: Exact + Equal>(items: [T]) -> Bool {
+spec fn are_distinct<T: Exact + Equal>(items: [T]) -> Bool {
   every i in 0..items.size {
     every j in 0..i { items[j] != items[i] }
   }

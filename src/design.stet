@@ -61,7 +61,7 @@ pub type Split =
 pub type Edging = [Length; 6]
 
 // A row of dowels from a panel's edge into the broad face of the panel `into`.
-pub data Joint { line: Int, edge: PanelFace, into: Text }
+pub data Joint { edge: PanelFace, into: Text }
 
 // The grid has a line every `pitch` along each axis, from `first_line` inside the cabinet's left,
 // bottom or front. The rest is the size of a dowel's holes.

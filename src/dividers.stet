@@ -85,7 +85,7 @@ pub spec fn stands_in(
   }
 }
 
-pub spec fn are_rising(extents: [Extent]) -> Bool {
+spec fn are_rising(extents: [Extent]) -> Bool {
   every i in 0..extents.size {
     every j in 0..i { extents[j].high <= extents[i].low }
   }

@@ -150,7 +150,7 @@ pub spec fn can_stand(at: Size, design: Design, parts: [Part], dowels: [Dowel]) 
 }
 
 // Whether these are all of the parts that are held up, in a sequence that would work.
-pub spec fn are_standing_parts(
+spec fn are_standing_parts(
   standing: [Size],
   design: Design,
   parts: [Part],

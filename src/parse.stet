@@ -297,11 +297,7 @@ fn read_hinge(edit design: Design, edit line: Line) {
   line.keyword("on")
   uprights = line.names()
   for name in uprights {
-    upright = find_panel(design, line, name)
-    if upright.across != :x { fail line.error("{name} isn't an upright or a divider") }
-    if upright.thickness <= plate_depth {
-      fail line.error("a hinge's hole would go through {name}")
-    }
+    check_drillable_upright(design, line, name, "hinge", plate_depth)
   }
 
   for name in names {
@@ -341,9 +337,8 @@ fn read_pins(edit design: Design, edit line: Line) {
   names = line.names()
   faces = line.faces()
   for name in names {
+    check_drillable_upright(design, line, name, "pin", pin_depth)
     var panel = find_panel(design, line, name)
-    if panel.across != :x { fail line.error("{name} isn't an upright or a divider") }
-    if panel.thickness <= pin_depth { fail line.error("a pin's hole would go through {name}") }
     for face in faces {
       if face.axis != :x { fail line.error("expected left or right") }
       if panel.pin_faces.has(face) { fail line.error("{name}.{face} already has pin holes") }
@@ -351,6 +346,15 @@ fn read_pins(edit design: Design, edit line: Line) {
     }
 
     design.panels[name] = panel
+  }
+}
+
+// Checks that a panel is an upright or a divider, and is thicker than a fitting's hole is deep.
+fn check_drillable_upright(design: Design, line: Line, name: Str, fitting: Str, depth: Length) {
+  panel = find_panel(design, line, name)
+  if panel.across != :x { fail line.error("{name} isn't an upright or a divider") }
+  if panel.thickness <= depth {
+    fail line.error("a {fitting}'s hole would go through {name}")
   }
 }
 
@@ -396,7 +400,7 @@ fn add_joint(edit design: Design, line: Line, edge: PanelFace, into: Str) {
     fail line.error("{hinged} can't be both hinged and in a joint")
   }
 
-  design.joints.push(Joint { line: line.number, edge, into })
+  design.joints.push(Joint { edge, into })
 }
 
 fn check_facing(design: Design, line: Line, first: PanelFace, second: PanelFace) {

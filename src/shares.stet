@@ -25,7 +25,7 @@ pub proof fn shares_are_exact_and_even(total: Length, count: Int, at: Int) {
 }
 
 // Whether the pieces, with `separator` between each two, run from one end of `whole` to the other.
-pub spec fn tiles(pieces: [Extent], separator: Int, whole: Extent) -> Bool {
+spec fn tiles(pieces: [Extent], separator: Int, whole: Extent) -> Bool {
   pieces.size > 0
     and (every piece in pieces { whole.contains(piece) })
     and pieces[0].low == whole.low

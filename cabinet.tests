@@ -1,57 +1,39 @@
-// A box with an open front and back.
-const carcass = """
-  upright left_side, right_side 19
-  flat bottom, top 19
-  flush left_side, right_side with cabinet at bottom, top, front, back
-  flush left_side with cabinet at left
-  flush right_side with cabinet at right
-  flush bottom, top with cabinet at front, back
-  flush bottom with cabinet at bottom
-  flush top with cabinet at top
-  meet bottom.left with left_side.right
-  meet bottom.right with right_side.left
-  flush top with bottom at left, right
-  """
-
-// Cuts the carcass, with some more statements, at a size in tenths of a millimeter.
-fn cut(more: Str, width: Int = 8000, height: Int = 7200, depth: Int = 4000) -> Kit {
-  Plan.compile("{carcass}\n{more}").cut(Order { width, height, depth })
-}
+import ./tests/samples { carcass, cut_carcass }
 
 fn Kit.named(self, name: Str) -> Part {
   @parts.first_where(each => each.name == name) else panic("the kit has no {name}")
 }
 
 test "the sides and the top add up to the ordered width" {
-  kit = cut("", width: 12345)
-  expect kit.parts.map(each => each.name) == ["left_side", "right_side", "bottom", "top"]
+  kit = cut_carcass("", width: 12345)
+  expect kit.parts.map(each => each.name) == ["l", "r", "bottom", "top"]
   expect kit.named("top").finished.x == Extent { low: 190, high: 12155 }
-  expect kit.named("right_side").finished.x == Extent { low: 12155, high: 12345 }
+  expect kit.named("r").finished.x == Extent { low: 12155, high: 12345 }
 }
 
 test "a cabinet that's too low for its top and bottom is refused" {
-  expect cut("", height: 380) succeeds
-  expect cut("", height: 379) fails :overlap(order.Pair { first: "bottom", second: "top" })
+  expect cut_carcass("", height: 380) succeeds
+  expect cut_carcass("", height: 379) fails :overlap(order.Pair { first: "bottom", second: "top" })
 }
 
 test "a panel that's drawn through another is refused" {
   back = "facing back 8\nflush back with cabinet at left, right, bottom, top, back"
-  expect cut(back) fails :overlap(order.Pair { first: "left_side", second: "back" })
+  expect cut_carcass(back) fails :overlap(order.Pair { first: "l", second: "back" })
 }
 
 test "a comment needn't be UTF-8, but a name has to be ASCII" {
-  expect Plan.compile(concat([carcass, "\n# T", [0xfc], "r"])) succeeds
+  expect Plan.compile(concat([carcass(), "\n# T", [0xfc], "r"])) succeeds
   expect Plan.compile(concat(["facing T", [0xfc], "r 19"])) fails DesignError { line: 1, .. }
 }
 
 test "the solving order can be read" {
-  steps = Plan.compile(carcass).describe_steps()
-  expect steps.size == 24 and steps[0] == "left_side.left = cabinet.left"
+  steps = Plan.compile(carcass()).describe_steps()
+  expect steps.size == 24 and steps[0] == "l.left = cabinet.left"
 }
 
 test "a strip changes a panel's cut size, and not its finished one" {
-  top = cut("edge top 2 at front\nedge top 0.4 at left").named("top")
-  expect top.finished == cut("").named("top").finished
+  top = cut_carcass("edge top 2 at front\nedge top 0.4 at left").named("top")
+  expect top.finished == cut_carcass("").named("top").finished
   expect top.cut == CutSize { length: 7616, width: 3980, thickness: 190 }
   expect top.strips.map(strip => strip.length) == [7620, 3980]
 }
@@ -64,15 +46,15 @@ const boards = """
   """
 
 test "spaced panels leave equal gaps, and the lowest gaps get the odd tenths" {
-  kit = cut(boards, height: 6792)
+  kit = cut_carcass(boards, height: 6792)
   expect kit.named("thin").finished.y == Extent { low: 190 + 2001, high: 2351 }
   expect kit.named("thick").finished.y == Extent { low: 2351 + 2001, high: 4602 }
   expect kit.named("top").finished.y.low == 4602 + 2000
 }
 
 test "spaced panels have to fit their opening" {
-  expect cut(boards, height: 790) succeeds
-  expect cut(boards, height: 789) fails :too_small("thin")
+  expect cut_carcass(boards, height: 790) succeeds
+  expect cut_carcass(boards, height: 789) fails :too_small("thin")
 }
 
 test "a panel can't be spaced in an opening that depends on it" {
@@ -80,14 +62,14 @@ test "a panel can't be spaced in an opening that depends on it" {
     "thin, thick between bottom.top and top.bottom",
     "thin between bottom.top and thick.bottom",
   )
-  expect cut("{circular}\nspace thick between thin.top and top.bottom") fails DesignError {
+  expect cut_carcass("{circular}\nspace thick between thin.top and top.bottom") fails DesignError {
     mistake: :undetermined,
     ..,
   }
 }
 
 const dividers = """
-  divider divider 19 between left_side.right and right_side.left when over 800
+  divider divider 19 between l.right and r.left when over 800
   flush divider with bottom at front, back
   meet divider.bottom with bottom.top
   meet divider.top with top.bottom
@@ -101,10 +83,10 @@ fn Kit.pieces(self, panel: Str) -> List<(Int, Int)> {
 }
 
 test "dividers are added only when a bay would be too wide" {
-  expect cut(dividers, width: 8380).pieces("divider").is_empty()
-  expect cut(dividers, width: 8381).pieces("divider") == [(4096, 4286)]
-  expect cut(dividers, width: 16570).pieces("divider") == [(8190, 8380)]
-  expect cut(dividers, width: 16571).pieces("divider") == [(5461, 5651), (10921, 11111)]
+  expect cut_carcass(dividers, width: 8380).pieces("divider").is_empty()
+  expect cut_carcass(dividers, width: 8381).pieces("divider") == [(4096, 4286)]
+  expect cut_carcass(dividers, width: 16570).pieces("divider") == [(8190, 8380)]
+  expect cut_carcass(dividers, width: 16571).pieces("divider") == [(5461, 5651), (10921, 11111)]
 }
 
 test "a divider only has to fit an order that has one" {
@@ -115,17 +97,17 @@ test "a divider only has to fit an order that has one" {
   )
   unfit = dividers.replace("flush divider with bottom at front, back", depth)
   split = "{boards}\n{unfit}\nsplit thin, thick at divider"
-  expect cut(split, width: 8381) fails Refusal(reason) and reason == refusal
-  expect cut(split, width: 8380) == cut(boards, width: 8380)
+  expect cut_carcass(split, width: 8381) fails Refusal(reason) and reason == refusal
+  expect cut_carcass(split, width: 8380) == cut_carcass(boards, width: 8380)
 }
 
 test "a panel's parts are numbered only if there are several" {
-  expect cut(dividers, width: 9000).parts.last()?.name == "divider"
-  expect cut(dividers, width: 20000).parts.last()?.name == "divider 2"
+  expect cut_carcass(dividers, width: 9000).parts.last()?.name == "divider"
+  expect cut_carcass(dividers, width: 20000).parts.last()?.name == "divider 2"
 }
 
 test "a divider can't pass through a panel" {
-  expect cut("{dividers}\n{boards}", width: 9000) fails :overlap(Pair {
+  expect cut_carcass("{dividers}\n{boards}", width: 9000) fails :overlap(Pair {
     first: "divider",
     second: "thin",
   })
@@ -133,8 +115,9 @@ test "a divider can't pass through a panel" {
 
 test "panels that are split at the dividers fill each bay" {
   split = "{dividers}\n{boards}\nsplit thin, thick at divider"
-  expect cut(split, width: 8380).pieces("thin") == [(190, 8190)]
-  expect cut(split, width: 16571).pieces("thin") == [(190, 5461), (5651, 10921), (11111, 16381)]
+  expect cut_carcass(split, width: 8380).pieces("thin") == [(190, 8190)]
+  expect cut_carcass(split, width: 16571).pieces("thin")
+    == [(190, 5461), (5651, 10921), (11111, 16381)]
 }
 
 // A door inside the carcass, with a gap of 2 mm around it.
@@ -147,7 +130,7 @@ const inset_door = """
   """
 
 test "inset doors keep their gap on both sides of a divider" {
-  kit = cut("{dividers}\n{inset_door}\nsplit door at divider gap 2", width: 8381)
+  kit = cut_carcass("{dividers}\n{inset_door}\nsplit door at divider gap 2", width: 8381)
   expect kit.pieces("divider") == [(4096, 4286)]
   expect kit.pieces("door") == [(210, 4076), (4306, 8171)]
 }
@@ -155,19 +138,19 @@ test "inset doors keep their gap on both sides of a divider" {
 test "overlaid doors leave their gap over the middle of a divider" {
   set_back =
     dividers.replace("at front, back", "at back\ngap 1 between door.back and divider.front")
-  kit = cut("{inset_door}\n{set_back}\nsplit door over divider gap 3", width: 8381)
+  kit = cut_carcass("{inset_door}\n{set_back}\nsplit door over divider gap 3", width: 8381)
   expect kit.pieces("door") == [(210, 4176), (4206, 8171)]
 }
 
 test "a door that's too wide becomes equal leaves, and each gets its strips" {
   leaves = "{inset_door}\nsplit door wider than 600 gap 3\nedge door 2 at left, right"
-  expect cut(leaves, width: 6420).pieces("door") == [(210, 6210)]
-  expect cut(leaves, width: 6421).pieces("door") == [(210, 3196), (3226, 6211)]
-  expect cut(leaves, width: 6421).named("door 2").cut.width == 2985 - 40
+  expect cut_carcass(leaves, width: 6420).pieces("door") == [(210, 6210)]
+  expect cut_carcass(leaves, width: 6421).pieces("door") == [(210, 3196), (3226, 6211)]
+  expect cut_carcass(leaves, width: 6421).named("door 2").cut.width == 2985 - 40
 }
 
 test "gaps that leave nothing of a door are refused" {
-  expect cut(
+  expect cut_carcass(
     "{dividers}\n{inset_door}\nsplit door at divider gap 400",
     width: 8381,
   ) fails :too_small("door")
@@ -181,29 +164,31 @@ fn Kit.holes(self, name: Str, face: Face) -> List<(Int, Int, Int)> {
     .map(each => (Int(each.center.x), Int(each.center.y), Int(each.center.z)))
 }
 
-const top_joint = "join top.left to left_side.right"
+const top_joint = "join top.left to l.right"
 
 test "a joint's holes are on the first and last grid lines that fit, in the middle of the board" {
-  kit = cut(top_joint, depth: 3010)
+  kit = cut_carcass(top_joint, depth: 3010)
   expect kit.holes("top", :left) == [(0, 95, 370), (0, 95, 2930)]
-  expect kit.holes("left_side", :right) == [(190, 7105, 370), (190, 7105, 2930)]
+  expect kit.holes("l", :right) == [(190, 7105, 370), (190, 7105, 2930)]
   expect kit.dowels.all(dowel => dowel.in_edge.depth == 200 and dowel.in_face.depth == 120)
-  expect cut(top_joint, depth: 3009).holes("top", :left) == [(0, 95, 370), (0, 95, 2610)]
+  expect cut_carcass(top_joint, depth: 3009).holes("top", :left) == [(0, 95, 370), (0, 95, 2610)]
 }
 
 test "a long joint has dowels between its ends too" {
-  expect cut(top_joint, depth: 3330).holes("top", :left).map(center => center.2)
+  expect cut_carcass(top_joint, depth: 3330).holes("top", :left).map(center => center.2)
     == [370, 1650, 3250]
 }
 
 test "a joint needs room for two dowels" {
-  expect cut(top_joint, depth: 770).dowels.size == 2
-  expect cut(top_joint, depth: 769) fails :loose_joint(Pair { first: "top", second: "left_side" })
+  expect cut_carcass(top_joint, depth: 770).dowels.size == 2
+  expect cut_carcass(top_joint, depth: 769) fails :loose_joint(Pair { first: "top", second: "l" })
 }
 
 test "holes keep away from a strip" {
-  expect cut("{top_joint}\nedge top 29 at front", depth: 1500).holes("top", :left)[0].2 == 370
-  expect cut("{top_joint}\nedge top 29.1 at front", depth: 1500).holes("top", :left)[0].2 == 690
+  expect cut_carcass("{top_joint}\nedge top 29 at front", depth: 1500).holes("top", :left)[0].2
+    == 370
+  expect cut_carcass("{top_joint}\nedge top 29.1 at front", depth: 1500).holes("top", :left)[0].2
+    == 690
 }
 
 test "a part that's set back has its holes where the other part does" {
@@ -211,16 +196,16 @@ test "a part that's set back has its holes where the other part does" {
     flat rail 19
     inset rail 50.5 from cabinet at top, front, back
     flush rail with top at right
-    join rail.left to left_side.right
+    join rail.left to l.right
     """
 
-  kit = cut(rail, depth: 2500)
-  expect kit.holes("left_side", :right) == [(190, 6600, 690), (190, 6600, 1650)]
+  kit = cut_carcass(rail, depth: 2500)
+  expect kit.holes("l", :right) == [(190, 6600, 690), (190, 6600, 1650)]
   expect kit.holes("rail", :left) == [(0, 95, 690 - 505), (0, 95, 1650 - 505)]
 }
 
 test "shelves on both sides of a divider take different grid lines" {
-  kit = cut(
+  kit = cut_carcass(
     "{dividers}\n{boards}\nsplit thin at divider joined\nsplit thick at divider",
     width: 9000,
     depth: 3010,
@@ -233,8 +218,8 @@ test "shelves on both sides of a divider take different grid lines" {
 test "a panel that an earlier split keeps away from a divider can't be joined to it" {
   earlier = each("at divider gap 1", "over divider gap 30", "wider than 800 gap 30")
   splits = "split thin {earlier}\nsplit thin at divider joined\nsplit thick at divider"
-  expect cut("{dividers}\n{boards}\n{splits}", width: 8380) succeeds
-  expect cut("{dividers}\n{boards}\n{splits}", width: 9000) fails :not_touching(Pair {
+  expect cut_carcass("{dividers}\n{boards}\n{splits}", width: 8380) succeeds
+  expect cut_carcass("{dividers}\n{boards}\n{splits}", width: 9000) fails :not_touching(Pair {
     first: "thin 2",
     second: "divider",
   })
@@ -251,7 +236,7 @@ test "a panel has to reach both sides of a divider that it's joined to" {
     split ledge at divider joined
     """
 
-  expect cut("{dividers}\n{shifted}", width: 9000) fails :not_touching(Pair {
+  expect cut_carcass("{dividers}\n{shifted}", width: 9000) fails :not_touching(Pair {
     first: "ledge 1",
     second: "divider",
   })
@@ -266,23 +251,23 @@ test "a panel is only joined to the dividers that it comes to" {
     split ledge at divider joined
     """
 
-  kit = cut("{dividers}\n{ledge}", width: 16571, depth: 3010)
+  kit = cut_carcass("{dividers}\n{ledge}", width: 16571, depth: 3010)
   expect kit.holes("divider 1", :left).size == 2 and kit.holes("divider 1", :right).size == 2
   expect kit.dowels.size == 4
 }
 
 test "holes from the two ends of a short part don't meet" {
-  both_ends = "{top_joint}\njoin top.right to right_side.left"
-  expect cut(both_ends, width: 781, depth: 770).dowels.size == 4
-  expect cut(both_ends, width: 780, depth: 770) fails :loose_joint(Pair {
+  both_ends = "{top_joint}\njoin top.right to r.left"
+  expect cut_carcass(both_ends, width: 781, depth: 770).dowels.size == 4
+  expect cut_carcass(both_ends, width: 780, depth: 770) fails :loose_joint(Pair {
     first: "top",
-    second: "right_side",
+    second: "r",
   })
 }
 
 test "a hole can't go through a short part" {
-  expect cut(top_joint, width: 581) succeeds
-  expect cut(top_joint, width: 580) fails :loose_joint(_)
+  expect cut_carcass(top_joint, width: 581) succeeds
+  expect cut_carcass(top_joint, width: 580) fails :loose_joint(_)
 }
 
 test "a joint between parts that don't touch is refused" {
@@ -294,24 +279,24 @@ test "a joint between parts that don't touch is refused" {
     flush ledge with cabinet at front, back
     size ledge width 50
     inset ledge 300 from cabinet at bottom
-    meet ledge.right with right_side.left
+    meet ledge.right with r.left
     join post.bottom to ledge.top
     """
 
-  expect cut(post) fails :not_touching(Pair { first: "post", second: "ledge" })
+  expect cut_carcass(post) fails :not_touching(Pair { first: "post", second: "ledge" })
 }
 
 const joined_shelf = """
   shelf shelf 19 span 800
   flush shelf with cabinet at front, back
   space shelf between bottom.top and top.bottom
-  join shelf.left to left_side.right
-  join shelf.right to right_side.left
+  join shelf.left to l.right
+  join shelf.right to r.left
   """
 
 test "a shelf may span what it's allowed to, and no more" {
-  expect cut(joined_shelf, width: 8380) succeeds
-  expect cut(joined_shelf, width: 8381) fails :long_span(LongSpan {
+  expect cut_carcass(joined_shelf, width: 8380) succeeds
+  expect cut_carcass(joined_shelf, width: 8381) fails :long_span(LongSpan {
     shelf: "shelf",
     span: 8001,
     allowed: 8000,
@@ -320,8 +305,8 @@ test "a shelf may span what it's allowed to, and no more" {
 
 test "dividers only help a shelf that's joined to them" {
   split = "{dividers}\n{joined_shelf}\nsplit shelf at divider"
-  expect cut("{split} joined", width: 16570) succeeds
-  expect cut(split, width: 16570) fails :long_span(LongSpan {
+  expect cut_carcass("{split} joined", width: 16570) succeeds
+  expect cut_carcass(split, width: 16570) fails :long_span(LongSpan {
     shelf: "shelf 1",
     span: 16000,
     allowed: 8000,
@@ -330,7 +315,7 @@ test "dividers only help a shelf that's joined to them" {
 
 test "dividers that are too far apart don't save a shelf" {
   sparse = "{dividers.replace("800", "900")}\n{joined_shelf}\nsplit shelf at divider joined"
-  expect cut(sparse, width: 16571) fails :long_span(LongSpan {
+  expect cut_carcass(sparse, width: 16571) fails :long_span(LongSpan {
     shelf: "shelf 1",
     span: 8001,
     allowed: 8000,
@@ -339,7 +324,7 @@ test "dividers that are too far apart don't save a shelf" {
 
 test "a shelf that only touches the sides has nothing to hold it" {
   touching = joined_shelf.replace("join", "meet").replace(" to ", " with ")
-  expect cut(touching) fails :unsupported("shelf")
+  expect cut_carcass(touching) fails :unsupported("shelf")
 }
 
 test "a shelf is held by dividers under its middle, and not by those on top of it" {
@@ -349,24 +334,24 @@ test "a shelf is held by dividers under its middle, and not by those on top of i
     "divider with bottom at front, back",
     "divider with bottom at back\nsize divider depth 200",
   )
-  expect cut(under, width: 30000) succeeds
-  expect cut(on_top, width: 30000) fails :long_span(_)
-  expect cut(at_the_back, width: 30000, depth: 3999) succeeds
-  expect cut(at_the_back, width: 30000, depth: 4000) fails :long_span(_)
+  expect cut_carcass(under, width: 30000) succeeds
+  expect cut_carcass(on_top, width: 30000) fails :long_span(_)
+  expect cut_carcass(at_the_back, width: 30000, depth: 3999) succeeds
+  expect cut_carcass(at_the_back, width: 30000, depth: 4000) fails :long_span(_)
 }
 
 // A short upright under the middle of the shelf, which reaches nothing else.
 const fin = """
   upright fin 19
-  space fin between left_side.right and right_side.left
+  space fin between l.right and r.left
   flush fin with shelf at front, back
   size fin height 50
   join fin.top to shelf.bottom
   """
 
 test "an upright that hangs from a shelf doesn't hold it up" {
-  expect cut("{joined_shelf}\n{fin}", width: 8380) succeeds
-  expect cut("{joined_shelf}\n{fin}", width: 8381) fails :unsupported("fin")
+  expect cut_carcass("{joined_shelf}\n{fin}", width: 8380) succeeds
+  expect cut_carcass("{joined_shelf}\n{fin}", width: 8381) fails :unsupported("fin")
 }
 
 test "an upright can hang from a panel that's held up, and carry a shelf" {
@@ -378,9 +363,9 @@ test "an upright can hang from a panel that's held up, and carry a shelf" {
     join hanger.top to top.bottom
     """
 
-  hung = joined_shelf.replace("join shelf.right to right_side.left", hanger)
-  expect cut("{hung}\n{top_joint}") succeeds
-  expect cut(hung) fails :unsupported("hanger")
+  hung = joined_shelf.replace("join shelf.right to r.left", hanger)
+  expect cut_carcass("{hung}\n{top_joint}") succeeds
+  expect cut_carcass(hung) fails :unsupported("hanger")
 }
 
 // A bench whose top lies on three uprights, which start this far above the bottom of its apron.
@@ -425,7 +410,7 @@ test "the room doesn't hold up a flat panel just because it reaches a side" {
 
 test "a cap on a shelf's free end doesn't hold it up" {
   capped = joined_shelf.replace(
-    "join shelf.right to right_side.left",
+    "join shelf.right to r.left",
     """
       upright cap 19
       join shelf.right to cap.left
@@ -433,26 +418,28 @@ test "a cap on a shelf's free end doesn't hold it up" {
       size cap height 60
       """,
   )
-  expect cut("{capped}\nsize shelf width 400") succeeds
-  expect cut("{capped}\nsize shelf width 400.1") fails :unsupported("cap")
+  expect cut_carcass("{capped}\nsize shelf width 400") succeeds
+  expect cut_carcass("{capped}\nsize shelf width 400.1") fails :unsupported("cap")
 }
 
 test "dividers that leave no room for the bays are refused" {
   thick = dividers.replace("19", "900")
-  expect cut(thick, width: 9000) fails :too_small("divider")
-  expect cut("{boards}\n{thick}\nsplit thin at divider", width: 9000) fails :too_small("divider")
+  expect cut_carcass(thick, width: 9000) fails :too_small("divider")
+  expect cut_carcass("{boards}\n{thick}\nsplit thin at divider", width: 9000) fails :too_small(
+    "divider"
+  )
 }
 
 test "a hole can't break into a strip beside it, or go through a short part from the right" {
-  expect cut("{top_joint}\nedge left_side 5.4 at top") succeeds
-  expect cut("{top_joint}\nedge left_side 5.5 at top") fails :loose_joint(_)
-  expect cut("join top.right to right_side.left", width: 580) fails :loose_joint(_)
+  expect cut_carcass("{top_joint}\nedge l 5.4 at top") succeeds
+  expect cut_carcass("{top_joint}\nedge l 5.5 at top") fails :loose_joint(_)
+  expect cut_carcass("join top.right to r.left", width: 580) fails :loose_joint(_)
 }
 
 test "a dowel has to reach the board behind the strip on a joined edge" {
   edged = "{joined_shelf}\nedge shelf STRIP at {each("left", "right")}"
-  expect cut(edged.replace("STRIP", "10")) succeeds
-  expect cut(edged.replace("STRIP", "20")) fails :loose_joint(Pair { first: "shelf", .. })
+  expect cut_carcass(edged.replace("STRIP", "10")) succeeds
+  expect cut_carcass(edged.replace("STRIP", "20")) fails :loose_joint(Pair { first: "shelf", .. })
 }
 
 const pair = Pair { first: "top", second: "side" }

@@ -1,4 +1,4 @@
-// The designs that several tests add lines to, and the two ways that they order one. Sizes are in
+// The designs that several tests add lines to, and the ways that they order one. Sizes are in
 // tenths of a millimeter.
 
 import cabinet { Kit, Order, Plan }
@@ -28,6 +28,17 @@ pub const box = """
   join top.right to r.left
   """
 
+// The box with a bottom, and with no joints and no limit on its top's span.
+pub fn carcass() -> Text {
+  """
+    {box.replace("shelf top 19 span 900", "flat bottom, top 19")}
+    flush bottom with top at left, right, front, back
+    flush bottom with cabinet at bottom
+    """
+    .replace("join ", "meet ")
+    .replace(" to ", " with ")
+}
+
 // The box, with a hinged door between its sides.
 pub fn cupboard() -> Text {
   """
@@ -44,6 +55,11 @@ pub fn cupboard() -> Text {
 // The kit for an order. Unless it's given a width, the sample has one bay and one door.
 pub fn cut(design: Str, width: Int = 5000, height: Int = 7200, depth: Int = 4000) -> Kit {
   Plan.compile(design).cut(Order { width, height, depth })
+}
+
+// Cuts the carcass, with some more statements.
+pub fn cut_carcass(more: Str, width: Int = 8000, height: Int = 7200, depth: Int = 4000) -> Kit {
+  cut("{carcass()}\n{more}", width, height, depth)
 }
 
 // What comes of an order, in words.

@@ -1,4 +1,4 @@
-import ./tests/samples { carcass, cut_carcass }
+import ./tests/samples { boards, carcass, cut_carcass, dividers }
 
 fn Kit.named(self, name: Str) -> Part {
   @parts.first_where(each => each.name == name) else panic("the kit has no {name}")
@@ -38,13 +38,6 @@ test "a strip changes a panel's cut size, and not its finished one" {
   expect top.strips.map(strip => strip.length) == [7620, 3980]
 }
 
-const boards = """
-  flat thin 16
-  flat thick 25
-  flush thin, thick with bottom at left, right, front, back
-  space thin, thick between bottom.top and top.bottom
-  """
-
 test "spaced panels leave equal gaps, and the lowest gaps get the odd tenths" {
   kit = cut_carcass(boards, height: 6792)
   expect kit.named("thin").finished.y == Extent { low: 190 + 2001, high: 2351 }
@@ -67,13 +60,6 @@ test "a panel can't be spaced in an opening that depends on it" {
     ..,
   }
 }
-
-const dividers = """
-  divider divider 19 between l.right and r.left when over 800
-  flush divider with bottom at front, back
-  meet divider.bottom with bottom.top
-  meet divider.top with top.bottom
-  """
 
 // Where each part of a panel starts and ends, from left to right.
 fn Kit.pieces(self, panel: Str) -> List<(Int, Int)> {
@@ -156,136 +142,6 @@ test "gaps that leave nothing of a door are refused" {
   ) fails :too_small("door")
 }
 
-// Where the holes in one face of a part are, from that part's own corner.
-fn Kit.holes(self, name: Str, face: Face) -> List<(Int, Int, Int)> {
-  @dowels
-    .flat_map(dowel => [dowel.in_edge, dowel.in_face])
-    .filter(each => @parts[each.part].name == name and each.face == face)
-    .map(each => (Int(each.center.x), Int(each.center.y), Int(each.center.z)))
-}
-
-const top_joint = "join top.left to l.right"
-
-test "a joint's holes are on the first and last grid lines that fit, in the middle of the board" {
-  kit = cut_carcass(top_joint, depth: 3010)
-  expect kit.holes("top", :left) == [(0, 95, 370), (0, 95, 2930)]
-  expect kit.holes("l", :right) == [(190, 7105, 370), (190, 7105, 2930)]
-  expect kit.dowels.all(dowel => dowel.in_edge.depth == 200 and dowel.in_face.depth == 120)
-  expect cut_carcass(top_joint, depth: 3009).holes("top", :left) == [(0, 95, 370), (0, 95, 2610)]
-}
-
-test "a long joint has dowels between its ends too" {
-  expect cut_carcass(top_joint, depth: 3330).holes("top", :left).map(center => center.2)
-    == [370, 1650, 3250]
-}
-
-test "a joint needs room for two dowels" {
-  expect cut_carcass(top_joint, depth: 770).dowels.size == 2
-  expect cut_carcass(top_joint, depth: 769) fails :loose_joint(Pair { first: "top", second: "l" })
-}
-
-test "holes keep away from a strip" {
-  expect cut_carcass("{top_joint}\nedge top 29 at front", depth: 1500).holes("top", :left)[0].2
-    == 370
-  expect cut_carcass("{top_joint}\nedge top 29.1 at front", depth: 1500).holes("top", :left)[0].2
-    == 690
-}
-
-test "a part that's set back has its holes where the other part does" {
-  rail = """
-    flat rail 19
-    inset rail 50.5 from cabinet at top, front, back
-    flush rail with top at right
-    join rail.left to l.right
-    """
-
-  kit = cut_carcass(rail, depth: 2500)
-  expect kit.holes("l", :right) == [(190, 6600, 690), (190, 6600, 1650)]
-  expect kit.holes("rail", :left) == [(0, 95, 690 - 505), (0, 95, 1650 - 505)]
-}
-
-test "shelves on both sides of a divider take different grid lines" {
-  kit = cut_carcass(
-    "{dividers}\n{boards}\nsplit thin at divider joined\nsplit thick at divider",
-    width: 9000,
-    depth: 3010,
-  )
-  expect kit.holes("divider", :right).map(center => center.2) == [370, 2930]
-  expect kit.holes("divider", :left).map(center => center.2) == [690, 2610]
-  expect kit.dowels.size == 4
-}
-
-test "a panel that an earlier split keeps away from a divider can't be joined to it" {
-  earlier = each("at divider gap 1", "over divider gap 30", "wider than 800 gap 30")
-  splits = "split thin {earlier}\nsplit thin at divider joined\nsplit thick at divider"
-  expect cut_carcass("{dividers}\n{boards}\n{splits}", width: 8380) succeeds
-  expect cut_carcass("{dividers}\n{boards}\n{splits}", width: 9000) fails :not_touching(Pair {
-    first: "thin 2",
-    second: "divider",
-  })
-}
-
-test "a panel has to reach both sides of a divider that it's joined to" {
-  // The gap starts 1 mm before the divider, and ends at its right face.
-  shifted = """
-    flat ledge 19
-    flush ledge with bottom at left, front, back
-    inset ledge 1 from bottom at right
-    space ledge between bottom.top and top.bottom
-    split ledge wider than 800 gap 20
-    split ledge at divider joined
-    """
-
-  expect cut_carcass("{dividers}\n{shifted}", width: 9000) fails :not_touching(Pair {
-    first: "ledge 1",
-    second: "divider",
-  })
-}
-
-test "a panel is only joined to the dividers that it comes to" {
-  ledge = """
-    flat ledge 19
-    flush ledge with bottom at left, front, back
-    size ledge width 700
-    space ledge between bottom.top and top.bottom
-    split ledge at divider joined
-    """
-
-  kit = cut_carcass("{dividers}\n{ledge}", width: 16571, depth: 3010)
-  expect kit.holes("divider 1", :left).size == 2 and kit.holes("divider 1", :right).size == 2
-  expect kit.dowels.size == 4
-}
-
-test "holes from the two ends of a short part don't meet" {
-  both_ends = "{top_joint}\njoin top.right to r.left"
-  expect cut_carcass(both_ends, width: 781, depth: 770).dowels.size == 4
-  expect cut_carcass(both_ends, width: 780, depth: 770) fails :loose_joint(Pair {
-    first: "top",
-    second: "r",
-  })
-}
-
-test "a hole can't go through a short part" {
-  expect cut_carcass(top_joint, width: 581) succeeds
-  expect cut_carcass(top_joint, width: 580) fails :loose_joint(_)
-}
-
-test "a joint between parts that don't touch is refused" {
-  post = """
-    upright post 19
-    inset post 100 from cabinet at left, top
-    inset post 50 from cabinet at front, back
-    flat ledge 19
-    flush ledge with cabinet at front, back
-    size ledge width 50
-    inset ledge 300 from cabinet at bottom
-    meet ledge.right with r.left
-    join post.bottom to ledge.top
-    """
-
-  expect cut_carcass(post) fails :not_touching(Pair { first: "post", second: "ledge" })
-}
-
 const joined_shelf = """
   shelf shelf 19 span 800
   flush shelf with cabinet at front, back
@@ -364,7 +220,7 @@ test "an upright can hang from a panel that's held up, and carry a shelf" {
     """
 
   hung = joined_shelf.replace("join shelf.right to r.left", hanger)
-  expect cut_carcass("{hung}\n{top_joint}") succeeds
+  expect cut_carcass("{hung}\njoin top.left to l.right") succeeds
   expect cut_carcass(hung) fails :unsupported("hanger")
 }
 
@@ -428,18 +284,6 @@ test "dividers that leave no room for the bays are refused" {
   expect cut_carcass("{boards}\n{thick}\nsplit thin at divider", width: 9000) fails :too_small(
     "divider"
   )
-}
-
-test "a hole can't break into a strip beside it, or go through a short part from the right" {
-  expect cut_carcass("{top_joint}\nedge l 5.4 at top") succeeds
-  expect cut_carcass("{top_joint}\nedge l 5.5 at top") fails :loose_joint(_)
-  expect cut_carcass("join top.right to r.left", width: 580) fails :loose_joint(_)
-}
-
-test "a dowel has to reach the board behind the strip on a joined edge" {
-  edged = "{joined_shelf}\nedge shelf STRIP at {each("left", "right")}"
-  expect cut_carcass(edged.replace("STRIP", "10")) succeeds
-  expect cut_carcass(edged.replace("STRIP", "20")) fails :loose_joint(Pair { first: "shelf", .. })
 }
 
 const pair = Pair { first: "top", second: "side" }

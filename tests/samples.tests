@@ -39,6 +39,22 @@ pub fn carcass() -> Text {
     .replace(" to ", " with ")
 }
 
+// Two more flat panels for the carcass.
+pub const boards = """
+  flat thin 16
+  flat thick 25
+  flush thin, thick with bottom at left, right, front, back
+  space thin, thick between bottom.top and top.bottom
+  """
+
+// Dividers for the carcass.
+pub const dividers = """
+  divider divider 19 between l.right and r.left when over 800
+  flush divider with bottom at front, back
+  meet divider.bottom with bottom.top
+  meet divider.top with top.bottom
+  """
+
 // The box, with a hinged door between its sides.
 pub fn cupboard() -> Text {
   """

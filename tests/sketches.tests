@@ -29,6 +29,10 @@ pub data Join { board: Text, face: Int, into: Text }
 
 pub data Sketch { order: Order, drilling: Drilling, boards: List<Board>, joins: List<Join> }
 
+pub fn Sketch.board_named(self, name: Str) -> edit Board {
+  @boards.first_where(board => board.name == name) else panic("it's drawn")
+}
+
 fn between(edit rng: random.Rng, low: Int, high: Int) -> Int {
   low + Int(rng.below(high - low + 1))
 }
@@ -140,7 +144,7 @@ pub fn draw_sketch(edit rng: random.Rng) -> Sketch {
 
 // Makes the middle a shelf with no joints, whose pieces just lie on the `lower` dividers.
 fn Sketch.loosen_middle(edit self, edit rng: random.Rng) {
-  edit middle = @boards.first_where(board => board.name == "middle") else panic("it's drawn")
+  edit middle = @board_named("middle")
   middle.span = between(edit rng, 100, 400)
   middle.cuts = [:wider_than(between(edit rng, 60, 200), between(edit rng, 0, 3))]
   @joins.retain(join => join.board != "middle" and join.into != "middle")
@@ -149,7 +153,7 @@ fn Sketch.loosen_middle(edit self, edit rng: random.Rng) {
 // The first carcass, with a top that's a split shelf. Its pieces lie on the `upper` dividers.
 pub fn draw_seamed_sketch(edit rng: random.Rng) -> Sketch {
   var sketch = draw_sketch(edit rng)
-  edit top = sketch.boards.first_where(board => board.name == "top") else panic("it's drawn")
+  edit top = sketch.board_named("top")
   top.span = 400
   top.cuts = [draw_cut(edit rng)]
   sketch.joins.retain(join => join.into != "top")

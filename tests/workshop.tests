@@ -49,7 +49,7 @@ fn equal_pieces(low: Int, high: Int, gap: Int, widest: Int, name: Str) -> List<(
 }
 
 fn dividers(sketch: Sketch, name: Str) -> List<(Int, Int)> {
-  board = sketch.boards.first_where(board => board.name == name) else panic("it's drawn")
+  board = sketch.board_named(name)
   widest = board.widest_bay else panic("it's a divider")
   bays = equal_pieces(board.faces[0], board.faces[1], board.thickness, widest, name)
   bays[1..].map(((start, _)) => (start - board.thickness, start))
@@ -284,9 +284,7 @@ fn span_of(shelf: Piece, supports: [Int], pieces: [Piece]) -> Int? {
   span
 }
 
-fn allowed_span(piece: Piece, sketch: Sketch) -> Int? {
-  sketch.boards.first_where(board => board.name == piece.panel)?.span
-}
+fn allowed_span(piece: Piece, sketch: Sketch) -> Int? { sketch.board_named(piece.panel).span }
 
 fn check_spans(sketch: Sketch, pieces: [Piece], dowels: [[Bore; 2]]) {
   for at, piece in pieces {
@@ -337,7 +335,9 @@ fn check_footing(sketch: Sketch, pieces: [Piece], dowels: [[Bore; 2]]) {
     fallen = supports_for(at, pieces, dowels).filter(other => not is_up[other])
     fail Refusal.unsupported(pieces[fallen[0]].name)
   }
+}
 
+fn check_tipping(sketch: Sketch, pieces: [Piece], dowels: [[Bore; 2]]) {
   for at, piece in pieces {
     has_hole = dowels.any(dowel => dowel.any(hole => hole.piece == at))
     if has_hole or allowed_span(piece, sketch) is none { continue }
@@ -431,8 +431,7 @@ fn lines_around(aim: Int, drilling: Drilling) -> List<Int> {
 fn fittings_for(sketch: Sketch, pieces: [Piece], dowels: [[Bore; 2]]) -> List<Fitting> {
   var fittings = List<Fitting>(), drilled = dowels.flat_map(dowel => dowel)
   for leaf, piece in pieces {
-    (first_edge, named) =
-      sketch.boards.first_where(board => board.name == piece.panel)?.hinging else continue
+    (first_edge, named) = sketch.board_named(piece.panel).hinging else continue
     (edge, upright) = carrier_for(piece, first_edge, named, pieces)
     aims = aims_for(piece.finished)
     cramped = CrampedLeaf { leaf: piece.name, upright: pieces[upright].name, hinges: aims.size }
@@ -452,7 +451,7 @@ fn fittings_for(sketch: Sketch, pieces: [Piece], dowels: [[Bore; 2]]) -> List<Fi
 fn check_seams(sketch: Sketch, pieces: [Piece], dowels: [[Bore; 2]]) {
   is_up = put_up(sketch, pieces, dowels)
   for at, piece in pieces {
-    board = sketch.boards.first_where(board => board.name == piece.panel) else panic("it's drawn")
+    board = sketch.board_named(piece.panel)
     if board.span is none { continue }
 
     under = supports_for(at, pieces, [])
@@ -473,7 +472,7 @@ fn check_seams(sketch: Sketch, pieces: [Piece], dowels: [[Bore; 2]]) {
 fn pin_bores_for(sketch: Sketch, pieces: [Piece], drilled: [Bore]) -> List<Bore> {
   var bores = List<Bore>()
   for at, piece in pieces {
-    board = sketch.boards.first_where(board => board.name == piece.panel) else panic("it's drawn")
+    board = sketch.board_named(piece.panel)
     box = piece.finished
     for face in board.pin_faces.sorted() {
       is_further_in = face == 1 and board.pin_faces.size == 2 and board.thickness <= 160
@@ -502,6 +501,7 @@ fn by_model(sketch: Sketch) -> Outcome {
     dowels = dowels_for(sketch, pieces)
     check_spans(sketch, pieces, dowels)
     check_footing(sketch, pieces, dowels)
+    check_tipping(sketch, pieces, dowels)
     fittings = fittings_for(sketch, pieces, dowels)
     check_seams(sketch, pieces, dowels)
     drilled = dowels.flat_map(dowel => dowel) + fittings.flat_map(fitting => fitting.holes)

@@ -52,5 +52,5 @@ Hinges and pins:
 - A hinge line may name an upright twice, or one that no leaf comes to. Their order in the line doesn't matter.
 - A hinge is measured from finished faces, strips included. So are a leaf's height, and the parts that an arm has to clear.
 - A place's distance from its aim is that of the cup's middle.
-- Aims are spread over the whole leaf, even if its upright is shorter, and the greatest overlay wins even then. Such an order is refused unless each hinge finds a place on that upright.
+- Aims are spread over the whole leaf, even if its upright is shorter. Such an order is refused unless each hinge finds a place on that upright.
 - A pin hole is drilled even where a hinge's arm hides it.

@@ -1,22 +1,28 @@
 # cabinet
-A library for a C++ design program. It compiles a cabinet's panel relationships into a solving order, and rejects a design that leaves a dimension open or whose fixed distances disagree. It then turns any ordered size into cut sizes, edge strips and holes for dowels, hinges and shelf pins, or says why that size can't be built.
+This library is for a furniture maker who sells the same cabinet in whatever size a room needs. A designer describes the cabinet once, by saying which panels meet, what gaps the doors have and when a shelf needs a divider. The library compiles that *design* into a *plan*, and rejects it if it leaves a dimension open or its fixed distances disagree.
 
-## Try it
+The plan then turns any ordered width, height and depth into a *kit*, or says why that size can't be built. A kit gives the size to cut each part, its edge strips, and its holes for dowels, hinges and shelf pins. The library is written in Stet, and a C++ design program calls it.
+
+## Getting a cut list
+You need `stet` and a C++17 compiler. Run these commands in the project's top folder. They build the library and a small caller, and try it on the sample design, which is an office storage unit.
 ```sh
 stet build --lib c cabinet.stet -o dist/c
 c++ -std=c++17 -Idist/c hosts/cpp/cut_list.cpp dist/c/libcabinet.a -pthread -o dist/cut_list
-dist/cut_list designs/storage_unit.cabinet                   # the solving order
-dist/cut_list designs/storage_unit.cabinet 1200.5 1100 420   # the parts for a width, height and depth
+dist/cut_list designs/storage_unit.cabinet 1200.5 1100 420
 ```
-Among the parts is this shelf. The unit is wide enough to need a divider, so the shelf is in two pieces.
+That prints every part of a unit that's 1200.5 mm wide, 1100 mm high and 420 mm deep. The unit is wide enough to need a divider, so each shelf is in two pieces, and the entry for one of them begins like this.
 ```text
 lower_shelf 1: cut 571.8 x 372.0 x 19.0
   strip on front: 571.8 x 2.0
   hole in left: 8.0 x 20.0 at 0.0, 9.5, 27.0
 ```
+A cut size is a length, a width and a thickness. A hole has a diameter and a depth, and then its place on the part. If you leave out the size, the caller prints the design's solving order, in which each step finds one face from those before it.
+```sh
+dist/cut_list designs/storage_unit.cabinet
+```
 
 ## Calling it from C++
-Include hosts/cpp/cabinet.hpp, and link as above. Lengths are whole tenths of a millimeter, up to 100 m.
+Include hosts/cpp/cabinet.hpp. In C++, lengths are whole tenths of a millimeter, up to 100 m. This program compiles a small design, and orders it at two widths.
 ```cpp
 #include <iostream>
 #include "cabinet.hpp"
@@ -43,11 +49,43 @@ int main() {
   } catch (const cabinet::Rejected &rejected) {
     std::cout << rejected.what() << "\n";
   } catch (const cabinet::Refused &refused) {
-    std::cout << refused.what() << "\n";  // top would span 962 mm, and may only span 900 mm
+    std::cout << refused.what() << "\n";
   }
 }
 ```
+Save it as dist/example.cpp once you've built the library, and then run these commands.
+```sh
+c++ -std=c++17 -Idist/c -Ihosts/cpp dist/example.cpp dist/c/libcabinet.a -pthread -o dist/example
+dist/example
+```
+It lists the parts for the first order, and says why the second is refused.
+```text
+left_side 7200 x 4000
+right_side 7200 x 4000
+top 7620 x 3980
+top would span 962 mm, and may only span 900 mm
+```
 A kit has `parts`, `dowels`, `hinges` and `pin_holes`. A part has its cut size, its strips and, for the drawings, where it lies in the cabinet. A dowel has two holes. A hinge has a cup, two plate holes, its leaf's edge and its overlay, which is how far the leaf covers the upright from the plate's face, or negative for a gap. Each hole is measured from the left, bottom, front corner of its own finished part. x runs to the right, y up and z toward the back. dist/c/cabinet.h describes every field. Several threads may share a plan.
+
+## What's proved, and what's only tested
+The compiler proves these things for every design and every size. [The proofs in detail](#the-proofs-in-detail) says exactly how far each one goes.
+- A design only compiles if it determines every face, and its fixed distances can all hold together.
+- The parts, strips and gaps add up exactly to the ordered size. The layout that they come from is checked on every order.
+- Every joint gets at least two dowels, whose holes line up on the grid. Every leaf of a hinged door gets all its hinges, and every pin hole is on a grid line.
+- No hole breaks out of its board or runs into another hole, and no hinge's arm overlaps a part.
+- No two parts overlap. No shelf spans too far, relies on an upright that isn't held up, or has a seam in mid-air, and no shelf without dowels tips to the left or right. These rules are checked on every order, and the checks are proved to be right.
+- The reason that an order is refused with is true. That proof stops short of a few details, such as which line or panel is blamed when no layout fits.
+
+The proofs start from a design as it was read, so reading its text is only tested. These things are only tested too:
+- Good designs compile, and a bad one is rightly called invalid or undetermined.
+- An error names the right line, and each message has the right words.
+- A kit lists its parts in the right order, the right strip covers the other at a corner, and a joint uses the right grid lines.
+- A `hinge` line changes no part or dowel, and a `pins` line changes no part, dowel, hinge or refusal.
+- The C++ code works.
+
+A kit that keeps all of these rules can still be a poor cabinet. For example, nothing checks that a door has room to open. Read [Limits of the checks](#limits-of-the-checks) before you send one to the factory.
+
+The rest of this page is for reference.
 
 ## Writing a design
 Each line is one statement, lengths are in millimeters, and `#` starts a comment. A comment can hold any bytes except U+2028, U+2029, U+0085, a form feed or a vertical tab. An editor may show those as line breaks, so they make the design invalid at that line. Declare a panel before you name it. Relationships can come in any order, though joints get their pick of the grid in the order written. A panel's faces are `left`, `right`, `bottom`, `top`, `front` and `back`, and `cabinet` is the outside of the ordered size. Faces and gaps are those of the finished panel, with its strips on. designs/storage_unit.cabinet is a whole design.
@@ -77,7 +115,7 @@ Each line is one statement, lengths are in millimeters, and `#` starts a comment
 
 ## Hinges
 A design with hinges needs the 32 mm grid. A hinged panel has to be thicker than 13 mm, and the uprights that its line names thicker than 8 mm. A panel can't be hinged twice, or be both hinged and in a joint. Lengths here are in millimeters.
-- **Where a leaf hangs.** Its left edge can hang on a named upright's right face if the edge lies from that upright's left face to 5 past its right one, the upright's front is no more than 5 behind the leaf's back, and they share some height. A right edge mirrors that. The leaf takes the one that gives the greatest overlay, or the first in the kit on a tie, and uses its other edge if the first has none. If neither has one, the order is refused with "door 2 has nothing to hang on".
+- **Where a leaf hangs.** Its left edge can hang on a named upright's right face if the edge lies from that upright's left face to 5 past its right one, the upright's front is no more than 5 behind the leaf's back, and they share some height. A right edge mirrors that. The leaf takes the one that gives the greatest overlay, or the first in the kit on a tie, even if that upright is too short for its hinges. It uses its other edge if the first has none. If neither has one, the order is refused with "door 2 has nothing to hang on".
 - **A hinge.** Its two plate holes, 5 across and 8 deep, are on neighboring grid lines, 37 behind the upright's front or the leaf's back, whichever is further back. Its cup, 35 across and 13 deep, is in the leaf's back, 22.5 from the edge and midway between those lines. Its arm is 60 high, centered on the cup, and reaches 30 out from the upright and 80 back from the leaf. A place is free if the holes stay in their boards and clear of other holes, and the arm overlaps no part.
 - **How many.** A leaf up to 900 high gets 2, up to 1600 gets 3, up to 2000 gets 4, and a taller one 5. The outer cups aim for 100 from its ends, or a quarter of its height if that's less, and the others evenly between. The quarter and the aims are rounded down to a tenth.
 - **Placing them.** Hinges come after all dowels, leaf by leaf in the kit's order, and from the lowest aim up. Each takes the nearest free place within 100 of its aim, the lower on a tie. If there's none, the order is refused with "there's no room for 3 hinges from door 1 onto left_side". Earlier hinges don't move, and no other edge or upright is tried.
@@ -107,8 +145,8 @@ Pin holes never cause a refusal. The extra shelves aren't in the kit, and pin ho
 - **Arms that stick out.** An arm doesn't have to stay inside the ordered size, so it can reach out of a cabinet that has no back, bottom or top there.
 - **Heights that lack a pin hole.** When one row leaves out a hole, as at a hinge's plate, the other rows keep theirs. So a height can have only two or three of a shelf's four holes, and the kit doesn't say which were left out.
 
-## What's proved
-These hold for every design and size. They're about a design as it was read, and reading its text is only tested. The claims are on `Plan` and `Plan.cut` in cabinet.stet, and those on rejecting a design are on `solving_order`.
+## The proofs in detail
+These hold for every design, as it was read, and for every size. The claims are on `Plan` and `Plan.cut` in cabinet.stet, and those on rejecting a design are on `solving_order`.
 - **Nothing is guessed.** If a design compiles, its solving order finds every face of every panel. At each size, its relationships allow at most one layout of those faces.
 - **Fixed distances agree.** A design only compiles if there's a size at which they all hold, and it's never called contradictory if there is one. So if any order of a design could be built, it isn't called contradictory.
 - **Sizes add up.** A kit has all of the design's parts and no others. They come from a layout of the ordered size in which every thickness, gap and meeting of faces is exact, which is checked on every order. Every part lies inside the ordered size, and at each of the six sides some part is flush, or inset by what the design says.
@@ -138,22 +176,33 @@ Two holes count as touching if the rectangular blocks around them do.
 
 The claims share a few small definitions with the code, such as where a face is, how long a part is and which parts the room holds. A slip in one of those would change both, and is left to the tests.
 
-## What's only tested
-Besides those named above: that good designs compile, the line that an error names, that a design is rightly called invalid or undetermined, the order of a kit's parts, which strip covers the other at a corner, which grid lines a joint uses, that a hinge line changes no part or dowel, that a pins line changes no part, dowel, hinge or refusal, the wording of messages, and the C++ code.
+## The tests
+To check a change, run `stet prove --thorough` and then `stet test --thorough --scripts`.
 
-| Test | What it does |
+There are two folders of tests because `stet` looks for two kinds. tests/ has those that are written in Stet, and their helpers. test/ has the scripts that `--scripts` runs against the built library, and the files that they read. A module's own tests are beside it.
+
+| File | What it does |
 |-|-|
-| tests/workshop.tests | Compares 6,500 made-up cabinets with a plain model: every part, strip, hole and hinge, or the refusal. About half are hinged, 500 stand between neighbors, and 1,000 are cut with and without pins |
-| tests/stacks.tests | Compares made-up relationships with a plain solver |
-| tests/tangles.tests | Compares 2,000 made-up sets of fixed distances with a plain solver, and checks the line that's named |
-| tests/storage_unit.tests | Compares the sample design with a cut list worked out by hand, with and without its hinges |
+| cabinet.tests | Cuts a carcass with strips, spaced panels, dividers and splits, and checks how refusals are worded |
+| src/*.tests | Try one module each: drilled, geometry, hinge, layout, parse, part, shares, solving_order and spans |
+| tests/contradictions.tests | Tells designs that are contradictory from those that only hold at some sizes, and checks the line that's named |
+| tests/joints.tests | Places dowels at each rule's limits, and tells parts that don't touch from those with no room for dowels |
+| tests/supports.tests | Takes shelves to the limit of their spans, on uprights that are and aren't held up |
+| tests/tipping.tests | Balances loose shelves, and checks which one is named if several would fall |
+| tests/seams.tests | Splits the shelves of a box and the sample, with uprights at each limit of holding their ends |
 | tests/hinges.tests | Hangs the doors of the sample and of a cupboard, at each rule's limits |
 | tests/pins.tests | Drills a box and the sample for shelf pins, at each rule's limits and beside other holes |
-| tests/seams.tests | Splits the shelves of a box and the sample, with uprights at each limit of holding their ends |
-| tests/touching.tests | Tells parts that don't touch from those with no room for dowels, at the limit between them |
+| tests/storage_unit.tests | Compares the sample design with a cut list worked out by hand, with and without its hinges |
 | tests/slips.tests | Makes a designer's slips in the sample design, mixes its line endings, and gives it 1,000 comments of any bytes |
-| test/hosts.sh | Runs the C++ tests under a memory checker, and the largest order with and without pins |
+| tests/stacks.tests | Compares made-up relationships with a plain solver |
+| tests/tangles.tests | Compares 2,000 made-up sets of fixed distances with a plain solver, and checks the line that's named |
+| tests/workshop.tests | Compares 6,500 made-up cabinets with a plain model: every part, strip, hole and hinge, or the refusal. About half are hinged, 500 stand between neighbors, and 1,000 are cut with and without pins |
+| tests/sketches.tests, tests/model.tests, tests/kits.tests | Help workshop.tests. The first makes up the cabinets, the second is the model, and the third puts a kit in the model's terms |
+| tests/samples.tests | Holds the designs that the other tests share, and the helpers that order them |
+| test/hosts.sh | Runs hosts/cpp/tests.cpp under a memory checker, checks printed cut lists, and cuts the largest order with and without pins |
+| test/readme.sh | Runs this page's examples as they're shown, and looks for the output that it gives |
 
+## How long it takes
 The sample design takes about 10 ms at 100 m wide, and 2 to 7 s at 100 m each way. With pins on both sides of every bay, that largest order has 1.5 million pin holes, and its cut list takes about 8 s and 450 MB.
 
 The time usually grows with the square of the number of parts. It grows with the cube if parts hold each other up in a long chain, as in a wall of pigeonholes whose dividers stop above the floor. With 20 shelves and bays of 100 mm, that wall takes under a second at 10 m wide, 9 to 50 s at 30 m, and 6 minutes or more at 100 m.

@@ -25,7 +25,7 @@ test "the library agrees with the model on many cabinets of each outcome" {
       :refused(:loose_joint(_)) => "loose joint"
       :refused(:not_touching(_)) => "not touching"
       :refused(:unsupported(name)) if name.starts_with("lower") or name.starts_with("upper") =>
-        "hanging"
+        "unsupported upright"
       :refused(:unsupported(_)) => "unsupported"
       :refused(:long_span(_)) => "long span"
       :refused(:tips(_)) => "tips"

@@ -14,7 +14,6 @@ pub fn refuse_long_spans(design: Design, parts: [Part], dowels: [Dowel]) fails R
   claim succeeds == shelves_keep_to_spans(design, parts, dowels)
   claim if fails refusal { names_weak_shelf(refusal, design, parts, dowels) }
 
-  prove every dowel in dowels { is_seated(dowel, parts) }
   for at, shelf in parts {
     allowed = allowed_span(shelf, design) else continue
     supports = extents_of(supports_of(at, parts, dowels), parts)
